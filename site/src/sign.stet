@@ -1,0 +1,52 @@
+// A sign is three rows of four letters.
+import random { Rng }
+import ./letters { Letter, consonants }
+
+pub const row_count = 3
+pub const column_count = 4
+pub const place_count = row_count * column_count
+
+pub type Row = top | middle | bottom
+pub type Column = Int where 0 <= it < column_count
+
+// Places are numbered in reading order.
+pub type Place = Int where 0 <= it < place_count
+
+pub data Sign { letters: [Letter; place_count] }
+
+pub fn place_of(row: Row, column: Column) -> Place { Int(row) * column_count + column }
+
+pub fn Sign.at(self, row: Row, column: Column) -> Letter {
+  claim row != :top or result == @letters[column]
+  claim row != :middle or result == @letters[4 + column]
+  claim row != :bottom or result == @letters[8 + column]
+
+  @letters[place_of(row, column)]
+}
+
+pub fn Sign.row(self, row: Row) -> List<Letter> {
+  List.filled_by(column_count, column => @at(row, column))
+}
+
+// Returns a sign of twelve different consonants. It's dealt with no knowledge of the row to come.
+pub fn deal(edit rng: Rng) -> Sign {
+  var stock = copy consonants
+  rng.shuffle(edit stock)
+  sign_of(stock)
+}
+
+// Makes a sign from the first twelve letters.
+pub fn sign_of(letters: [Letter]) -> Sign {
+  require letters.size >= place_count
+
+  var sign = Sign { letters: [:x; place_count] }
+  for place in 0..place_count { sign.letters[place] = letters[place] }
+  sign
+}
+
+test "a sign has twelve different consonants" (seed: u32) {
+  var rng = random.new(seed)
+  sign = deal(edit rng)
+  expect Set.of(sign.letters).size == 12
+  expect sign.letters.all(letter => not "AEIOUY".contains(letter.capital()))
+}

@@ -1,0 +1,83 @@
+// How long a sign should show, how long the arrow should wait, and when the screen got that wrong.
+// All times here are in milliseconds.
+import ./sign { Sign }
+
+// The flash is over before the eyes can move to one of the rows.
+pub const flash_ms = 100
+
+// This lets a 60 Hz screen drop one frame, but not two.
+pub const tolerance_ms = 25
+
+// Even the shortest delay is a few frames, so a flash can be judged before any arrow shows.
+pub table Delay | ms: Int {
+  instant       | 50
+  short         | 200
+  medium        | 500
+  long          | 1000
+}
+
+// A page can't see the screen, only when its frames begin. If a frame is slow, there's no telling
+// whether it was painted before or after the holdup, so a flash has a least and a most time.
+pub data Timing { least_flash_ms: Int, most_flash_ms: Int, gap_ms: Int }
+
+// The times of the frames that matter in one showing.
+pub data Frames {
+  usual_length: Int,
+  lit: Int,
+  after_lit: Int,
+  dark: Int,
+  after_dark: Int,
+  arrow: Int,
+}
+
+pub fn measure(frames: Frames) -> Timing {
+  // A slow frame can never make a flash seem shorter than the letters were on the page.
+  claim result.most_flash_ms >= frames.dark - frames.lit
+
+  latest_start = max(frames.lit, frames.after_lit - frames.usual_length)
+  latest_end = max(frames.dark, frames.after_dark - frames.usual_length)
+  Timing {
+    least_flash_ms: frames.dark - latest_start,
+    most_flash_ms: latest_end - frames.lit,
+    gap_ms: frames.arrow - frames.dark,
+  }
+}
+
+// Whether this frame is nearer to the target than the next one would be.
+pub fn is_due(elapsed: Int, target: Int, frame_length: Int) -> Bool {
+  2 * elapsed + frame_length >= 2 * target
+}
+
+// Returns the median, which one slow frame doesn't move.
+pub fn usual_length(frame_lengths: [Int]) -> Int {
+  require frame_lengths.size > 0
+
+  frame_lengths.sorted()[frame_lengths.size / 2]
+}
+
+// A showing that can be trusted. Only one of these can get an arrow, or be scored.
+pub type Glimpse { pub readonly sign: Sign, pub readonly delay: Delay, pub readonly timing: Timing }
+  claim @timing.most_flash_ms <= 125
+  claim @timing.least_flash_ms >= 75
+  claim @delay.ms - 25 <= @timing.gap_ms <= @delay.ms + 25
+
+pub type Fault = flash_too_long(ms: Int) | flash_too_short | arrow_mistimed | looked_away
+pub type Verdict = clean(Glimpse) | spoiled(Fault)
+
+pub fn judge(sign: Sign, delay: Delay, timing: Timing) -> Verdict {
+  spec is_on_time = timing.least_flash_ms >= 75
+    and timing.most_flash_ms <= 125
+    and delay.ms - 25 <= timing.gap_ms <= delay.ms + 25
+  claim (result is :clean(_)) == is_on_time
+  claim if result is :clean(seen) {
+    seen.sign == sign and seen.delay == delay and seen.timing == timing
+  }
+
+  if timing.most_flash_ms > flash_ms + tolerance_ms {
+    return :spoiled(:flash_too_long(timing.most_flash_ms))
+  }
+
+  if timing.least_flash_ms < flash_ms - tolerance_ms { return :spoiled(:flash_too_short) }
+  if (timing.gap_ms - delay.ms).abs() > tolerance_ms { return :spoiled(:arrow_mistimed) }
+  :clean(Glimpse { sign, delay, timing })
+}

@@ -1,7 +1,9 @@
 // Short ways to write the values that tests need.
 import ./letters { Letter, spell }
+import ./run { Question, Trial }
 import ./scoring { Answer }
-import ./sign { Sign, sign_of }
+import ./sign { Row, Sign, sign_of }
+import ./timing { Delay, Glimpse, Timing, judge }
 
 pub fn plain_sign() -> Sign { sign_of(spell("BCDF GHJK LMNP")) }
 
@@ -10,4 +12,15 @@ pub fn answer(text: Str) -> Answer {
   var typed = Answer {}
   for column in 0..text.size { typed.slots[column] = Letter.read(text[column..column + 1]) }
   typed
+}
+
+// A showing of the plain sign on a screen that keeps perfect time.
+pub fn glimpse(delay: Delay) -> Glimpse {
+  timing = Timing { least_flash_ms: 100, most_flash_ms: 100, gap_ms: delay.ms }
+  :clean(seen) = judge(plain_sign(), delay, timing) else panic("the timing is exact")
+  seen
+}
+
+pub fn trial(delay: Delay, row: Row, typed: Str) -> Trial {
+  Trial { question: Question { glimpse: glimpse(delay), row }, answer: answer(typed) }
 }

@@ -1,0 +1,113 @@
+// A run of trials, in which each delay tests every row equally often.
+//
+// There's no list of trials to come. What's left is worked out from what's been asked, so a showing
+// that's left out uses nothing up, and a row needn't be chosen until its arrow is due.
+import random { Rng }
+import ./scoring { Answer, score }
+import ./sign { Row }
+import ./timing { Delay, Glimpse }
+
+// A round tests each of the three rows once at each of the four delays.
+pub const round_size = 12
+pub const max_rounds = 20
+pub type Rounds = Int where 1 <= it <= max_rounds
+
+// A question is a glimpse whose arrow has been shown.
+pub data Question { glimpse: Glimpse, row: Row }
+pub data Trial { question: Question, answer: Answer }
+
+pub fn Question.is_for(self, delay: Delay, row: Row) -> Bool {
+  @glimpse.delay == delay and @row == row
+}
+
+pub fn Trial.points(self) -> Int { score(@question.glimpse.sign, @question.row, @answer) }
+
+pub type Run {
+  pub readonly rounds: Rounds,
+  pub readonly trials: List<Trial> = [],
+
+  // An arrow that's been shown has to be answered, even after a reload.
+  pub readonly waiting: Question? = none,
+  pub readonly left_out: Size = 0,
+}
+  claim every delay: Delay {
+    every row: Row { times_asked(@trials, @waiting, delay, row) <= @rounds }
+  }
+
+pub fn Run.new(rounds: Rounds) -> Run { Run { rounds } }
+
+fn times_asked(trials: [Trial], waiting: Question?, delay: Delay, row: Row) -> Int {
+  answered = trials.count(trial => trial.question.is_for(delay, row))
+  if waiting is some(question) and question.is_for(delay, row) { answered + 1 } else { answered }
+}
+
+// How many more times this delay has to test this row.
+pub fn Run.owed(self, delay: Delay, row: Row) -> Int {
+  @rounds - times_asked(@trials, @waiting, delay, row)
+}
+
+pub fn Run.length(self) -> Int { @rounds * round_size }
+
+pub fn Run.is_complete(self) -> Bool {
+  claim result == every delay: Delay {
+    every row: Row {
+      @trials.count(trial => trial.question.glimpse.delay == delay and trial.question.row == row)
+        == @rounds
+    }
+  }
+
+  @waiting is none and Delay.all.all(delay => Row.all.all(row => @owed(delay, row) == 0))
+}
+
+// Picking a delay and then a row, each by how many trials it's owed, is the same as drawing a card
+// from one shuffled deck of all the trials that are left.
+pub fn Run.pick_delay(self, edit rng: Rng) -> Delay? {
+  rng.choice(Delay.all.flat_map(delay => List.filled(@rows_owed(delay).size, delay)))
+}
+
+// This is given the delay and nothing else, so the row can't depend on the letters.
+pub fn Run.pick_row(self, delay: Delay, edit rng: Rng) -> Row? { rng.choice(@rows_owed(delay)) }
+
+fn Run.rows_owed(self, delay: Delay) -> List<Row> {
+  Row.all.flat_map(row => List.filled(@owed(delay, row), row))
+}
+
+// Returns false if the run has no room for the question, as when another tab got there first.
+pub fn Run.ask(edit self, question: Question) -> Bool {
+  claim result == (old @waiting is none and old @owed(question.glimpse.delay, question.row) > 0)
+  claim if result { identical(self, Run { ..old self, waiting: question }) }
+  claim if not result { identical(self, old self) }
+
+  if @waiting is not none or @owed(question.glimpse.delay, question.row) == 0 { return false }
+  @waiting = question
+  true
+}
+
+// Does nothing unless this is the question that's waiting, so none is answered twice.
+pub fn Run.record(edit self, trial: Trial) {
+  claim if old @waiting == trial.question {
+    @trials == old @trials + [trial] and @waiting is none and @rounds == old @rounds
+  } else {
+    identical(self, old self)
+  }
+
+  if @waiting != trial.question { return }
+  @trials.push(trial)
+  @waiting = none
+}
+
+// Counts a showing that went wrong. Its trial is still owed, which is how it gets replaced.
+pub fn Run.leave_out(edit self) {
+  claim @trials == old @trials and @waiting == old @waiting and @rounds == old @rounds
+
+  @left_out += 1
+}
+
+pub fn Run.can_extend(self) -> Bool { @is_complete() and @rounds < max_rounds }
+
+// Adds a round to a finished run, and keeps its trials.
+pub fn Run.extend(edit self) {
+  claim @trials == old @trials
+
+  if @can_extend() { @rounds += 1 }
+}

@@ -1,0 +1,61 @@
+import ./examples { trial }
+
+// Plays one trial as the page does, and returns its delay and its row.
+fn play(edit run: Run, edit rng: Rng) -> (Delay, Row) {
+  delay = run.pick_delay(edit rng) else panic("no delay is owed")
+  row = run.pick_row(delay, edit rng) else panic("no row is owed")
+  played = trial(delay, row, "")
+  expect run.ask(played.question)
+  run.record(played)
+  (delay, row)
+}
+
+test "a run ends after just its length, however many showings are left out" (seed: u32) {
+  rounds = each(1, 2, 4)
+  var run = Run(rounds), rng = random.new(seed)
+  for _ in 0..rounds * 12 {
+    expect not run.is_complete()
+    if rng.chance(0.3) { run.leave_out() }
+    _ = play(edit run, edit rng)
+  }
+
+  expect run.is_complete() and run.length() == run.trials.size
+  expect run.pick_delay(edit rng) is none
+}
+
+test "at every point in a run, each delay is as likely to bring one row as another" {
+  var tally = Map<(Int, Delay, Row), Int>(), rng = random.new(1)
+  for _ in 0..2400 {
+    var run = Run(1)
+    for position in 0..12 {
+      (delay, row) = play(edit run, edit rng)
+      tally.get_or_insert((position, delay, row), 0) += 1
+    }
+  }
+
+  // Each count should be near 200, with a standard deviation of 14.
+  expect tally.size == 144
+  expect tally.all((_, count) => 145 <= count <= 255)
+}
+
+test "a row that's had its turn at a delay isn't asked again, and no answer counts twice" {
+  var run = Run(1)
+  first = trial(:short, :top, "BCDF")
+  expect run.ask(first.question)
+  expect not run.ask(trial(:long, :top, "").question)
+  run.record(first)
+  run.record(first)
+  expect run.trials == [first]
+  expect not run.ask(first.question)
+}
+
+test "only a finished run can be extended, and it then needs a whole round more" {
+  var run = Run(1), rng = random.new(7)
+  run.extend()
+  expect run.length() == 12
+  for _ in 0..12 { _ = play(edit run, edit rng) }
+  run.extend()
+  expect run.length() == 24 and not run.is_complete()
+  for _ in 0..12 { _ = play(edit run, edit rng) }
+  expect run.is_complete()
+}

@@ -11,4 +11,7 @@
 /* Each dash has no length, so its round cap makes one bulb. */
 .bulbs { fill: none; stroke: #ffd98a; stroke-width: 9; stroke-linecap: round; stroke-dasharray: 0 10 }
 
-.trim.dimmed { opacity: 0.22 }
+.cross { stroke: #e9e4ff; stroke-width: 3; stroke-linecap: round }
+
+.trim { transition: opacity 300ms }
+.trim.dimmed { opacity: 0.14 }

@@ -68,3 +68,8 @@ pub view Socket(row: Row, column: Column, children: view()) {
 pub view LitLetter(letter: Letter, gas: Gas = :ice) {
   <g class="letter" data-letter={letter.name}><Neon path={outline(letter.tubes)} gas={gas}/></g>
 }
+
+// This is where the eyes should rest.
+pub view Cross() {
+  <path class="cross" d="M{middle_x - 8} {middle_y}h16M{middle_x} {middle_y - 8}v16"/>
+}

@@ -7,6 +7,8 @@
   background: linear-gradient(#07061a 10%, #171040 55%, #47195c 82%, #b2425f 97%);
 }
 
+.scenery.dimmed { opacity: 0.22 }
+
 svg { position: absolute; width: 100% }
 .stars { top: 0; height: 9rem; fill: #e9e4ff; mask-image: linear-gradient(#000a, transparent) }
 .land { bottom: 0; height: max(150px, 16.25vw) }

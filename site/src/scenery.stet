@@ -18,8 +18,8 @@ fn scatter_stars() -> List<Star> {
   scattered
 }
 
-pub view Scenery() {
-  <div class="scenery" aria-hidden="true">
+pub view Scenery(is_dimmed: Bool) {
+  <div class="scenery" class.dimmed={is_dimmed} aria-hidden="true">
     <svg class="stars" viewBox="0 0 {width} {height}" preserveAspectRatio="xMidYMin slice">
       for i, star in stars key i { <circle cx={star.x} cy={star.y} r={star.radius}/> }
     </svg>

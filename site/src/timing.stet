@@ -44,8 +44,8 @@ pub fn measure(frames: Frames) -> Timing {
 }
 
 // Whether this frame is nearer to the target than the next one would be.
-pub fn is_due(elapsed: Int, target: Int, frame_length: Int) -> Bool {
-  2 * elapsed + frame_length >= 2 * target
+pub fn is_due(now: Int, target: Int, frame_length: Int) -> Bool {
+  2 * now + frame_length >= 2 * target
 }
 
 // Returns the median, which one slow frame doesn't move.

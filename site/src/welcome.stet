@@ -1,6 +1,7 @@
 // The first screen, which says what's about to happen.
 import ./letters { spell }
 import ./motel_sign { Arrow, LitLetter, MotelSign, Socket }
+import ./session
 import ./sign { Row, column_count, place_of, sign_of }
 
 const invitation = sign_of(spell("READ THIS FAST"))
@@ -18,6 +19,7 @@ pub view Welcome() {
         <li><strong>"An arrow picks a row,"</strong> " but only once the sign is dark."</li>
         <li><strong>"Type that row"</strong> " from what lingers."</li>
       </ol>
+      <div class="row"><button class="primary" on.click={session.start(2)}>"Check in"</button></div>
     </section>
     <div class="roadside"><Invitation/></div>
   </main>

@@ -1,0 +1,67 @@
+// A player for page tests, who knows only what the page shows.
+import test_tabs { BrowserTab, becomes_true, css, open_tab, wait }
+import ./sign { Row }
+
+// The letters that flashed, in reading order, and the row that the arrow then pointed to.
+pub data Sighting { letters: Text, row: Row, flash_ms: Int, delay_ms: Int }
+
+pub fn Sighting.asked(self) -> Text { @letters[Int(@row) * 4..Int(@row) * 4 + 4] }
+
+// Opens the page and starts a run. At 20 frames a second, every time is a whole number of frames.
+pub fn check_in() -> BrowserTab {
+  tab = open_tab("/")
+  tab.set_frame_rate(20)
+  tab.click("Check in")
+  tab
+}
+
+pub fn is_lit(tab: BrowserTab) -> Bool { tab.count(css(".flash")) == 1 }
+pub fn has_arrow(tab: BrowserTab) -> Bool { tab.count(css(".arrow")) == 1 }
+
+// Returns the letters in the first few sockets of a group.
+pub fn letters_in(tab: BrowserTab, group: Str, count: Int) -> Text {
+  var letters = ""
+  for socket in 1..=count {
+    letter = css("{group} > g:nth-of-type({socket}) .letter")
+    letters.add(
+      if tab.count(letter) == 0 { "-" } else { tab.attribute(letter, "data-letter") else "?" }
+    )
+  }
+
+  letters.upper_ascii()
+}
+
+// Returns how many milliseconds pass before the condition holds, to the nearest frame.
+fn time_until(condition: fn() -> Bool) -> Int {
+  var ms = 0
+  while not condition() {
+    expect ms < 3000
+    wait(50ms)
+    ms += 50
+  }
+
+  ms
+}
+
+// Asks for the next sign, and watches until its arrow shows.
+pub fn watch(tab: BrowserTab) -> Sighting {
+  tab.press("enter")
+  _ = time_until(() => is_lit(tab))
+  letters = letters_in(tab, ".flash", 12)
+  flash_ms = time_until(() => not is_lit(tab))
+  delay_ms = time_until(() => has_arrow(tab))
+  row = Row.from_name(tab.attribute(css(".arrow"), "data-row") else "") else panic("no such row")
+  Sighting { letters, row, flash_ms, delay_ms }
+}
+
+// Types a row, in which a dash is a gap.
+pub fn type_row(tab: BrowserTab, row: Str) {
+  for key in row.lower_ascii().chars {
+    tab.press(if key == '-' { "space" } else { "{key}" })
+  }
+}
+
+pub fn give(tab: BrowserTab, row: Str) {
+  type_row(tab, row)
+  tab.press("enter")
+}

@@ -1,0 +1,149 @@
+// What the player is in the middle of, and everything that moves it on.
+import random { Rng }
+import ./draft { Draft, Key }
+import ./run { Question, Rounds, Run, Trial }
+import ./scoring { Answer }
+import ./sign { Row, Sign, deal }
+import ./timing { Delay, Fault, Frames, flash_ms, is_due, judge, measure, usual_length }
+
+// How long the player has to settle their eyes on the cross.
+const settling_ms = 900
+
+pub type Screen = welcome | stage | results
+
+// No phase before `asking` has a row in it, so there's nothing for a view to give away.
+pub type Phase =
+  | ready
+  | settling
+  | lit(Sign)
+  | dark
+  | asking(Sign, Row)
+  | marked(Sign, Row, Answer)
+  | spoiled(Fault)
+
+pub var screen = Screen.welcome
+pub var phase = Phase.ready
+pub var draft = Draft {}
+pub var run = Run(1)
+
+// A screen that spoils several showings in a row needs some advice.
+pub var spoiled_in_a_row = 0
+
+pub live is_watching = @phase is :settling | :lit(_) | :dark
+
+fn fresh_rng() -> Rng { random.new(Random.bytes(8).load_le64(0)) }
+
+pub fn start(rounds: Rounds) {
+  @run = Run(rounds)
+  resume()
+}
+
+// Goes to wherever the run has got to.
+pub fn resume() {
+  show_sign.stop()
+  @screen = if @run.is_complete() { :results } else { :stage }
+  @phase = :ready
+  if @run.waiting is some(question) { ask(question.glimpse.sign, question.row) }
+}
+
+pub fn leave() {
+  show_sign.stop()
+  @phase = :ready
+  @screen = :welcome
+}
+
+// Moves on from a phase that's waiting for the player to be ready.
+pub fn carry_on() {
+  if @phase is not (:ready | :marked(_, _, _) | :spoiled(_)) { return }
+  if @run.is_complete() { resume() } else { show_sign() }
+}
+
+action show_sign() {
+  skip if running
+
+  var rng = fresh_rng()
+  sign = deal(edit rng)
+  delay = @run.pick_delay(edit rng) else return
+  frames = await flash(sign, flash_ms, delay)
+  match judge(sign, delay, measure(frames)) {
+    :clean(glimpse) => {
+      row = @run.pick_row(delay, edit rng) else return
+      if @run.ask(Question { glimpse, row }) { ask(sign, row) }
+    }
+    :spoiled(fault) => spoil(fault)
+  }
+}
+
+// Lights the sign, puts it out, and returns in the frame that the arrow belongs in.
+fn flash(sign: Sign, length_ms: Int, delay: Delay) -> Frames {
+  @phase = :settling
+  frame_length = await settle()
+
+  lit = await next_frame_ms()
+  @phase = :lit(sign)
+  after_lit = await next_frame_ms()
+  dark = await frame_nearest(lit + length_ms, after_lit, frame_length)
+
+  @phase = :dark
+  after_dark = await next_frame_ms()
+  arrow = await frame_nearest(dark + delay.ms, after_dark, frame_length)
+  Frames { usual_length: frame_length, lit, after_lit, dark, after_dark, arrow }
+}
+
+// Waits while the player settles, and meanwhile finds out how long this screen's frames are.
+fn settle() -> Int {
+  began = await next_frame_ms()
+  var last = began, lengths = List<Int>()
+  while last - began < settling_ms {
+    now = await next_frame_ms()
+    lengths.push(now - last)
+    last = now
+  }
+
+  usual_length(lengths)
+}
+
+fn frame_nearest(target: Int, current: Int, frame_length: Int) -> Int {
+  var now = current
+  while not is_due(now, target, frame_length) { now = await next_frame_ms() }
+  now
+}
+
+fn next_frame_ms() -> Int {
+  time = await Window.next_frame()
+  time.round().to_int() else panic("a frame's time is a finite number")
+}
+
+fn ask(sign: Sign, row: Row) {
+  @phase = :asking(sign, row)
+  @draft = Draft {}
+  @spoiled_in_a_row = 0
+}
+
+fn spoil(fault: Fault) {
+  @run.leave_out()
+  @phase = :spoiled(fault)
+  if fault != :looked_away { @spoiled_in_a_row += 1 }
+}
+
+// A hidden tab gets no frames, and would otherwise flash its sign the moment that it came back.
+task notice_looking_away {
+  loop {
+    await Window.wait_for(["visibilitychange"])
+    if @is_watching {
+      show_sign.stop()
+      spoil(:looked_away)
+    }
+  }
+}
+
+pub fn press(key: Key) {
+  if @phase is :asking(_, _) { @draft.press(key) }
+}
+
+pub fn submit() {
+  :asking(sign, row) = @phase else return
+  answer = @draft.answer
+  if @run.waiting is some(question) { @run.record(Trial { question, answer }) }
+  @phase = :marked(sign, row, answer)
+}

@@ -1,0 +1,50 @@
+/* The rows never change size, so the sign stays put from one phase to the next. */
+.stage {
+  display: grid;
+  grid-template: 3.25rem minmax(0, 36rem) 14.5rem / minmax(0, 1fr);
+  height: 100dvh;
+  min-height: 30rem;
+  padding: 0 1rem;
+  outline: none;
+}
+
+header { display: grid; grid-template-columns: 1fr auto 1fr; gap: 1rem; align-items: center; color: var(--soft) }
+header button { justify-self: start; color: inherit; white-space: nowrap }
+.count { text-align: end; font-size: 0.875rem; white-space: nowrap }
+
+.lamps { display: grid; grid-template-columns: repeat(24, auto); gap: 4px }
+.lamps i { width: 7px; height: 7px; border-radius: 50%; background: var(--line) }
+.lamps .lit { background: var(--amber) }
+
+/* On a layer of its own, the flash repaints nothing but the sign. */
+.sign { will-change: transform }
+
+.panel { display: grid; gap: 0.7rem; align-content: start; justify-items: center; padding-top: 1rem; text-align: center }
+.message { display: grid; gap: 0.4rem; justify-items: center }
+.message h2 { font-size: 1.3rem }
+.message p, .keys { color: var(--soft) }
+.message .advice { color: var(--amber) }
+.panel > button { min-width: 11rem }
+
+.marks { display: flex; gap: 0.5rem; margin: 0; padding: 0; list-style: none }
+.marks li { display: grid; width: 4.8rem; margin: 0; padding: 0.25rem 0; border: 1px solid; border-radius: 10px; background: var(--panel) }
+.marks b { font-size: 1.4rem; line-height: 1.2 }
+.marks small { color: inherit; font-size: 0.75rem }
+.mark-right { color: var(--green) }
+.mark-misplaced { color: var(--amber) }
+.mark-wrong { color: var(--red) }
+.mark-blank { color: #958dba }
+
+/* For the first moment, the arrow is the only thing that changes. */
+.late { animation: arrive 400ms 700ms backwards }
+
+@keyframes arrive { from { opacity: 0 } }
+
+@media (hover: none) {
+  .keys { display: none }
+}
+
+@media (max-width: 560px) {
+  .lamps { grid-template-columns: repeat(12, auto); gap: 3px }
+  .lamps i { width: 5px; height: 5px }
+}

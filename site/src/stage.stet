@@ -1,0 +1,126 @@
+// The screen on which trials are played.
+import ./board { Board }
+import ./draft { Key }
+import ./scoring { Answer, Mark, mark, score }
+import ./session
+import ./sign { Row, Sign, column_count }
+import ./timing { Fault, flash_ms }
+
+pub view Stage() {
+  <main class="stage" id="stage" tabindex="-1" autofocus on.keydown={hear_key(event)}>
+    <Progress/>
+    <div class="sign"><Board/></div>
+    <div class="panel">
+      <div class="message" role="status"><Message/></div>
+      <Controls/>
+    </div>
+  </main>
+}
+
+fn hear_key(event: KeyEvent) {
+  if event.ctrl or event.meta or event.alt { return }
+
+  // A button that has the focus keeps the keys that press it.
+  is_press = event.key is "Enter" | " "
+  if is_press and not event.target_is_self { return }
+  if not is_press and Key.read(event.key) is none { return }
+  event.prevent_default()
+  if event.repeat { return }
+
+  if session.phase is not :asking(_, _) {
+    if is_press { session.carry_on() }
+  } else if Key.read(event.key) is some(key) {
+    session.press(key)
+  } else if not session.draft.is_untouched() {
+    // An Enter that was meant for the sign before mustn't throw this one away.
+    session.submit()
+  }
+}
+
+// This shows how far along the run is, but no tally of rows or delays that could be counted down.
+view Progress() {
+  done = session.run.trials.size
+  length = session.run.length()
+
+  <header>
+    <button class="ghost small" on.click={session.leave()}>"Take a break"</button>
+    <div class="lamps" aria-hidden="true">
+      for lamp in 0..length { <i class.lit={lamp < done}></i> }
+    </div>
+    <p class="count">"{done} of {length} read"</p>
+  </header>
+}
+
+view Message() {
+  match session.phase {
+    :ready => {
+      <h2>"Rest your eyes on the cross"</h2>
+      <p>"Take in the whole sign at once. Any row could be the one."</p>
+    }
+    :settling | :lit(_) | :dark => {}
+    :asking(_, row) => <p class="late">"Type the {row.name} row. Guesses are welcome."</p>
+    :marked(sign, row, answer) => <Marks sign={sign} row={row} answer={answer}/>
+    :spoiled(fault) => <Apology fault={fault}/>
+  }
+}
+
+table mark_words(mark: Mark) -> Str {
+  :right     => "right"
+  :misplaced => "wrong spot"
+  :wrong     => "wrong"
+  :blank     => "blank"
+}
+
+view Marks(sign: Sign, row: Row, answer: Answer) {
+  <h2>"{score(sign, row, answer)} of {column_count} in place"</h2>
+  <ol class="marks" aria-label="What you typed">
+    for column in 0..column_count {
+      given = mark(sign, row, answer, column)
+      <li class="mark-{given.name}">
+        <b>{answer.slots[column]?.capital() else "–"}</b>
+        " "
+        <small>{mark_words(given)}</small>
+      </li>
+    }
+  </ol>
+}
+
+fn explain(fault: Fault) -> Text {
+  match fault {
+    :flash_too_long(ms) => "The flash ran to {ms} ms on your screen, and should last {flash_ms}."
+    :flash_too_short => "Your screen was slow to light the sign."
+    :arrow_mistimed => "Your screen couldn't show the arrow on time."
+    :looked_away => "The page went out of sight."
+  }
+}
+
+view Apology(fault: Fault) {
+  <h2>"That one doesn't count"</h2>
+  <p>"{explain(fault)} A fresh sign will take its place."</p>
+  if session.spoiled_in_a_row >= 3 {
+    <p class="advice">
+      "This keeps happening. Try closing other tabs, or turning off battery saver."
+    </p>
+  }
+}
+
+view Controls() {
+  match session.phase {
+    :ready => <CarryOn label="Light the sign"/>
+    :settling | :lit(_) | :dark => {}
+    :asking(_, _) => {
+      <button class="primary late" on.click={session.submit()}>
+        if session.draft.is_untouched() { "I saw nothing" } else { "Check" }
+      </button>
+    }
+    :marked(_, _, _) => {
+      <CarryOn label={if session.run.is_complete() { "See your results" } else { "Next sign" }}/>
+    }
+    :spoiled(_) => <CarryOn label="Light a fresh sign"/>
+  }
+}
+
+view CarryOn(label: Str) {
+  <button class="primary" on.click={session.carry_on()}>{label}</button>
+  <small class="keys">"or press " <kbd>"Enter"</kbd></small>
+}

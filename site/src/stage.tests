@@ -1,0 +1,109 @@
+import test_tabs { becomes_true, css, wait }
+import ./player { check_in, give, has_arrow, is_lit, letters_in, type_row, watch }
+
+with test_tabs
+
+test "a run flashes for 100 ms, and points to every row twice at every delay" {
+  tab = check_in()
+  var tally = Map<(Int, Row), Int>()
+  for done in 0..24 {
+    expect tab.is_visible("{done} of 24 read")
+    seen = watch(tab)
+    expect seen.flash_ms == 100
+    tally.get_or_insert((seen.delay_ms, seen.row), 0) += 1
+    give(tab, seen.asked())
+    expect tab.is_visible("4 of 4 in place")
+  }
+
+  for ms in [50, 200, 500, 1000] {
+    for row in Row.all { expect tally.get((ms, row)) == 2 }
+  }
+
+  expect tab.is_visible("See your results")
+}
+
+test "a letter scores only in its own position" {
+  tab = check_in()
+  seen = watch(tab)
+  row = seen.asked()
+  (first, second) = (row[0..1], row[1..2])
+  type_row(tab, "{first}-{second}A")
+  expect letters_in(tab, ".typed", 4) == "{first}-{second}A"
+  tab.click("Check")
+  expect tab.is_visible("1 of 4 in place")
+  expect tab.texts(css(".marks li"))
+    == ["{first} right", "– blank", "{second} wrong spot", "A wrong"]
+  expect letters_in(tab, ".revealed.asked", 4) == row
+  expect tab.count(css(".revealed .gas-green")) == 1
+}
+
+test "a flash that runs long gets no arrow, and is replaced" {
+  tab = check_in()
+  tab.press("enter")
+  expect becomes_true(2s, () => is_lit(tab))
+  tab.set_frame_rate(5)
+  always(() => not has_arrow(tab), () => wait(3s))
+  expect tab.is_visible("That one doesn't count")
+  expect tab.has_text(css(".message"), "The flash ran to")
+  expect tab.is_visible("0 of 24 read")
+
+  tab.set_frame_rate(20)
+  give(tab, watch(tab).asked())
+  expect tab.is_visible("1 of 24 read")
+}
+
+test "a screen that's too slow gets advice at the third try" {
+  tab = check_in()
+  tab.set_frame_rate(5)
+  for tries in 1..=3 {
+    tab.press("enter")
+    wait(4s)
+    expect tab.is_visible(css(".advice")) == (tries == 3)
+  }
+}
+
+test "common screens all keep good enough time" {
+  tab = check_in()
+  tab.set_frame_rate(each(30, 50, 60, 75, 144))
+  for _ in 0..4 {
+    tab.press("enter")
+    wait(2500ms)
+    tab.click("I saw nothing")
+  }
+
+  expect tab.is_visible("4 of 24 read")
+}
+
+test "a sign is replaced if the tab is hidden before its arrow" {
+  tab = check_in()
+  tab.press("enter")
+  wait(300ms)
+  tab.hide()
+  wait(5s)
+  tab.show()
+  always(() => not is_lit(tab), () => wait(3s))
+  expect tab.has_text(css(".message"), "The page went out of sight.")
+}
+
+test "keys that come early or twice neither answer nor skip a sign" {
+  tab = check_in()
+  tab.press("enter")
+  give(tab, "B-")
+  wait(3s)
+  tab.press("enter")
+  expect letters_in(tab, ".typed", 4) == "----"
+
+  type_row(tab, "A")
+  tab.key_down("enter")
+  tab.key_repeat("enter")
+  tab.key_up("enter")
+  expect tab.is_visible("0 of 4 in place") and tab.is_visible("1 of 24 read")
+}
+
+test "the keys still work after a button is clicked" {
+  tab = check_in()
+  tab.click("Light the sign")
+  wait(3s)
+  type_row(tab, "-B")
+  expect letters_in(tab, ".typed", 4) == "-B--"
+}

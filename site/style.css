@@ -1,6 +1,6 @@
 @import "stet/look";
 
-@palette { color: #ff4fa3 }
+@palette { color: #ff4fa3; gray: cool }
 
 /* It's always night here, whatever the device prefers. */
 :root {
@@ -23,3 +23,6 @@
 html, body { background: var(--night) }
 
 .night { position: relative; isolation: isolate; min-height: 100dvh; background: none }
+
+button:not(.primary, .danger, .ghost, .plain, .link) { background: #2a2450 }
+button:not(.primary, .danger, .ghost, .plain, .link):hover { background: #39316b }

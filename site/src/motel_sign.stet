@@ -6,7 +6,10 @@ import ./sign { Column, Row, column_count }
 const middle_x = 320
 const middle_y = 385
 const column_pitch = 100
-const row_pitch = 126
+const row_pitch = 120
+
+// Letters that are close together crowd each other out at the edge of the eye.
+const letter_scale = 0.82
 
 fn row_middle(row: Row) -> Int { middle_y + (Int(row) - 1) * row_pitch }
 
@@ -59,10 +62,12 @@ pub view Arrow(row: Row) {
 
 // Moves its children to the box of one letter on the board.
 pub view Socket(row: Row, column: Column, children: view()) {
-  x = middle_x + (2 * column - column_count + 1) * column_pitch / 2 - letter_width / 2
-  y = row_middle(row) - letter_height / 2
+  x = middle_x + (2 * column - column_count + 1) * column_pitch / 2
+  corner = "{-letter_width / 2} {-letter_height / 2}"
 
-  <g transform="translate({x} {y})">children()</g>
+  <g transform="translate({x} {row_middle(row)}) scale({letter_scale}) translate({corner})">
+    children()
+  </g>
 }
 
 pub view LitLetter(letter: Letter, gas: Gas = :ice) {

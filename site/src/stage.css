@@ -45,6 +45,14 @@ header button { justify-self: start; color: inherit; white-space: nowrap }
 }
 
 @media (max-width: 560px) {
+  .stage { grid-template-rows: 3.25rem minmax(0, min(36rem, 98vw)) 16.5rem; padding: 0 0.6rem }
   .lamps { grid-template-columns: repeat(12, auto); gap: 3px }
   .lamps i { width: 5px; height: 5px }
+}
+
+/* A phone on its side has the sign and the keypad next to each other. */
+@media (max-height: 480px) and (min-width: 561px) {
+  .stage { grid-template: 2.5rem minmax(0, 1fr) / 2fr 3fr; column-gap: 1rem; min-height: 0; padding-bottom: 0.5rem }
+  header { grid-column: span 2 }
+  .panel { align-content: center; padding-top: 0 }
 }

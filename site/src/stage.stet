@@ -1,6 +1,7 @@
 // The screen on which trials are played.
 import ./board { Board }
 import ./draft { Key }
+import ./keypad { Keypad }
 import ./scoring { Answer, Mark, mark, score }
 import ./session
 import ./sign { Row, Sign, column_count }
@@ -108,11 +109,7 @@ view Controls() {
   match session.phase {
     :ready => <CarryOn label="Light the sign"/>
     :settling | :lit(_) | :dark => {}
-    :asking(_, _) => {
-      <button class="primary late" on.click={session.submit()}>
-        if session.draft.is_untouched() { "I saw nothing" } else { "Check" }
-      </button>
-    }
+    :asking(_, _) => <Keypad/>
     :marked(_, _, _) => {
       <CarryOn label={if session.run.is_complete() { "See your results" } else { "Next sign" }}/>
     }

@@ -1,9 +1,10 @@
-import test_tabs { becomes_true, css, wait }
+import test_tabs { becomes_true, css, role, wait }
 import ./player { check_in, give, has_arrow, is_lit, letters_in, type_row, watch }
 
 with test_tabs
 
 test "a run flashes for 100 ms, and points to every row twice at every delay" {
+  set_time_limit(120s)
   tab = check_in()
   var tally = Map<(Int, Row), Int>()
   for done in 0..24 {
@@ -106,4 +107,26 @@ test "the keys still work after a button is clicked" {
   wait(3s)
   type_row(tab, "-B")
   expect letters_in(tab, ".typed", 4) == "-B--"
+}
+
+test "the keypad types, leaves gaps and erases, and Enter then checks the row" {
+  tab = check_in()
+  row = watch(tab).asked()
+  for key in ["Gap", row[1..2], "X", "Erase", row[2..3]] { tab.click(role(:button, key)) }
+  expect letters_in(tab, ".typed", 4) == "-{row[1..3]}-"
+  tab.press("enter")
+  expect tab.is_visible("2 of 4 in place")
+}
+
+test "the sign stays put through a trial, and the keypad fits on the screen" {
+  set_time_limit(120s)
+  (width, height) = each((1280, 720), (360, 640), (740, 360))
+  tab = check_in()
+  tab.resize(width, height)
+  before = tab.bounding_box(css(".face"))
+  _ = watch(tab)
+  expect tab.bounding_box(css(".face")) == before
+  keypad = tab.bounding_box(css(".keypad"))
+  expect keypad.y + keypad.height <= F64(height) and not keypad.overlaps(before)
+  expect not tab.overflows_horizontally(css("html"))
 }

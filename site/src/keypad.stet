@@ -1,0 +1,30 @@
+// Keys for a finger or a mouse. A phone's own keyboard would slide over the sign.
+import icons { Icon }
+import ./draft { Key }
+import ./letters { consonants, outline }
+import ./session
+
+pub view Keypad() {
+  <div class="keypad" role="group" aria-label="Keypad">
+    <div class="letters">
+      for letter in consonants {
+        <button class="plain" aria-label={letter.capital()} on.click={tap(:letter(letter))}>
+          <svg viewBox="-8 -8 76 106" aria-hidden="true"><path d={outline(letter.tubes)}/></svg>
+        </button>
+      }
+    </div>
+    <div class="actions">
+      <button on.click={tap(:gap)}>"Gap" <kbd aria-hidden="true">"Space"</kbd></button>
+      <button aria-label="Erase" on.click={tap(:erase)}><Icon name={icons.delete}/></button>
+      <button class="primary" on.click={session.submit()}>
+        if session.draft.is_untouched() { "I saw nothing" } else { "Check" }
+      </button>
+    </div>
+  </div>
+}
+
+// The focus goes back to the stage, so that Enter checks the row and doesn't press this key again.
+fn tap(key: Key) {
+  session.press(key)
+  Window.focus("stage")
+}

@@ -1,3 +1,4 @@
+import widgets/dialog
 import ./scenery { Scenery }
 import ./session
 import ./stage { Stage }
@@ -11,5 +12,6 @@ view Page() {
       :stage => <Stage/>
       :results => <main class="flow"><h1>"That's every sign"</h1></main>
     }
+    <dialog.ConfirmDialog/>
   </div>
 }

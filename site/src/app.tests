@@ -1,4 +1,5 @@
-import test_tabs { css, open_tab }
+import test_tabs { becomes_true, css, open_tab, wait }
+import ./player { check_in, give, has_arrow, is_lit, watch }
 
 with test_tabs
 
@@ -6,4 +7,76 @@ test "the first screen says what the page is" {
   tab = open_tab("/")
   expect tab.texts(css("h1")) == ["Before the Neon Fades"]
   expect tab.count(css(".motel-sign .letter")) == 12
+}
+
+test "the length of the stay sets the number of signs" {
+  (stay, signs) = each(("Pit stop", 12), ("One night", 24), ("Long weekend", 48))
+  tab = open_tab("/")
+  tab.click(stay)
+  tab.click("Check in")
+  expect tab.is_visible("0 of {signs} read")
+}
+
+test "a run outlasts a break and a reload" {
+  tab = check_in()
+  give(tab, watch(tab).asked())
+  tab.click("Take a break")
+  tab.reload()
+  expect tab.is_visible("Welcome back. You've read 1 of 24 signs.")
+  tab.click("Carry on")
+  expect tab.is_visible("1 of 24 read")
+}
+
+test "a reload can't dodge an arrow that's been shown" {
+  tab = check_in()
+  seen = watch(tab)
+  tab.reload()
+  tab.click("Carry on")
+  expect not is_lit(tab)
+  expect tab.attribute(css(".arrow"), "data-row") == seen.row.name
+  give(tab, seen.asked())
+  expect tab.is_visible("4 of 4 in place") and tab.is_visible("1 of 24 read")
+}
+
+test "starting over asks first" {
+  tab = check_in()
+  give(tab, watch(tab).asked())
+  tab.click("Take a break")
+  tab.click("Start over")
+  tab.press("escape")
+  expect tab.is_visible("Carry on")
+  tab.click("Start over")
+  tab.click("Forget them")
+  expect tab.is_visible("Check in")
+}
+
+test "two tabs that flash at once get one arrow, and it's answered once" {
+  first = check_in()
+  give(first, watch(first).asked())
+  second = open_tab("/")
+  second.click("Carry on")
+  first.press("enter")
+  second.press("enter")
+  wait(4s)
+  expect first.attribute(css(".arrow"), "data-row") == second.attribute(css(".arrow"), "data-row")
+  give(second, "B")
+  expect becomes_true(1s, () => not has_arrow(first))
+  expect first.is_visible("2 of 24 read") and second.is_visible("2 of 24 read")
+}
+
+test "a run goes on when nothing can be saved" {
+  tab = check_in()
+  tab.set_storage_full(true)
+  for _ in 0..2 { give(tab, watch(tab).asked()) }
+  expect tab.is_visible("2 of 24 read")
+}
+
+test "a saved run that breaks the rules isn't believed" {
+  tab = check_in()
+  give(tab, watch(tab).asked())
+  saved = tab.stored(:local, "run") else ""
+  expect saved.contains(`"most_flash_ms":100`)
+  tab.store(:local, "run", saved.replace(`"most_flash_ms":100`, `"most_flash_ms":400`))
+  tab.reload()
+  expect tab.is_visible("Check in")
 }

@@ -6,9 +6,7 @@ import ./session
 import ./sign { Row, Sign, column_count }
 
 pub view Board() {
-  live is_dimmed = session.is_watching or session.phase is :asking(_, _)
-
-  <MotelSign label="The motel sign" is_dimmed={@is_dimmed}>
+  <MotelSign label="The motel sign" is_dimmed={session.is_mid_trial}>
     match session.phase {
       :ready | :settling | :dark | :spoiled(_) => <Cross/>
       :lit(sign) => { <Cross/><Flash sign={sign}/> }

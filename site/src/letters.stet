@@ -1,5 +1,6 @@
 // The alphabet, as a sign maker would bend it. Letters are put together from a small stock of glass
 // tubes, so two letters that look alike can be compared tube by tube.
+import json { Json }
 
 // Each path is drawn in a box of this size.
 pub const letter_width = 60
@@ -62,6 +63,8 @@ pub table Letter | tubes: List<Tube> {
   y              | [:notch, :stalk]
   z              | [:top_bar, :bottom_bar, :rising]
 }
+
+pub Letter is Json
 
 // Signs use only these, because a row that spelled a word would be easier to hold on to.
 pub const consonants: List<Letter> = spell("BCDFGHJKLMNPQRSTVWXZ")

@@ -2,6 +2,7 @@
 //
 // There's no list of trials to come. What's left is worked out from what's been asked, so a showing
 // that's left out uses nothing up, and a row needn't be chosen until its arrow is due.
+import json { Json }
 import random { Rng }
 import ./scoring { Answer, score }
 import ./sign { Row }
@@ -13,8 +14,8 @@ pub const max_rounds = 20
 pub type Rounds = Int where 1 <= it <= max_rounds
 
 // A question is a glimpse whose arrow has been shown.
-pub data Question { glimpse: Glimpse, row: Row }
-pub data Trial { question: Question, answer: Answer }
+pub data Question is Json { glimpse: Glimpse, row: Row }
+pub data Trial is Json { question: Question, answer: Answer }
 
 pub fn Question.is_for(self, delay: Delay, row: Row) -> Bool {
   @glimpse.delay == delay and @row == row
@@ -30,9 +31,11 @@ pub type Run {
   pub readonly waiting: Question? = none,
   pub readonly left_out: Size = 0,
 }
-  claim every delay: Delay {
-    every row: Row { times_asked(@trials, @waiting, delay, row) <= @rounds }
+  claim every delay in Delay.all {
+    every row in Row.all { times_asked(@trials, @waiting, delay, row) <= @rounds }
   }
+
+pub Run is Json
 
 pub fn Run.new(rounds: Rounds) -> Run { Run { rounds } }
 
@@ -47,6 +50,8 @@ pub fn Run.owed(self, delay: Delay, row: Row) -> Int {
 }
 
 pub fn Run.length(self) -> Int { @rounds * round_size }
+
+pub fn Run.has_begun(self) -> Bool { not @trials.is_empty() or @waiting is not none }
 
 pub fn Run.is_complete(self) -> Bool {
   claim result == every delay: Delay {

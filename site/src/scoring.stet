@@ -1,9 +1,10 @@
 // Marks what the player typed against the row that the arrow pointed to.
+import json { Json }
 import ./letters { Letter }
 import ./sign { Column, Row, Sign, column_count }
 
 // A slot is none if the player left it blank.
-pub data Answer { slots: [Letter?; column_count] = [none; column_count] }
+pub data Answer is Json { slots: [Letter?; column_count] = [none; column_count] }
 
 // A letter is misplaced if it belongs somewhere else in the same row.
 pub type Mark = right | misplaced | wrong | blank

@@ -1,10 +1,12 @@
 // What the player is in the middle of, and everything that moves it on.
 import random { Rng }
+import storage
+import widgets/dialog
 import ./draft { Draft, Key }
 import ./run { Question, Rounds, Run, Trial }
 import ./scoring { Answer }
 import ./sign { Row, Sign, deal }
-import ./timing { Delay, Fault, Frames, flash_ms, is_due, judge, measure, usual_length }
+import ./timing { Delay, Fault, Frames, Glimpse, flash_ms, is_due, judge, measure, usual_length }
 
 // How long the player has to settle their eyes on the cross.
 const settling_ms = 900
@@ -24,18 +26,40 @@ pub type Phase =
 pub var screen = Screen.welcome
 pub var phase = Phase.ready
 pub var draft = Draft {}
-pub var run = Run(1)
 
 // A screen that spoils several showings in a row needs some advice.
 pub var spoiled_in_a_row = 0
 
+live saved = storage.slot("run", Run(1), on.outside_change: follow_other_tab())
+pub live run = @saved.value
+
 pub live is_watching = @phase is :settling | :lit(_) | :dark
+pub live is_mid_trial = @is_watching or @phase is :asking(_, _)
 
 fn fresh_rng() -> Rng { random.new(Random.bytes(8).load_le64(0)) }
 
 pub fn start(rounds: Rounds) {
-  @run = Run(rounds)
+  @saved.set(Run(rounds))
   resume()
+}
+
+pub action start_over() {
+  skip if running
+
+  detail = "This forgets the {@run.trials.size.with_noun("sign", "signs")} that you've read."
+  if await dialog.confirm(
+    "Start over?",
+    detail: detail,
+    accept: "Forget them",
+    is_destructive: true,
+  ) {
+    @saved.set(Run(1))
+    leave()
+  }
+}
+
+fn follow_other_tab() {
+  if @screen != :welcome { resume() }
 }
 
 // Goes to wherever the run has got to.
@@ -66,12 +90,17 @@ action show_sign() {
   delay = @run.pick_delay(edit rng) else return
   frames = await flash(sign, flash_ms, delay)
   match judge(sign, delay, measure(frames)) {
-    :clean(glimpse) => {
-      row = @run.pick_row(delay, edit rng) else return
-      if @run.ask(Question { glimpse, row }) { ask(sign, row) }
-    }
+    :clean(glimpse) => show_arrow(glimpse)
     :spoiled(fault) => spoil(fault)
   }
+}
+
+// The row is chosen only now, in the frame that shows it.
+fn show_arrow(glimpse: Glimpse) {
+  var rng = fresh_rng()
+  row = @run.pick_row(glimpse.delay, edit rng) else return resume()
+  question = Question { glimpse, row }
+  if @saved.change(it => it.ask(question)) { ask(glimpse.sign, row) } else { resume() }
 }
 
 // Lights the sign, puts it out, and returns in the frame that the arrow belongs in.
@@ -121,7 +150,7 @@ fn ask(sign: Sign, row: Row) {
 }
 
 fn spoil(fault: Fault) {
-  @run.leave_out()
+  @saved.change(it => it.leave_out())
   @phase = :spoiled(fault)
   if fault != :looked_away { @spoiled_in_a_row += 1 }
 }
@@ -144,6 +173,10 @@ pub fn press(key: Key) {
 pub fn submit() {
   :asking(sign, row) = @phase else return
   answer = @draft.answer
-  if @run.waiting is some(question) { @run.record(Trial { question, answer }) }
+  if @run.waiting is some(question) {
+    trial = Trial { question, answer }
+    @saved.change(it => it.record(trial))
+  }
+
   @phase = :marked(sign, row, answer)
 }

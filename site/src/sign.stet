@@ -1,4 +1,5 @@
 // A sign is three rows of four letters.
+import json { Json }
 import random { Rng }
 import ./letters { Letter, consonants }
 
@@ -6,13 +7,13 @@ pub const row_count = 3
 pub const column_count = 4
 pub const place_count = row_count * column_count
 
-pub type Row = top | middle | bottom
+pub type Row is Json = top | middle | bottom
 pub type Column = Int where 0 <= it < column_count
 
 // Places are numbered in reading order.
 pub type Place = Int where 0 <= it < place_count
 
-pub data Sign { letters: [Letter; place_count] }
+pub data Sign is Json { letters: [Letter; place_count] }
 
 pub fn place_of(row: Row, column: Column) -> Place { Int(row) * column_count + column }
 

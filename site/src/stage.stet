@@ -44,7 +44,9 @@ view Progress() {
   length = session.run.length()
 
   <header>
-    <button class="ghost small" on.click={session.leave()}>"Take a break"</button>
+    <button class="ghost small" disabled={session.is_mid_trial} on.click={session.leave()}>
+      "Take a break"
+    </button>
     <div class="lamps" aria-hidden="true">
       for lamp in 0..length { <i class.lit={lamp < done}></i> }
     </div>

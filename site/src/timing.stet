@@ -1,5 +1,6 @@
 // How long a sign should show, how long the arrow should wait, and when the screen got that wrong.
 // All times here are in milliseconds.
+import json { Json }
 import ./sign { Sign }
 
 // The flash is over before the eyes can move to one of the rows.
@@ -16,9 +17,11 @@ pub table Delay | ms: Int {
   long          | 1000
 }
 
+pub Delay is Json
+
 // A page can't see the screen, only when its frames begin. If a frame is slow, there's no telling
 // whether it was painted before or after the holdup, so a flash has a least and a most time.
-pub data Timing { least_flash_ms: Int, most_flash_ms: Int, gap_ms: Int }
+pub data Timing is Json { least_flash_ms: Int, most_flash_ms: Int, gap_ms: Int }
 
 // The times of the frames that matter in one showing.
 pub data Frames {
@@ -60,6 +63,8 @@ pub type Glimpse { pub readonly sign: Sign, pub readonly delay: Delay, pub reado
   claim @timing.most_flash_ms <= 125
   claim @timing.least_flash_ms >= 75
   claim @delay.ms - 25 <= @timing.gap_ms <= @delay.ms + 25
+
+pub Glimpse is Json
 
 pub type Fault = flash_too_long(ms: Int) | flash_too_short | arrow_mistimed | looked_away
 pub type Verdict = clean(Glimpse) | spoiled(Fault)

@@ -32,6 +32,17 @@ h1 em { color: #ffe6f3; text-shadow: 0 0 4px var(--pink), 0 0 18px var(--pink), 
   text-align: center;
 }
 
+.stays { display: grid; grid-template-columns: repeat(3, 1fr); gap: 0.5rem; max-width: 28rem; margin: 0; padding: 0; border: 0 }
+.stays label { position: relative; display: block; padding: 0.6rem 0.7rem; border: 1.5px solid var(--line); border-radius: var(--radius); background: #08061a99 }
+.stays label:has(:checked) { border-color: var(--ice); box-shadow: 0 0 14px #3fdcff55 }
+.stays label:has(:focus-visible) { outline: 2px solid var(--foreground); outline-offset: 2px }
+.stays input { position: absolute; inset: 0; width: 100%; height: 100%; margin: 0; opacity: 0; cursor: pointer }
+.stays strong, .stays small { display: block; margin: 0; white-space: nowrap }
+
+small { color: var(--soft) }
+button { height: 3rem; padding: 0 1.5rem; font-size: 1.05rem }
+button.primary { min-width: 11rem; box-shadow: 0 0 28px #ff4fa366 }
+
 .roadside { display: grid; grid-template-rows: 1fr auto 1fr; padding-top: 2rem }
 .roadside :global(.motel-sign) { grid-row: 2 }
 
@@ -56,6 +67,7 @@ h1 em { color: #ffe6f3; text-shadow: 0 0 4px var(--pink), 0 0 18px var(--pink), 
   .roadside { order: -1; display: block; width: min(62vw, 20rem); margin: 0 auto; padding-top: 1.25rem }
   .roadside::after { content: none }
   .pitch { gap: 1rem; padding-top: 1.25rem }
+  .stays label { padding: 0.5rem; font-size: 0.85rem }
   h1 { font-size: 2rem }
   .lead { font-size: 1rem }
 }

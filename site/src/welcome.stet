@@ -1,6 +1,7 @@
 // The first screen, which says what's about to happen.
 import ./letters { spell }
 import ./motel_sign { Arrow, LitLetter, MotelSign, Socket }
+import ./run { Rounds, round_size }
 import ./session
 import ./sign { Row, column_count, place_of, sign_of }
 
@@ -19,10 +20,51 @@ pub view Welcome() {
         <li><strong>"An arrow picks a row,"</strong> " but only once the sign is dark."</li>
         <li><strong>"Type that row"</strong> " from what lingers."</li>
       </ol>
-      <div class="row"><button class="primary" on.click={session.start(2)}>"Check in"</button></div>
+      if session.run.has_begun() { <ComeBack/> } else { <CheckIn/> }
+      <small>"Each sign is one bright flash. Your answers stay in this browser."</small>
     </section>
     <div class="roadside"><Invitation/></div>
   </main>
+}
+
+table Stay | label: Str     | rounds: Rounds | minutes: Int {
+  short    | "Pit stop"     | 1              | 2
+  usual    | "One night"    | 2              | 4
+  long     | "Long weekend" | 4              | 8
+}
+
+view CheckIn() {
+  var chosen = Stay.usual
+
+  <fieldset class="stays">
+    <legend class="sr-only">"Length of stay"</legend>
+    for stay in Stay.all {
+      <label>
+        <input
+          type="radio"
+          name="stay"
+          aria-label={stay.label}
+          checked={@chosen == stay}
+          on.change={@chosen = stay}
+        />
+        <strong>{stay.label}</strong>
+        <small>"{stay.rounds * round_size} signs, {stay.minutes} min"</small>
+      </label>
+    }
+  </fieldset>
+  <div class="row">
+    <button class="primary" on.click={session.start(@chosen.rounds)}>"Check in"</button>
+  </div>
+}
+
+view ComeBack() {
+  <p>"Welcome back. You've read {session.run.trials.size} of {session.run.length()} signs."</p>
+  <div class="row">
+    <button class="primary" on.click={session.resume()}>
+      if session.run.is_complete() { "See your results" } else { "Carry on" }
+    </button>
+    <button on.click={session.start_over()}>"Start over"</button>
+  </div>
 }
 
 view Invitation() {

@@ -14,6 +14,7 @@ test "the length of the stay sets the number of signs" {
   tab = open_tab("/")
   tab.click(stay)
   tab.click("Check in")
+  tab.click("Skip warm-up")
   expect tab.is_visible("0 of {signs} read")
 }
 
@@ -79,4 +80,20 @@ test "a saved run that breaks the rules isn't believed" {
   tab.store(:local, "run", saved.replace(`"most_flash_ms":100`, `"most_flash_ms":400`))
   tab.reload()
   expect tab.is_visible("Check in")
+}
+
+test "the warm-up speeds up to the real flash, and doesn't count" {
+  tab = open_tab("/")
+  tab.set_frame_rate(20)
+  tab.click("Check in")
+  for index, ms in [1000, 350, 100] {
+    expect tab.is_visible("Warm-up {index + 1} of 3")
+    seen = watch(tab)
+    expect seen.flash_ms == ms
+    give(tab, seen.asked())
+    expect tab.is_visible("4 of 4 in place")
+    tab.click("Go on")
+  }
+
+  expect tab.is_visible("0 of 24 read")
 }

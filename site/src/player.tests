@@ -7,11 +7,13 @@ pub data Sighting { letters: Text, row: Row, flash_ms: Int, delay_ms: Int }
 
 pub fn Sighting.asked(self) -> Text { @letters[Int(@row) * 4..Int(@row) * 4 + 4] }
 
-// Opens the page and starts a run. At 20 frames a second, every time is a whole number of frames.
+// Opens the page and starts a run without its warm-up. At 20 frames a second, every time is a whole
+// number of frames.
 pub fn check_in() -> BrowserTab {
   tab = open_tab("/")
   tab.set_frame_rate(20)
   tab.click("Check in")
+  tab.click("Skip warm-up")
   tab
 }
 

@@ -5,8 +5,9 @@ import widgets/dialog
 import ./draft { Draft, Key }
 import ./run { Question, Rounds, Run, Trial }
 import ./scoring { Answer }
-import ./sign { Row, Sign, deal }
+import ./sign { Row, Sign, deal, row_count }
 import ./timing { Delay, Fault, Frames, Glimpse, flash_ms, is_due, judge, measure, usual_length }
+import ./warm_up { Lesson }
 
 // How long the player has to settle their eyes on the cross.
 const settling_ms = 900
@@ -27,6 +28,9 @@ pub var screen = Screen.welcome
 pub var phase = Phase.ready
 pub var draft = Draft {}
 
+// This is none once the signs count.
+pub var lesson: Lesson? = none
+
 // A screen that spoils several showings in a row needs some advice.
 pub var spoiled_in_a_row = 0
 
@@ -41,6 +45,7 @@ fn fresh_rng() -> Rng { random.new(Random.bytes(8).load_le64(0)) }
 pub fn start(rounds: Rounds) {
   @saved.set(Run(rounds))
   resume()
+  @lesson = :slow
 }
 
 pub action start_over() {
@@ -67,6 +72,7 @@ pub fn resume() {
   show_sign.stop()
   @screen = if @run.is_complete() { :results } else { :stage }
   @phase = :ready
+  @lesson = none
   if @run.waiting is some(question) { ask(question.glimpse.sign, question.row) }
 }
 
@@ -78,8 +84,15 @@ pub fn leave() {
 
 // Moves on from a phase that's waiting for the player to be ready.
 pub fn carry_on() {
-  if @phase is not (:ready | :marked(_, _, _) | :spoiled(_)) { return }
-  if @run.is_complete() { resume() } else { show_sign() }
+  if @is_mid_trial { return }
+  if @lesson is some(lesson) and @phase is :marked(_, _, _) {
+    @lesson = lesson.next()
+    @phase = :ready
+  } else if @run.is_complete() {
+    resume()
+  } else {
+    show_sign()
+  }
 }
 
 action show_sign() {
@@ -87,6 +100,11 @@ action show_sign() {
 
   var rng = fresh_rng()
   sign = deal(edit rng)
+  if @lesson is some(lesson) {
+    _ = await flash(sign, lesson.flash_ms, :instant)
+    return ask(sign, Row.all[rng.below(row_count)])
+  }
+
   delay = @run.pick_delay(edit rng) else return
   frames = await flash(sign, flash_ms, delay)
   match judge(sign, delay, measure(frames)) {
@@ -150,7 +168,7 @@ fn ask(sign: Sign, row: Row) {
 }
 
 fn spoil(fault: Fault) {
-  @saved.change(it => it.leave_out())
+  if @lesson is none { @saved.change(it => it.leave_out()) }
   @phase = :spoiled(fault)
   if fault != :looked_away { @spoiled_in_a_row += 1 }
 }

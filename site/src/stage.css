@@ -10,7 +10,8 @@
 
 header { display: grid; grid-template-columns: 1fr auto 1fr; gap: 1rem; align-items: center; color: var(--soft) }
 header button { justify-self: start; color: inherit; white-space: nowrap }
-.count { text-align: end; font-size: 0.875rem; white-space: nowrap }
+header > :last-child { justify-self: end }
+.count { font-size: 0.875rem; white-space: nowrap }
 
 .lamps { display: grid; grid-template-columns: repeat(24, auto); gap: 4px }
 .lamps i { width: 7px; height: 7px; border-radius: 50%; background: var(--line) }
@@ -46,6 +47,7 @@ header button { justify-self: start; color: inherit; white-space: nowrap }
 
 @media (max-width: 560px) {
   .stage { grid-template-rows: 3.25rem minmax(0, min(36rem, 98vw)) 16.5rem; padding: 0 0.6rem }
+  header { gap: 0.25rem }
   .lamps { grid-template-columns: repeat(12, auto); gap: 3px }
   .lamps i { width: 5px; height: 5px }
 }

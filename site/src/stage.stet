@@ -6,6 +6,7 @@ import ./scoring { Answer, Mark, mark, score }
 import ./session
 import ./sign { Row, Sign, column_count }
 import ./timing { Fault, flash_ms }
+import ./warm_up { Lesson }
 
 pub view Stage() {
   <main class="stage" id="stage" tabindex="-1" autofocus on.keydown={hear_key(event)}>
@@ -47,10 +48,17 @@ view Progress() {
     <button class="ghost small" disabled={session.is_mid_trial} on.click={session.leave()}>
       "Take a break"
     </button>
-    <div class="lamps" aria-hidden="true">
-      for lamp in 0..length { <i class.lit={lamp < done}></i> }
-    </div>
-    <p class="count">"{done} of {length} read"</p>
+    if session.lesson is some(lesson) {
+      <p class="count">"Warm-up {Int(lesson) + 1} of {Lesson.all.size}"</p>
+      <button class="ghost small" disabled={session.is_mid_trial} on.click={session.resume()}>
+        "Skip warm-up"
+      </button>
+    } else {
+      <div class="lamps" aria-hidden="true">
+        for lamp in 0..length { <i class.lit={lamp < done}></i> }
+      </div>
+      <p class="count">"{done} of {length} read"</p>
+    }
   </header>
 }
 
@@ -58,7 +66,12 @@ view Message() {
   match session.phase {
     :ready => {
       <h2>"Rest your eyes on the cross"</h2>
-      <p>"Take in the whole sign at once. Any row could be the one."</p>
+      <p>
+        {
+          session.lesson?.tip
+            else "These signs count. The arrow may come at once, or keep you waiting."
+        }
+      </p>
     }
     :settling | :lit(_) | :dark => {}
     :asking(_, row) => <p class="late">"Type the {row.name} row. Guesses are welcome."</p>
@@ -112,11 +125,14 @@ view Controls() {
     :ready => <CarryOn label="Light the sign"/>
     :settling | :lit(_) | :dark => {}
     :asking(_, _) => <Keypad/>
-    :marked(_, _, _) => {
-      <CarryOn label={if session.run.is_complete() { "See your results" } else { "Next sign" }}/>
-    }
+    :marked(_, _, _) => <CarryOn label={next_step()}/>
     :spoiled(_) => <CarryOn label="Light a fresh sign"/>
   }
+}
+
+fn next_step() -> Text {
+  if session.lesson is not none { return "Go on" }
+  if session.run.is_complete() { "See your results" } else { "Next sign" }
 }
 
 view CarryOn(label: Str) {

@@ -1,4 +1,5 @@
 import widgets/dialog
+import ./results { Results }
 import ./scenery { Scenery }
 import ./session
 import ./stage { Stage }
@@ -10,7 +11,7 @@ view Page() {
     match session.screen {
       :welcome => <Welcome/>
       :stage => <Stage/>
-      :results => <main class="flow"><h1>"That's every sign"</h1></main>
+      :results => if session.findings is some(findings) { <Results findings={findings}/> }
     }
     <dialog.ConfirmDialog/>
   </div>

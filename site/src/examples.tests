@@ -1,6 +1,6 @@
 // Short ways to write the values that tests need.
 import ./letters { Letter, spell }
-import ./run { Question, Trial }
+import ./run { Question, Run, Trial }
 import ./scoring { Answer }
 import ./sign { Row, Sign, sign_of }
 import ./timing { Delay, Glimpse, Timing, judge }
@@ -23,4 +23,22 @@ pub fn glimpse(delay: Delay) -> Glimpse {
 
 pub fn trial(delay: Delay, row: Row, typed: Str) -> Trial {
   Trial { question: Question { glimpse: glimpse(delay), row }, answer: answer(typed) }
+}
+
+// Answers to the plain sign's three rows, at each delay in turn.
+pub const fading_answers: List<Text> = ["BCDF", "GHJX", "LMNR"]
+  + ["RCD-", "GHJK", "LM-R"]
+  + ["-GD-", "CHJ-", "LNM-"]
+  + ["B---", "GHJ-", "L--R"]
+
+// A run of one round, with its twelve answers in that order.
+pub fn finished_run(answers: [Text]) -> Run {
+  var run = Run(1)
+  for index, typed in answers {
+    played = trial(Delay.all[index / 3], Row.all[index % 3], typed)
+    expect run.ask(played.question)
+    run.record(played)
+  }
+
+  run
 }

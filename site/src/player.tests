@@ -1,5 +1,7 @@
 // A player for page tests, who knows only what the page shows.
-import test_tabs { BrowserTab, becomes_true, css, open_tab, wait }
+import json
+import test_tabs { BrowserTab, css, open_blank_tab, open_tab, wait }
+import ./run { Run }
 import ./sign { Row }
 
 // The letters that flashed, in reading order, and the row that the arrow then pointed to.
@@ -14,6 +16,14 @@ pub fn check_in() -> BrowserTab {
   tab.set_frame_rate(20)
   tab.click("Check in")
   tab.click("Skip warm-up")
+  tab
+}
+
+pub fn open_results(run: Run) -> BrowserTab {
+  tab = open_blank_tab()
+  tab.store(:local, "run", json.encode(run))
+  tab.visit("/")
+  tab.click("See your results")
   tab
 }
 

@@ -3,6 +3,7 @@ import random { Rng }
 import storage
 import widgets/dialog
 import ./draft { Draft, Key }
+import ./findings { findings_of }
 import ./run { Question, Rounds, Run, Trial }
 import ./scoring { Answer }
 import ./sign { Row, Sign, deal, row_count }
@@ -36,6 +37,7 @@ pub var spoiled_in_a_row = 0
 
 live saved = storage.slot("run", Run(1), on.outside_change: follow_other_tab())
 pub live run = @saved.value
+pub live findings = findings_of(@run)
 
 pub live is_watching = @phase is :settling | :lit(_) | :dark
 pub live is_mid_trial = @is_watching or @phase is :asking(_, _)
@@ -46,6 +48,11 @@ pub fn start(rounds: Rounds) {
   @saved.set(Run(rounds))
   resume()
   @lesson = :slow
+}
+
+pub fn extend() {
+  @saved.change(it => it.extend())
+  resume()
 }
 
 pub action start_over() {
@@ -64,7 +71,8 @@ pub action start_over() {
 }
 
 fn follow_other_tab() {
-  if @screen != :welcome { resume() }
+  if @screen == :welcome { return }
+  if @run.has_begun() { resume() } else { leave() }
 }
 
 // Goes to wherever the run has got to.

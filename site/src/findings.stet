@@ -1,0 +1,19 @@
+// All that the results screen says about a run.
+import ./estimate { Estimate, Trend, estimate, trend }
+import ./run { Run, Trial }
+import ./timing { Delay }
+
+// The estimates are in the order of their delays.
+pub data Findings { trials: List<Trial>, estimates: List<Estimate>, trend: Trend }
+
+// An unfinished run has no findings, since its rows haven't been tested equally.
+pub fn findings_of(run: Run) -> Findings? {
+  claim if result is some(found) { run.is_complete() and found.trials == run.trials }
+
+  if not run.is_complete() { return none }
+  estimates =
+    Delay.all.map(delay => estimate(run.trials, delay) else panic("each delay was tested"))
+  Findings { trials: run.trials, estimates, trend: trend(estimates) }
+}
+
+pub fn Findings.at(self, delay: Delay) -> Estimate { @estimates[Int(delay)] }

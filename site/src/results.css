@@ -1,0 +1,17 @@
+.results { display: grid; grid-template-columns: minmax(0, 1fr); gap: 2.5rem; max-width: 72rem; margin: 0 auto; padding: 1.75rem 2rem max(11rem, 17vw); outline: none }
+
+header { display: grid; gap: 0.5rem }
+.eyebrow { color: var(--pink); font-size: 0.8rem; font-weight: 700; letter-spacing: 0.16em; text-transform: uppercase }
+h1 { margin: 0; font-size: clamp(1.5rem, 2.9vw, 2.1rem); line-height: 1.15; text-wrap: balance }
+h2 { font-size: 1.4rem }
+.verdict { color: var(--soft); font-size: 1.1rem }
+
+.method { display: grid; grid-template-columns: minmax(0, 1fr) minmax(0, 1fr); gap: 1.5rem 3rem; align-items: start }
+.method p { margin-top: 0.75rem; color: var(--soft) }
+
+.actions button { height: 2.75rem; padding: 0 1.25rem }
+
+@media (max-width: 760px) {
+  .results { padding-inline: 1rem }
+  .method { grid-template-columns: minmax(0, 1fr) }
+}

@@ -1,10 +1,11 @@
 // All that the results screen says about a run.
-import ./estimate { Estimate, Trend, estimate, trend }
+import ./estimate { Amount, Estimate, Trend, estimate, trend }
+import ./fade { Fade }
 import ./run { Run, Trial }
 import ./timing { Delay }
 
 // The estimates are in the order of their delays.
-pub data Findings { trials: List<Trial>, estimates: List<Estimate>, trend: Trend }
+pub data Findings { trials: List<Trial>, estimates: List<Estimate>, trend: Trend, fade: Fade }
 
 // An unfinished run has no findings, since its rows haven't been tested equally.
 pub fn findings_of(run: Run) -> Findings? {
@@ -13,7 +14,9 @@ pub fn findings_of(run: Run) -> Findings? {
   if not run.is_complete() { return none }
   estimates =
     Delay.all.map(delay => estimate(run.trials, delay) else panic("each delay was tested"))
-  Findings { trials: run.trials, estimates, trend: trend(estimates) }
+  var measured: [Amount; 4] = [0; 4]
+  for index, found in estimates { measured[index] = found.available }
+  Findings { trials: run.trials, estimates, trend: trend(estimates), fade: Fade(measured) }
 }
 
 pub fn Findings.at(self, delay: Delay) -> Estimate { @estimates[Int(delay)] }

@@ -1,4 +1,5 @@
 // The screen that ends a run.
+import ./chart { Chart }
 import ./estimate { in_letters }
 import ./findings { Findings }
 import ./run { round_size }
@@ -12,6 +13,7 @@ pub view Results(findings: Findings) {
       <h1>{headline(findings)}</h1>
       <p class="verdict">{verdict(findings)}</p>
     </header>
+    <Chart findings={findings}/>
     <section class="method">
       <div>
         <h2>"How one row speaks for three"</h2>
@@ -38,9 +40,10 @@ fn headline(findings: Findings) -> Text {
 }
 
 fn verdict(findings: Findings) -> Text {
+  halfway = "Half of what faded was gone in about {(findings.fade.halfway_ms() + 5) / 10 * 10} ms."
   match findings.trend {
-    :clear_fade => "That's your glimpse draining away."
-    :possible_fade => "That looks like a fade, but with so few signs it could be luck."
+    :clear_fade => halfway
+    :possible_fade => "{halfway} With this few signs, though, the drop could be luck."
     :no_fade => "No fade shows between those two. More signs may bring one out."
     :nothing_read => "That's close to blind guessing, so there's no fade to measure."
   }

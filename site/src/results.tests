@@ -52,3 +52,28 @@ test "results give way when another tab starts over" {
   second.click("Forget them")
   expect first.is_visible("Check in")
 }
+
+// A letter is 25 units high, up from 340, and a millisecond is half a unit wide, from 40.
+test "the chart has a dot for each estimate, and a line that pools the two that rise" {
+  tab = open_results(finished_run(fading_answers))
+  expect tab.texts(css(".point text")) == ["10.0", "8.0", "4.0", "5.0"]
+  for index, (x, y) in [("65", "90"), ("140", "140"), ("290", "240"), ("540", "215")] {
+    dot = css(".point:nth-of-type({index + 1}) circle")
+    expect tab.attribute(dot, "cx") == x and tab.attribute(dot, "cy") == y
+  }
+
+  expect tab.attribute(css(".fade"), "d") == "M40 90L65 90L140 140L290 227.5L540 227.5"
+
+  // The first three signs stand for 12, 9 and 9 letters, whose standard error is one letter.
+  expect tab.attribute(css(".point:nth-of-type(1) path"), "d") == "M65 65V115"
+}
+
+test "the verdict says when the line is halfway down, and whether that could be luck" {
+  noisy = open_results(finished_run(fading_answers[..9] + ["", "GHJK", "LM--"]))
+  expect noisy.has_text(css(".verdict"), "could be luck")
+  noisy.close()
+
+  // The line goes from 10 to 2, and so passes 6 midway between 200 and 500 ms.
+  steep = open_results(finished_run(fading_answers[..9] + ["B", "G", ""]))
+  expect steep.texts(css(".verdict")) == ["Half of what faded was gone in about 350 ms."]
+}

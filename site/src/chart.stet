@@ -1,0 +1,66 @@
+// Letters available against the arrow's delay.
+import ./estimate { Estimate, in_letters, one_letter, whole_sign }
+import ./fade { Elapsed, Fade, last_ms }
+import ./findings { Findings }
+import ./timing { Delay }
+
+const left = 40.0
+const right = 540.0
+const top = 40.0
+const bottom = 340.0
+
+fn x_of(ms: Elapsed) -> F64 { left + (right - left) * F64(ms) / F64(last_ms) }
+
+fn y_of(amount: F64) -> F64 {
+  bottom - (bottom - top) * amount.clamp(0.0, F64(whole_sign)) / F64(whole_sign)
+}
+
+fn line_of(fade: Fade) -> Text {
+  corners = Delay.all.map(delay => "L{x_of(delay.ms)} {y_of(F64(fade.at(delay.ms)))}")
+  "M{left} {y_of(F64(fade.at(0)))}{corners.join("")}"
+}
+
+fn describe(findings: Findings) -> Text {
+  points = findings.estimates.map(found => "{in_letters(found.available)} at {found.delay.ms} ms")
+  "Letters available: {points.join(", ")}"
+}
+
+pub view Chart(findings: Findings) {
+  <svg class="chart" viewBox="0 0 570 398" role="img" aria-label={describe(findings)}>
+    <linearGradient id="afterglow" x1="0" y1="0" x2="0" y2="1">
+      <stop offset="0" stop-color="#ff4fa3" stop-opacity="0.3"/>
+      <stop offset="1" stop-color="#ff4fa3" stop-opacity="0"/>
+    </linearGradient>
+    <Axes/>
+    <path d="{line_of(findings.fade)}V{bottom}H{left}Z" fill="url(#afterglow)"/>
+    <path class="glow" d={line_of(findings.fade)}/>
+    <path class="fade" d={line_of(findings.fade)}/>
+    for found in findings.estimates key found.delay { <Point found={found}/> }
+  </svg>
+}
+
+view Axes() {
+  for letters in [0, 3, 6, 9, 12] {
+    y = y_of(F64(letters * one_letter))
+    <path class="grid" d="M{left} {y}H{right}"/>
+    <text x={left - 10.0} y={y + 5.0} text-anchor="end">"{letters}"</text>
+  }
+  for delay in Delay.all {
+    <text x={x_of(delay.ms)} y={bottom + 24.0} text-anchor="middle">"{delay.ms}"</text>
+  }
+  <text x="12" y="17">"Letters available"</text>
+  <text x={(left + right) / 2.0} y={bottom + 50.0} text-anchor="middle">"Milliseconds since the sign went dark"</text>
+}
+
+view Point(found: Estimate) {
+  (x, amount) = (x_of(found.delay.ms), F64(found.available))
+  is_last = found.delay == :long
+
+  <g class="point">
+    <path d="M{x} {y_of(amount + found.error)}V{y_of(amount - found.error)}"/>
+    <circle cx={x} cy={y_of(amount)} r="6"/>
+    <text x={if is_last { x - 10.0 } else { x + 10.0 }} y={y_of(amount) - 10.0} text-anchor={if is_last { "end" } else { "start" }}>
+      {in_letters(found.available)}
+    </text>
+  </g>
+}

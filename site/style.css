@@ -15,6 +15,11 @@
   --green: #45f0a0;
   --red: #ff5560;
 
+  --background: #08061a;
+  --popover: #171334;
+  --card: #110e29;
+  --border: #2a2450;
+
   --radius: 12px;
   --font-size: 16px;
   --font-heading: "Rockwell", "Rockwell Nova", "Roboto Slab", Georgia, "DejaVu Serif", serif;

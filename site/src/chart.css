@@ -5,6 +5,7 @@ text { fill: var(--soft); font-size: 14px }
 .glow, .fade { fill: none; stroke: var(--pink); stroke-linecap: round; stroke-linejoin: round }
 .glow { stroke-width: 12; stroke-opacity: 0.16 }
 .fade { stroke-width: 3.5 }
+.playhead { stroke: var(--amber); stroke-width: 1.5; stroke-dasharray: 3 4 }
 
 .point path { stroke: var(--ice); stroke-width: 2; stroke-opacity: 0.55; stroke-linecap: round }
 .point circle { fill: #fff; stroke: var(--ice); stroke-width: 3 }

@@ -25,7 +25,7 @@ fn describe(findings: Findings) -> Text {
   "Letters available: {points.join(", ")}"
 }
 
-pub view Chart(findings: Findings) {
+pub view Chart(findings: Findings, playhead: Elapsed) {
   <svg class="chart" viewBox="0 0 570 398" role="img" aria-label={describe(findings)}>
     <linearGradient id="afterglow" x1="0" y1="0" x2="0" y2="1">
       <stop offset="0" stop-color="#ff4fa3" stop-opacity="0.3"/>
@@ -35,7 +35,8 @@ pub view Chart(findings: Findings) {
     <path d="{line_of(findings.fade)}V{bottom}H{left}Z" fill="url(#afterglow)"/>
     <path class="glow" d={line_of(findings.fade)}/>
     <path class="fade" d={line_of(findings.fade)}/>
-    for found in findings.estimates key found.delay { <Point found={found}/> }
+    <path class="playhead" d="M{x_of(playhead)} {top}V{bottom}"/>
+    for found in findings.estimates key found.delay { <Point found={found} fade={findings.fade}/> }
   </svg>
 }
 
@@ -49,17 +50,26 @@ view Axes() {
     <text x={x_of(delay.ms)} y={bottom + 24.0} text-anchor="middle">"{delay.ms}"</text>
   }
   <text x="12" y="17">"Letters available"</text>
-  <text x={(left + right) / 2.0} y={bottom + 50.0} text-anchor="middle">"Milliseconds since the sign went dark"</text>
+  <text x={(left + right) / 2.0} y={bottom + 50.0} text-anchor="middle">
+    "Milliseconds since the sign went dark"
+  </text>
 }
 
-view Point(found: Estimate) {
+view Point(found: Estimate, fade: Fade) {
   (x, amount) = (x_of(found.delay.ms), F64(found.available))
   is_last = found.delay == :long
+
+  // The label goes on the side that's away from the line.
+  label_y = y_of(amount) + (if found.available < fade.at(found.delay.ms) and found.available > one_letter { 22.0 } else { -10.0 })
 
   <g class="point">
     <path d="M{x} {y_of(amount + found.error)}V{y_of(amount - found.error)}"/>
     <circle cx={x} cy={y_of(amount)} r="6"/>
-    <text x={if is_last { x - 10.0 } else { x + 10.0 }} y={y_of(amount) - 10.0} text-anchor={if is_last { "end" } else { "start" }}>
+    <text
+      x={if is_last { x - 10.0 } else { x + 10.0 }}
+      y={label_y}
+      text-anchor={if is_last { "end" } else { "start" }}
+    >
       {in_letters(found.available)}
     </text>
   </g>

@@ -1,7 +1,7 @@
 // The screen that ends a run.
-import ./chart { Chart }
 import ./estimate { in_letters }
 import ./findings { Findings }
+import ./replay { Replay }
 import ./run { round_size }
 import ./session
 import ./tables { DelayTable }
@@ -13,7 +13,7 @@ pub view Results(findings: Findings) {
       <h1>{headline(findings)}</h1>
       <p class="verdict">{verdict(findings)}</p>
     </header>
-    <Chart findings={findings}/>
+    <Replay findings={findings}/>
     <section class="method">
       <div>
         <h2>"How one row speaks for three"</h2>

@@ -2,16 +2,14 @@
 // longest.
 import ./estimate { Amount, one_letter }
 import ./run { Trial }
-import ./scoring { mark }
 import ./sign { Place, column_count, place_count, place_of }
 
 // Returns how many letters the player got right in each place on the sign.
 pub fn hits_by_place(trials: [Trial]) -> [Int; place_count] {
   var hits = [0; place_count]
   for trial in trials {
-    (sign, row) = (trial.question.glimpse.sign, trial.question.row)
-    for column in 0..column_count {
-      if mark(sign, row, trial.answer, column) == :right { hits[place_of(row, column)] += 1 }
+    for column, given in trial.marks() {
+      if given == :right { hits[place_of(trial.question.row, column)] += 1 }
     }
   }
 

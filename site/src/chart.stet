@@ -60,7 +60,12 @@ view Point(found: Estimate, fade: Fade) {
   is_last = found.delay == :long
 
   // The label goes on the side that's away from the line.
-  label_y = y_of(amount) + (if found.available < fade.at(found.delay.ms) and found.available > one_letter { 22.0 } else { -10.0 })
+  label_y = y_of(amount)
+    + (if found.available < fade.at(found.delay.ms) and found.available > one_letter {
+      22.0
+    } else {
+      -10.0
+    })
 
   <g class="point">
     <path d="M{x} {y_of(amount + found.error)}V{y_of(amount - found.error)}"/>

@@ -1,6 +1,7 @@
 // The screen that ends a run.
 import ./estimate { in_letters }
 import ./findings { Findings }
+import ./mixups { Mixups }
 import ./replay { Replay }
 import ./run { round_size }
 import ./session
@@ -14,6 +15,7 @@ pub view Results(findings: Findings) {
       <p class="verdict">{verdict(findings)}</p>
     </header>
     <Replay findings={findings}/>
+    <Mixups trials={findings.trials}/>
     <section class="method">
       <div>
         <h2>"How one row speaks for three"</h2>

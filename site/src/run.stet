@@ -4,8 +4,8 @@
 // that's left out uses nothing up, and a row needn't be chosen until its arrow is due.
 import json { Json }
 import random { Rng }
-import ./scoring { Answer, score }
-import ./sign { Row }
+import ./scoring { Answer, Mark, mark, score }
+import ./sign { Row, column_count }
 import ./timing { Delay, Glimpse }
 
 // A round tests each of the three rows once at each of the four delays.
@@ -22,6 +22,13 @@ pub fn Question.is_for(self, delay: Delay, row: Row) -> Bool {
 }
 
 pub fn Trial.points(self) -> Int { score(@question.glimpse.sign, @question.row, @answer) }
+
+pub fn Trial.marks(self) -> List<Mark> {
+  List.filled_by(
+    column_count,
+    column => mark(@question.glimpse.sign, @question.row, @answer, column),
+  )
+}
 
 pub type Run {
   pub readonly rounds: Rounds,

@@ -29,5 +29,5 @@ html, body { background: var(--night) }
 
 .night { position: relative; isolation: isolate; min-height: 100dvh; background: none }
 
-button:not(.primary, .danger, .ghost, .plain, .link) { background: #2a2450 }
-button:not(.primary, .danger, .ghost, .plain, .link):hover { background: #39316b }
+button:not(.primary, .danger, .ghost, .plain, .link, th *) { background: #2a2450 }
+button:not(.primary, .danger, .ghost, .plain, .link, th *):hover { background: #39316b }

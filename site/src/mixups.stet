@@ -66,12 +66,12 @@ view Compared(letter: Letter, other: Letter) {
 
 fn misreading(shown: Letter, typed: Letter, times: Int) -> Text {
   how_often = match times {
-    1 => "once"
-    2 => "twice"
-    else => "{times} times"
+    1 => ""
+    2 => ", twice"
+    else => ", {times} times"
   }
 
-  "{shown.capital()} read as {typed.capital()} {how_often}"
+  "{shown.capital()} read as {typed.capital()}{how_often}"
 }
 
 fn likeness(pair: Confusion) -> Text {

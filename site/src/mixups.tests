@@ -11,10 +11,10 @@ test "confused pairs are listed with their counts and their tubes" {
     "You got 27 letters in place, put 2 in the wrong spot, left 12 blank, and took 7 for another letter.",
   ]
   expect tab.texts(css(".mixups li")) == [
-    "P read as R 3 times Only the leg tells them apart.",
-    "C read as G once G read as C once Only the spur tells them apart.",
-    "B read as R once Both have the left post and the upper loop.",
-    "K read as X once They have no tube in common.",
+    "P read as R, 3 times Only the leg tells them apart.",
+    "C read as G G read as C Only the spur tells them apart.",
+    "B read as R Both have the left post and the upper loop.",
+    "K read as X They have no tube in common.",
   ]
 
   // In the first pair, the R's leg is all that's amber.

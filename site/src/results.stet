@@ -1,18 +1,22 @@
 // The screen that ends a run.
-import ./estimate { in_letters }
+import ./estimate { in_letters, one_letter }
 import ./findings { Findings }
 import ./mixups { Mixups }
 import ./replay { Replay }
 import ./run { round_size }
 import ./session
-import ./tables { DelayTable }
+import ./sign { place_count }
+import ./tables { DelayTable, SignTable }
 
 pub view Results(findings: Findings) {
   <main class="results" tabindex="-1" autofocus>
     <header>
-      <p class="eyebrow">"Before the Neon Fades"</p>
-      <h1>{headline(findings)}</h1>
-      <p class="verdict">{verdict(findings)}</p>
+      <div class="summary">
+        <p class="eyebrow">"Before the Neon Fades"</p>
+        <h1>{headline("You", findings)}</h1>
+        <p class="verdict">{verdict(findings)}</p>
+      </div>
+      <Actions findings={findings}/>
     </header>
     <Replay findings={findings}/>
     <Mixups trials={findings.trials}/>
@@ -31,14 +35,18 @@ pub view Results(findings: Findings) {
       </div>
       <DelayTable estimates={findings.estimates}/>
     </section>
-    <Actions/>
+    <details>
+      <summary>"Every sign you read"</summary>
+      <SignTable trials={findings.trials}/>
+    </details>
+    <p class="left-out">{left_out(session.run.left_out)}</p>
   </main>
 }
 
-fn headline(findings: Findings) -> Text {
+fn headline(who: Str, findings: Findings) -> Text {
   first = in_letters(findings.at(:instant).available)
   last = in_letters(findings.at(:long).available)
-  "You had {first} letters as the sign went dark, and {last} a second later."
+  "{who} had {first} letters as the sign went dark, and {last} a second later."
 }
 
 fn verdict(findings: Findings) -> Text {
@@ -51,13 +59,39 @@ fn verdict(findings: Findings) -> Text {
   }
 }
 
-view Actions() {
-  <div class="actions row">
+fn left_out(count: Int) -> Text {
+  if count == 0 { return "Every flash was on time, so no sign was left out." }
+  "Left out and replaced: {count.with_noun("sign", "signs")} that didn't show on time."
+}
+
+// A result to paste to a friend, with a row of lamps for each delay.
+fn postcard(findings: Findings) -> Text {
+  rows = findings.estimates.map(found => {
+    lit = (found.available + one_letter / 2) / one_letter
+    "{"●".repeat(lit)}{"○".repeat(place_count - lit)} {found.delay.ms} ms"
+  })
+
+  "Before the Neon Fades\n{rows.join("\n")}\n{headline("I", findings)}"
+}
+
+view Actions(findings: Findings) {
+  var copy_label = "Copy result"
+
+  action copy_result() {
+    restart if running
+
+    @copy_label = if await Clipboard.write(postcard(findings)) { "Copied" } else { "Couldn't copy" }
+    await sleep(2s)
+    @copy_label = "Copy result"
+  }
+
+  <div class="actions">
     if session.run.can_extend() {
       <button class="primary" on.click={session.extend()}>
         "Sharpen it with {round_size} more signs"
       </button>
     }
+    <button aria-live="polite" on.click={copy_result()}>{@copy_label}</button>
     <button on.click={session.start_over()}>"Start over"</button>
   </div>
 }

@@ -1,4 +1,4 @@
-import test_tabs { css, open_tab }
+import test_tabs { css, open_tab, wait }
 import ./examples { fading_answers, finished_run }
 import ./player { give, open_results, watch }
 
@@ -76,4 +76,47 @@ test "the verdict says when the line is halfway down, and whether that could be 
   // The line goes from 10 to 2, and so passes 6 midway between 200 and 500 ms.
   steep = open_results(finished_run(fading_answers[..9] + ["B", "G", ""]))
   expect steep.texts(css(".verdict")) == ["Half of what faded was gone in about 350 ms."]
+}
+
+test "every sign is listed, with the number that were left out" {
+  var run = finished_run(fading_answers)
+  run.leave_out()
+  tab = open_results(run)
+  tab.click("Every sign you read")
+  lines = tab.texts(css(".signs tbody tr"))
+  expect lines.size == 12
+  expect lines[1] == "2 middle GHJK GHJX 3 50 100"
+  expect lines[11] == "12 bottom LMNP L--R 1 1000 100"
+  expect tab.is_visible("Left out and replaced: 1 sign that didn't show on time.")
+}
+
+test "the result can be copied for a friend" {
+  tab = open_results(finished_run(fading_answers))
+  tab.click("Copy result")
+  expect tab.is_visible("Copied")
+  expect tab.copied() == """
+    Before the Neon Fades
+    ●●●●●●●●●●○○ 50 ms
+    ●●●●●●●●○○○○ 200 ms
+    ●●●●○○○○○○○○ 500 ms
+    ●●●●●○○○○○○○ 1000 ms
+    I had 10.0 letters as the sign went dark, and 5.0 a second later.
+    """
+  wait(2s)
+  expect tab.is_visible("Copy result")
+}
+
+test "the results fit a phone" {
+  tab = open_results(finished_run(fading_answers))
+  tab.resize(340, 640)
+  tab.click("Every sign you read")
+  expect not tab.overflows_horizontally(css("html"))
+}
+
+test "the results open at their top, even from a page that was scrolled" {
+  tab = open_results(finished_run(fading_answers))
+  tab.resize(340, 480)
+  tab.reload()
+  tab.click("See your results")
+  expect tab.bounding_box(css(".eyebrow")).y >= 0.0
 }

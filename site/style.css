@@ -16,6 +16,7 @@
   --red: #ff5560;
 
   --background: #08061a;
+  --foreground: #f4f1ff;
   --popover: #171334;
   --card: #110e29;
   --border: #2a2450;
@@ -26,6 +27,8 @@
 }
 
 html, body { background: var(--night) }
+
+h1, h2, p { margin: 0 }
 
 .night { position: relative; isolation: isolate; min-height: 100dvh; background: none }
 

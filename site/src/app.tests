@@ -97,3 +97,11 @@ test "the warm-up speeds up to the real flash, and doesn't count" {
 
   expect tab.is_visible("0 of 24 read")
 }
+
+test "the first screen and the warm-up fit a narrow phone" {
+  tab = open_tab("/")
+  tab.resize(340, 640)
+  expect not tab.overflows_horizontally(css("html"))
+  tab.click("Check in")
+  expect not tab.overflows_horizontally(css("html"))
+}

@@ -1,5 +1,4 @@
 .mixups { display: grid; gap: 0.5rem }
-h2, p { margin: 0 }
 p { color: var(--soft) }
 .shared { color: var(--ice) }
 .differing { color: var(--amber) }

@@ -3,7 +3,7 @@
 header { display: grid; grid-template-columns: minmax(0, 1fr) 18rem; gap: 1rem 2rem; align-items: end; margin-bottom: -1rem }
 .summary { display: grid; gap: 0.5rem }
 .eyebrow { color: var(--pink); font-size: 0.8rem; font-weight: 700; letter-spacing: 0.16em; text-transform: uppercase }
-h1 { margin: 0; font-size: clamp(1.5rem, 2.9vw, 2.1rem); line-height: 1.15; text-wrap: balance }
+h1 { font-size: clamp(1.5rem, 2.9vw, 2.1rem); line-height: 1.15; text-wrap: balance }
 .results :global(h2) { font-family: var(--font-heading); font-size: 1.4rem }
 .verdict { color: var(--soft); font-size: 1.1rem }
 

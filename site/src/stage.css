@@ -25,7 +25,7 @@ header > :last-child { justify-self: end }
 .message h2 { font-size: 1.3rem }
 .message p, .keys { color: var(--soft) }
 .message .advice { color: var(--amber) }
-.panel > button { min-width: 11rem }
+.panel > button { min-width: 12rem; height: 2.75rem }
 
 .marks { display: flex; gap: 0.5rem; margin: 0; padding: 0; list-style: none }
 .marks li { display: grid; width: 4.8rem; margin: 0; padding: 0.25rem 0; border: 1px solid; border-radius: 10px; background: var(--panel) }
@@ -48,6 +48,7 @@ header > :last-child { justify-self: end }
 @media (max-width: 560px) {
   .stage { grid-template-rows: 3.25rem minmax(0, min(36rem, 98vw)) 16.5rem; padding: 0 0.6rem }
   header { gap: 0.25rem }
+  header button { padding-inline: 0.3rem; font-size: 0.875rem }
   .lamps { grid-template-columns: repeat(12, auto); gap: 3px }
   .lamps i { width: 5px; height: 5px }
 }

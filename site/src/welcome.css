@@ -68,6 +68,8 @@ button.primary { min-width: 11rem; box-shadow: 0 0 28px #ff4fa366 }
   .roadside::after { content: none }
   .pitch { gap: 1rem; padding-top: 1.25rem }
   .stays label { padding: 0.5rem; font-size: 0.85rem }
-  h1 { font-size: 2rem }
+  .stays small { font-size: 0.72rem }
+  button.primary { flex: 1 }
+  h1 { font-size: min(2rem, 6.6vw) }
   .lead { font-size: 1rem }
 }

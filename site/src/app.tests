@@ -105,3 +105,8 @@ test "the first screen and the warm-up fit a narrow phone" {
   tab.click("Check in")
   expect not tab.overflows_horizontally(css("html"))
 }
+
+test "nothing that someone does at random breaks the page" {
+  set_time_limit(120s)
+  open_tab("/").run_random_steps(40)
+}

@@ -74,11 +74,28 @@ pub fn Run.is_complete(self) -> Bool {
 // Picking a delay and then a row, each by how many trials it's owed, is the same as drawing a card
 // from one shuffled deck of all the trials that are left.
 pub fn Run.pick_delay(self, edit rng: Rng) -> Delay? {
+  claim if result is some(delay) {
+    any row: Row { @owed(delay, row) > 0 }
+  }
+
+  claim if result is none {
+    every delay: Delay {
+      every row: Row { @owed(delay, row) == 0 }
+    }
+  }
+
   rng.choice(Delay.all.flat_map(delay => List.filled(@rows_owed(delay).size, delay)))
 }
 
 // This is given the delay and nothing else, so the row can't depend on the letters.
-pub fn Run.pick_row(self, delay: Delay, edit rng: Rng) -> Row? { rng.choice(@rows_owed(delay)) }
+pub fn Run.pick_row(self, delay: Delay, edit rng: Rng) -> Row? {
+  claim if result is some(row) { @owed(delay, row) > 0 }
+  claim if result is none {
+    every row: Row { @owed(delay, row) == 0 }
+  }
+
+  rng.choice(@rows_owed(delay))
+}
 
 fn Run.rows_owed(self, delay: Delay) -> List<Row> {
   Row.all.flat_map(row => List.filled(@owed(delay, row), row))

@@ -1,4 +1,4 @@
-import test_tabs { becomes_true, css, role, wait }
+import test_tabs { BrowserTab, becomes_true, css, role, wait }
 import ./player { check_in, give, has_arrow, is_lit, letters_in, type_row, watch }
 
 with test_tabs
@@ -129,4 +129,44 @@ test "the sign stays put through a trial, and the keypad fits on the screen" {
   keypad = tab.bounding_box(css(".keypad"))
   expect keypad.y + keypad.height <= F64(height) and not keypad.overlaps(before)
   expect not tab.overflows_horizontally(css("html"))
+}
+
+// What someone could go by, if they watched the page closely or looked into its storage.
+fn clues(tab: BrowserTab) -> (Text, Int, Text?) {
+  (tab.screen(), tab.count(css("svg *")), tab.stored(:local, "run"))
+}
+
+test "from the cross until the arrow, nothing changes but the letters" {
+  set_time_limit(120s)
+  tab = check_in()
+  for _ in 0..6 {
+    tab.press("enter")
+    before = clues(tab)
+    expect not before.0.contains(" row")
+    while not has_arrow(tab) {
+      if is_lit(tab) {
+        expect tab.count(css(".flash .gas-ice")) == 12 and tab.count(css(".letter")) == 12
+      } else {
+        expect clues(tab) == before and tab.count(css(".letter")) == 0
+      }
+
+      wait(50ms)
+    }
+
+    expect tab.screen().contains(" row")
+    give(tab, "-")
+  }
+}
+
+test "the arrow lights up beside the row that it asks for" {
+  tab = check_in()
+  for _ in 0..4 {
+    seen = watch(tab)
+    y = [265, 385, 505][Int(seen.row)]
+    expect (tab.attribute(css(".arrow .core"), "d") else "").starts_with("M66 {y - 22}l")
+    socket = tab.attribute(css(".typed > g:first-child"), "transform") else ""
+    expect socket.starts_with("translate(170 {y})")
+    expect tab.has_text(css(".message"), "Type the {seen.row.name} row.")
+    give(tab, "-")
+  }
 }

@@ -15,12 +15,6 @@
   --green: #45f0a0;
   --red: #ff5560;
 
-  --background: #08061a;
-  --foreground: #f4f1ff;
-  --popover: #171334;
-  --card: #110e29;
-  --border: #2a2450;
-
   --radius: 12px;
   --font-size: 16px;
   --font-heading: "Rockwell", "Rockwell Nova", "Roboto Slab", Georgia, "DejaVu Serif", serif;
@@ -30,7 +24,17 @@ html, body { background: var(--night) }
 
 h1, h2, p { margin: 0 }
 
-.night { position: relative; isolation: isolate; min-height: 100dvh; background: none }
+.night {
+  --background: var(--night);
+  --popover: var(--panel);
+  --card: var(--panel);
+  --border: var(--line);
+
+  position: relative;
+  isolation: isolate;
+  min-height: 100dvh;
+  background: none;
+}
 
 button:not(.primary, .danger, .ghost, .plain, .link, th *) { background: #2a2450 }
 button:not(.primary, .danger, .ghost, .plain, .link, th *):hover { background: #39316b }

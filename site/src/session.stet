@@ -4,14 +4,12 @@ import storage
 import widgets/dialog
 import ./draft { Draft, Key }
 import ./findings { findings_of }
+import ./frames { frame_nearest, next_frame_ms, settle }
 import ./run { Question, Rounds, Run, Trial }
 import ./scoring { Answer }
 import ./sign { Row, Sign, deal, row_count }
-import ./timing { Delay, Fault, Frames, Glimpse, flash_ms, is_due, judge, measure, usual_length }
+import ./timing { Delay, Fault, Frames, Glimpse, flash_ms, judge, measure }
 import ./warm_up { Lesson }
-
-// How long the player has to settle their eyes on the cross.
-const settling_ms = 900
 
 pub type Screen = welcome | stage | results
 
@@ -143,30 +141,6 @@ fn flash(sign: Sign, length_ms: Int, delay: Delay) -> Frames {
   after_dark = await next_frame_ms()
   arrow = await frame_nearest(dark + delay.ms, after_dark, frame_length)
   Frames { usual_length: frame_length, lit, after_lit, dark, after_dark, arrow }
-}
-
-// Waits while the player settles, and meanwhile finds out how long this screen's frames are.
-fn settle() -> Int {
-  began = await next_frame_ms()
-  var last = began, lengths = List<Int>()
-  while last - began < settling_ms {
-    now = await next_frame_ms()
-    lengths.push(now - last)
-    last = now
-  }
-
-  usual_length(lengths)
-}
-
-fn frame_nearest(target: Int, current: Int, frame_length: Int) -> Int {
-  var now = current
-  while not is_due(now, target, frame_length) { now = await next_frame_ms() }
-  now
-}
-
-fn next_frame_ms() -> Int {
-  time = await Window.next_frame()
-  time.round().to_int() else panic("a frame's time is a finite number")
 }
 
 fn ask(sign: Sign, row: Row) {

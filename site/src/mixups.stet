@@ -20,7 +20,8 @@ pub view Mixups(trials: List<Trial>) {
     } else {
       <p>
         "Tubes that both letters have are " <b class="shared">"blue"</b>
-        ", and those that tell them apart are " <b class="differing">"amber"</b> "."
+        ", and those that tell them apart are " <b class="differing">"amber"</b> ". "
+        "A pair that turns up only once may be just a guess."
       </p>
       <ul>
         for pair in @pairs[..@listed] key (pair.first, pair.second) { <Pair pair={pair}/> }

@@ -11,7 +11,7 @@
 
 figure { display: grid; gap: 0.6rem; margin: 0 }
 figcaption { margin: 0; color: var(--soft); font-size: 0.875rem }
-.sign { grid-area: sign; width: 100%; max-width: 26rem; justify-self: center }
+.sign { grid-area: sign; width: 100%; max-width: clamp(17rem, 52vh, 26rem); justify-self: center }
 .plot { grid-area: plot }
 .readout { color: var(--foreground); font-size: 1.2rem; font-weight: 700; font-variant-numeric: tabular-nums; text-align: center }
 

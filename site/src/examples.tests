@@ -14,10 +14,10 @@ pub fn answer(text: Str) -> Answer {
   typed
 }
 
-// A showing of the plain sign on a screen that keeps perfect time.
+// A showing of the plain sign on a screen that keeps good time.
 pub fn glimpse(delay: Delay) -> Glimpse {
-  timing = Timing { least_flash_ms: 100, most_flash_ms: 100, gap_ms: delay.ms }
-  :clean(seen) = judge(plain_sign(), delay, timing) else panic("the timing is exact")
+  timing = Timing { least_flash_ms: 90, most_flash_ms: 100, gap_ms: delay.ms }
+  :clean(seen) = judge(plain_sign(), delay, timing) else panic("the timing is good")
   seen
 }
 
@@ -31,11 +31,11 @@ pub const fading_answers: List<Text> = ["BCDF", "GHJX", "LMNR"]
   + ["-GD-", "CHJ-", "LNM-"]
   + ["B---", "GHJ-", "L--R"]
 
-// A run of one round, with its twelve answers in that order.
+// A run with twelve answers for each of its rounds, in that order.
 pub fn finished_run(answers: [Text]) -> Run {
-  var run = Run(1)
+  var run = Run(answers.size / 12)
   for index, typed in answers {
-    played = trial(Delay.all[index / 3], Row.all[index % 3], typed)
+    played = trial(Delay.all[index / 3 % 4], Row.all[index % 3], typed)
     expect run.ask(played.question)
     run.record(played)
   }

@@ -1,6 +1,6 @@
 import test_tabs { css, open_tab, wait }
 import ./examples { fading_answers, finished_run }
-import ./player { give, open_results, watch }
+import ./player { give, letters_in, open_results, watch }
 
 with test_tabs
 
@@ -30,9 +30,16 @@ test "more signs are added to those already read" {
   tab.click("Sharpen it with 12 more signs")
   expect tab.is_visible("12 of 24 read")
 
+  // The first sign is left out, because the tab is hidden.
+  tab.press("enter")
+  tab.hide()
+  tab.show()
+
   // This player has the whole sign for 200 ms, and then only the first letter of each row.
+  var last_sign = ""
   for _ in 0..12 {
     seen = watch(tab)
+    last_sign = seen.letters
     give(tab, seen.asked().first_bytes(if seen.delay_ms <= 200 { 4 } else { 1 }))
   }
 
@@ -43,6 +50,8 @@ test "more signs are added to those already read" {
     "500 ms 7 of 24 3.5 of 12",
     "1000 ms 8 of 24 4.0 of 12",
   ]
+  expect letters_in(tab, ".afterimage", 12) == last_sign
+  expect tab.is_visible("Left out and replaced: 1 sign that didn't show on time.")
 }
 
 test "results give way when another tab starts over" {
@@ -119,4 +128,12 @@ test "the results open at their top, even from a page that was scrolled" {
   tab.reload()
   tab.click("See your results")
   expect tab.bounding_box(css(".eyebrow")).y >= 0.0
+}
+
+test "the signs of a long run come a page at a time" {
+  tab = open_results(finished_run(fading_answers + fading_answers + fading_answers))
+  tab.click("Every sign you read")
+  expect tab.count(css(".signs tbody tr")) == 25
+  tab.click("Next page")
+  expect tab.texts(css(".signs tbody tr")).last() == "36 bottom LMNP L--R 1 1000 100"
 }

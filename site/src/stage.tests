@@ -8,7 +8,7 @@ test "a run flashes for 100 ms, and points to every row twice at every delay" {
   tab = check_in()
   var tally = Map<(Int, Row), Int>()
   for done in 0..24 {
-    expect tab.is_visible("{done} of 24 read")
+    expect tab.is_visible("{done} of 24 read") and tab.count(css(".lamps .lit")) == done
     seen = watch(tab)
     expect seen.flash_ms == 100
     tally.get_or_insert((seen.delay_ms, seen.row), 0) += 1
@@ -51,6 +51,29 @@ test "a flash that runs long gets no arrow, and is replaced" {
   tab.set_frame_rate(20)
   give(tab, watch(tab).asked())
   expect tab.is_visible("1 of 24 read")
+}
+
+// Frames slow to one every 200 ms halfway through the flash. With one of these four leads, the
+// frame that puts the letters out is still on time, and only the one after it is late.
+test "a holdup just as the letters go out counts against the flash" {
+  tab = check_in()
+  wait(each(50ms, 100ms, 150ms, 200ms))
+  tab.press("enter")
+  while not is_lit(tab) { wait(50ms) }
+  wait(50ms)
+  tab.set_frame_rate(5)
+  wait(3s)
+  expect tab.has_text(css(".message"), "The flash ran to")
+}
+
+test "each letter flashes in its own socket" {
+  tab = check_in()
+  tab.press("enter")
+  expect becomes_true(2s, () => is_lit(tab))
+  for place in 0..12 {
+    socket = tab.attribute(css(".flash > g:nth-of-type({place + 1})"), "transform") else ""
+    expect socket.starts_with("translate({170 + place % 4 * 100} {265 + place / 4 * 120})")
+  }
 }
 
 test "a screen that's too slow gets advice at the third try" {

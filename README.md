@@ -23,7 +23,7 @@ Two of the brief's rules pull against each other. If each delay tests every row 
 
 **A letter scores only in its own position.** It's proved that a row's score is the number of slots that hold the very letter that the sign had there.
 
-**A flash that ran too long is left out and replaced.** It's proved that a run holds no trial whose flash was measured at over 125 ms or under 75, or whose arrow was more than 25 ms off its delay. It's proved too that every showing within those limits is accepted, and that leaving one out uses up no trial. A sign is also replaced if the tab is hidden before its arrow. Taking the measurements is only tested. They come from the browser's frame times, so they can't see a slow monitor, or a holdup in painting the arrow.
+**A flash that ran too long is left out and replaced.** It's proved that a run holds no trial whose flash was measured at over 125 ms or under 75, or whose arrow was more than 25 ms off its delay. It's proved too that every showing within those limits is accepted, and that leaving one out uses up no trial. A sign is also replaced if the tab is hidden before its arrow. Taking the measurements is only tested. They come from each frame's own time and from the real clock, since a frame can run later than its time says. They can't see a slow monitor, or a holdup in painting the arrow.
 
 ## The results
 

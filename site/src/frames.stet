@@ -1,15 +1,16 @@
 // Waiting by the screen's own frames, since a timer knows nothing of when things are painted.
-import ./timing { is_due, usual_length }
+import browser
+import ./timing { Frame, is_due, usual_length }
 
 // How long the player has to settle their eyes on the cross.
 const settling_ms = 900
 
 // Waits while the player settles, and meanwhile finds out how long this screen's frames are.
 pub fn settle() -> Int {
-  began = await next_frame_ms()
+  began = (await next_frame()).began
   var last = began, lengths = List<Int>()
   while last - began < settling_ms {
-    now = await next_frame_ms()
+    now = (await next_frame()).began
     lengths.push(now - last)
     last = now
   }
@@ -18,13 +19,19 @@ pub fn settle() -> Int {
 }
 
 // Waits for the frame that's nearest to the target time, which may be the current one.
-pub fn frame_nearest(target: Int, current: Int, frame_length: Int) -> Int {
-  var now = current
-  while not is_due(now, target, frame_length) { now = await next_frame_ms() }
-  now
+pub fn frame_nearest(target: Int, current: Frame, frame_length: Int) -> Frame {
+  var frame = current
+  while not is_due(frame.began, target, frame_length) { frame = await next_frame() }
+  frame
 }
 
-pub fn next_frame_ms() -> Int {
-  time = await Window.next_frame()
-  time.round().to_int() else panic("a frame's time is a finite number")
+pub fn next_frame() -> Frame {
+  began = whole_ms(await Window.next_frame())
+
+  // This is the clock that frames are timed by, but a browser may round it down.
+  Frame { began, ran: max(began, whole_ms(window.performance.now())) }
+}
+
+fn whole_ms(time: F64) -> Int {
+  time.round().to_int() else panic("a time is a finite number")
 }

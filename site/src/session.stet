@@ -4,7 +4,7 @@ import storage
 import widgets/dialog
 import ./draft { Draft, Key }
 import ./findings { findings_of }
-import ./frames { frame_nearest, next_frame_ms, settle }
+import ./frames { frame_nearest, next_frame, settle }
 import ./run { Question, Rounds, Run, Trial }
 import ./scoring { Answer }
 import ./sign { Row, Sign, deal, row_count }
@@ -113,7 +113,7 @@ action show_sign() {
 
   delay = @run.pick_delay(edit rng) else return
   frames = await flash(sign, flash_ms, delay)
-  match judge(sign, delay, measure(frames)) {
+  match judge(sign, delay, measure(frames, delay)) {
     :clean(glimpse) => show_arrow(glimpse)
     :spoiled(fault) => spoil(fault)
   }
@@ -132,14 +132,14 @@ fn flash(sign: Sign, length_ms: Int, delay: Delay) -> Frames {
   @phase = :settling
   frame_length = await settle()
 
-  lit = await next_frame_ms()
+  lit = await next_frame()
   @phase = :lit(sign)
-  after_lit = await next_frame_ms()
-  dark = await frame_nearest(lit + length_ms, after_lit, frame_length)
+  after_lit = await next_frame()
+  dark = await frame_nearest(lit.began + length_ms, after_lit, frame_length)
 
   @phase = :dark
-  after_dark = await next_frame_ms()
-  arrow = await frame_nearest(dark + delay.ms, after_dark, frame_length)
+  after_dark = await next_frame()
+  arrow = await frame_nearest(dark.began + delay.ms, after_dark, frame_length)
   Frames { usual_length: frame_length, lit, after_lit, dark, after_dark, arrow }
 }
 

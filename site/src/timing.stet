@@ -19,30 +19,38 @@ pub table Delay | ms: Int {
 
 pub Delay is Json
 
-// A page can't see the screen, only when its frames begin. If a frame is slow, there's no telling
-// whether it was painted before or after the holdup, so a flash has a least and a most time.
+// A page can't see the screen, only its frames. If a frame is slow, there's no telling whether it
+// was painted before or after the holdup, so a flash has a least and a most time. The gap has too,
+// and this keeps whichever is further from the delay.
 pub data Timing is Json { least_flash_ms: Int, most_flash_ms: Int, gap_ms: Int }
 
-// The times of the frames that matter in one showing.
+// The time that the browser gives a frame, and the real time at which the page got to run in it.
+// After a holdup, the two can be far apart.
+pub data Frame { began: Int, ran: Int } where began <= ran
+
+// The frames that matter in one showing.
 pub data Frames {
   usual_length: Int,
-  lit: Int,
-  after_lit: Int,
-  dark: Int,
-  after_dark: Int,
-  arrow: Int,
+  lit: Frame,
+  after_lit: Frame,
+  dark: Frame,
+  after_dark: Frame,
+  arrow: Frame,
 }
 
-pub fn measure(frames: Frames) -> Timing {
+pub fn measure(frames: Frames, delay: Delay) -> Timing {
   // A slow frame can never make a flash seem shorter than the letters were on the page.
-  claim result.most_flash_ms >= frames.dark - frames.lit
+  claim result.most_flash_ms >= frames.dark.began - frames.lit.began
+  claim result.most_flash_ms >= frames.dark.ran - frames.lit.ran
 
-  latest_start = max(frames.lit, frames.after_lit - frames.usual_length)
-  latest_end = max(frames.dark, frames.after_dark - frames.usual_length)
+  latest_start = max(frames.lit.ran, frames.after_lit.ran - frames.usual_length)
+  latest_end = max(frames.dark.ran, frames.after_dark.ran - frames.usual_length)
+  least_gap = frames.arrow.began - latest_end
+  most_gap = frames.arrow.ran - frames.dark.began
   Timing {
-    least_flash_ms: frames.dark - latest_start,
-    most_flash_ms: latest_end - frames.lit,
-    gap_ms: frames.arrow - frames.dark,
+    least_flash_ms: frames.dark.began - latest_start,
+    most_flash_ms: latest_end - frames.lit.began,
+    gap_ms: if delay.ms - least_gap > most_gap - delay.ms { least_gap } else { most_gap },
   }
 }
 

@@ -38,10 +38,37 @@ pub data Frames {
   arrow: Frame,
 }
 
+// When the changes that were made in three of those frames reached the screen.
+spec data Painting { on: Int, off: Int, arrow: Int }
+
+// What's assumed of a screen. A change is painted no sooner than its frame begins, and no later
+// than it runs, unless the next frame is held up, when it may be late by as much.
+spec fn may_be_painted(at: Int, frame: Frame, next: Frame, usual: Int) -> Bool {
+  frame.began <= at and (at <= frame.ran or at + usual <= next.ran)
+}
+
+spec fn Frames.allow(self, painting: Painting) -> Bool {
+  may_be_painted(painting.on, @lit, @after_lit, @usual_length)
+    and may_be_painted(painting.off, @dark, @after_dark, @usual_length)
+    and @arrow.began <= painting.arrow <= @arrow.ran
+}
+
 pub fn measure(frames: Frames, delay: Delay) -> Timing {
   // A slow frame can never make a flash seem shorter than the letters were on the page.
   claim result.most_flash_ms >= frames.dark.began - frames.lit.began
   claim result.most_flash_ms >= frames.dark.ran - frames.lit.ran
+
+  // However the frames were painted, the flash was within its two times, and the gap no worse.
+  claim every on: Int {
+    every off: Int {
+      every arrow: Int {
+        if frames.allow(Painting { on, off, arrow }) {
+          result.least_flash_ms <= off - on <= result.most_flash_ms
+            and distance(arrow - off, delay.ms) <= distance(result.gap_ms, delay.ms)
+        }
+      }
+    }
+  }
 
   latest_start = max(frames.lit.ran, frames.after_lit.ran - frames.usual_length)
   latest_end = max(frames.dark.ran, frames.after_dark.ran - frames.usual_length)
@@ -56,6 +83,10 @@ pub fn measure(frames: Frames, delay: Delay) -> Timing {
 
 // Whether this frame is nearer to the target than the next one would be.
 pub fn is_due(now: Int, target: Int, frame_length: Int) -> Bool {
+  claim if frame_length > 0 {
+    result == (distance(now, target) <= distance(now + frame_length, target))
+  }
+
   2 * now + frame_length >= 2 * target
 }
 
@@ -86,6 +117,16 @@ pub fn judge(sign: Sign, delay: Delay, timing: Timing) -> Verdict {
     seen.sign == sign and seen.delay == delay and seen.timing == timing
   }
 
+  // The player is given a reason that's true.
+  claim if result is :spoiled(fault) {
+    match fault {
+      :flash_too_long(ms) => ms == timing.most_flash_ms and ms > 125
+      :flash_too_short => timing.least_flash_ms < 75
+      :arrow_mistimed => distance(timing.gap_ms, delay.ms) > 25
+      :looked_away => false
+    }
+  }
+
   if timing.most_flash_ms > flash_ms + tolerance_ms {
     return :spoiled(:flash_too_long(timing.most_flash_ms))
   }
@@ -93,4 +134,36 @@ pub fn judge(sign: Sign, delay: Delay, timing: Timing) -> Verdict {
   if timing.least_flash_ms < flash_ms - tolerance_ms { return :spoiled(:flash_too_short) }
   if (timing.gap_ms - delay.ms).abs() > tolerance_ms { return :spoiled(:arrow_mistimed) }
   :clean(Glimpse { sign, delay, timing })
+}
+
+spec fn distance(one: Int, other: Int) -> Int { max(one - other, other - one) }
+
+spec fn is_fair(painting: Painting, delay: Delay) -> Bool {
+  75 <= painting.off - painting.on <= 125
+    and delay.ms - 25 <= painting.arrow - painting.off <= delay.ms + 25
+}
+
+// Nobody is scored on a sign that may have been on the screen for too long or too short a time, or
+// whose arrow may have been early or late.
+pub proof fn counted_only_if_fair(sign: Sign, delay: Delay, frames: Frames, painting: Painting) {
+  require frames.allow(painting)
+  claim if judge(sign, delay, measure(frames, delay)) is :clean(_) { is_fair(painting, delay) }
+}
+
+// Nor is a sign left out for nothing. It's counted unless one of the extremes would be unfair.
+pub proof fn left_out_only_if_in_doubt(sign: Sign, delay: Delay, frames: Frames) {
+  claim if judge(sign, delay, measure(frames, delay)) is :spoiled(_) {
+    any on in extremes(frames.lit, frames.after_lit, frames.usual_length) {
+      any off in extremes(frames.dark, frames.after_dark, frames.usual_length) {
+        any arrow in [frames.arrow.began, frames.arrow.ran] {
+          frames.allow(Painting { on, off, arrow })
+            and not is_fair(Painting { on, off, arrow }, delay)
+        }
+      }
+    }
+  }
+}
+
+spec fn extremes(frame: Frame, next: Frame, usual: Int) -> [Int] {
+  [frame.began, frame.ran, next.ran - usual]
 }

@@ -1,9 +1,33 @@
 import widgets/dialog
 import ./results { Results }
+import ./run { Run }
 import ./scenery { Scenery }
 import ./session
 import ./stage { Stage }
+import ./timing { judge, measure }
 import ./welcome { Welcome }
+
+// Nothing before the arrow hints at the row, because there's no row until the flash and the dark
+// are both over. These claims cover every handler, action and task, including any that's added
+// later.
+claim never uses Run.pick_row except [session.draw_row]
+claim never uses session.draw_row except [session.show_arrow]
+claim never uses Run.ask except [session.show_arrow]
+claim never uses session.ask except [session.show_arrow, session.show_warm_up_arrow, session.resume]
+claim before session.show_warm_up_arrow(sign) { session.flash(sign) returned _ }
+
+// A sign that counts gets its arrow only after its own flash, and only if that was on time.
+claim before session.show_arrow(glimpse) {
+  any session.flash(sign, length_ms, delay) returned frames {
+    length_ms == 100 and judge(sign, delay, measure(frames, delay)) == :clean(glimpse)
+  }
+}
+
+// The question that's saved is that sign, with the row that was drawn for its delay.
+claim before Run.ask(_, question) {
+  judge returned :clean(question.glimpse)
+    and session.draw_row(delay: question.glimpse.delay) returned some(question.row)
+}
 
 view Page() {
   // Screens share one address, so the browser wouldn't go back to the top by itself.

@@ -19,10 +19,15 @@ pub fn check_in() -> BrowserTab {
   tab
 }
 
-pub fn open_results(run: Run) -> BrowserTab {
+pub fn open_saved(run: Run) -> BrowserTab {
   tab = open_blank_tab()
   tab.store(:local, "run", json.encode(run))
   tab.visit("/")
+  tab
+}
+
+pub fn open_results(run: Run) -> BrowserTab {
+  tab = open_saved(run)
   tab.click("See your results")
   tab
 }

@@ -53,6 +53,13 @@ fn times_asked(trials: [Trial], waiting: Question?, delay: Delay, row: Row) -> I
 
 // How many more times this delay has to test this row.
 pub fn Run.owed(self, delay: Delay, row: Row) -> Int {
+  // This goes by past delays and rows alone, and not by any letter or answer.
+  spec answered =
+    @trials.count(trial => trial.question.glimpse.delay == delay and trial.question.row == row)
+  spec is_waiting =
+    @waiting is some(question) and question.glimpse.delay == delay and question.row == row
+  claim result == @rounds - answered - (if is_waiting { 1 } else { 0 })
+
   @rounds - times_asked(@trials, @waiting, delay, row)
 }
 
@@ -84,6 +91,15 @@ pub fn Run.pick_delay(self, edit rng: Rng) -> Delay? {
     }
   }
 
+  claim Rng.choice<Delay>.calls.size == 1
+    and last Rng.choice<Delay> returned drawn
+    and drawn == result
+  claim before Rng.choice<Delay>(_, deck) {
+    every delay: Delay {
+      deck.count(card => card == delay) == Row.all.sum(row => @owed(delay, row))
+    }
+  }
+
   rng.choice(Delay.all.flat_map(delay => List.filled(@rows_owed(delay).size, delay)))
 }
 
@@ -92,6 +108,12 @@ pub fn Run.pick_row(self, delay: Delay, edit rng: Rng) -> Row? {
   claim if result is some(row) { @owed(delay, row) > 0 }
   claim if result is none {
     every row: Row { @owed(delay, row) == 0 }
+  }
+
+  // The row is one draw from a deck that has a card for each trial that's owed at this delay.
+  claim Rng.choice<Row>.calls.size == 1 and last Rng.choice<Row> returned drawn and drawn == result
+  claim before Rng.choice<Row>(_, deck) {
+    every row: Row { deck.count(card => card == row) == @owed(delay, row) }
   }
 
   rng.choice(@rows_owed(delay))

@@ -40,7 +40,13 @@ pub live findings = findings_of(@run)
 pub live is_watching = @phase is :settling | :lit(_) | :dark
 pub live is_mid_trial = @is_watching or @phase is :asking(_, _)
 
-fn fresh_rng() -> Rng { random.new(Random.bytes(8).load_le64(0)) }
+fn fresh_rng() -> Rng {
+  claim any Random.bytes(count) returned seed {
+    count == 8 and identical(result, random.new(seed.load_le64(0)))
+  }
+
+  random.new(Random.bytes(8).load_le64(0))
+}
 
 pub fn start(rounds: Rounds) {
   @saved.set(Run(rounds))
@@ -108,7 +114,7 @@ action show_sign() {
   sign = deal(edit rng)
   if @lesson is some(lesson) {
     _ = await flash(sign, lesson.flash_ms, :instant)
-    return ask(sign, Row.all[rng.below(row_count)])
+    return show_warm_up_arrow(sign)
   }
 
   delay = @run.pick_delay(edit rng) else return
@@ -119,16 +125,38 @@ action show_sign() {
   }
 }
 
+fn show_warm_up_arrow(sign: Sign) {
+  claim never uses Window.next_frame
+  claim before ask(asked, row) { asked == sign and Random.below(3) returned Int(row) }
+
+  ask(sign, Row.all[Random.below(row_count)])
+}
+
 // The row is chosen only now, in the frame that shows it.
 fn show_arrow(glimpse: Glimpse) {
-  var rng = fresh_rng()
-  row = @run.pick_row(glimpse.delay, edit rng) else return resume()
+  claim never uses Window.next_frame
+
+  row = draw_row(@run, glimpse.delay) else return resume()
   question = Question { glimpse, row }
   if @saved.change(it => it.ask(question)) { ask(glimpse.sign, row) } else { resume() }
 }
 
+// A row gets new random numbers, so the ones that dealt the letters can't foretell it.
+fn draw_row(run: Run, delay: Delay) -> Row? {
+  claim Run.pick_row.calls.size == 1 and Run.pick_row(run, delay) returned result
+  claim before Run.pick_row(_, _, rng) {
+    any fresh_rng returned fresh { identical(fresh, rng) }
+  }
+
+  var rng = fresh_rng()
+  run.pick_row(delay, edit rng)
+}
+
 // Lights the sign, puts it out, and returns in the frame that the arrow belongs in.
 fn flash(sign: Sign, length_ms: Int, delay: Delay) -> Frames {
+  claim never uses Random
+  claim never uses Storage
+
   @phase = :settling
   frame_length = await settle()
 

@@ -1,5 +1,8 @@
 import test_tabs { BrowserTab, becomes_true, css, role, wait }
-import ./player { check_in, give, has_arrow, is_lit, letters_in, type_row, watch }
+import ./examples { trial }
+import ./player { check_in, give, has_arrow, is_lit, letters_in, open_saved, type_row, watch }
+import ./run { Run }
+import ./timing { Delay }
 
 with test_tabs
 
@@ -179,6 +182,42 @@ test "from the cross until the arrow, nothing changes but the letters" {
     expect tab.screen().contains(" row")
     give(tab, "-")
   }
+}
+
+// Plays the last sign of a run that owes only this row, and returns all that shows before its
+// arrow.
+fn screens_before(last_row: Row) -> List<(Text, Int)> {
+  var run = Run(1)
+  for delay in Delay.all {
+    for row in Row.all {
+      if (delay, row) == (:short, last_row) { continue }
+      played = trial(delay, row, "")
+      expect run.ask(played.question)
+      run.record(played)
+    }
+  }
+
+  tab = open_saved(run)
+  tab.set_frame_rate(20)
+  var screens = List<(Text, Int)>()
+  for button in ["Carry on", "Light the sign"] {
+    screens.push((tab.screen(), tab.count(css("body *"))))
+    tab.click(button)
+  }
+
+  while not has_arrow(tab) {
+    shown = (tab.screen(), tab.count(css("body *")))
+    if screens.last() != shown { screens.push(shown) }
+    wait(50ms)
+  }
+
+  expect tab.attribute(css(".arrow"), "data-row") == last_row.name
+  tab.close()
+  screens
+}
+
+test "the page doesn't let on which row is still owed" {
+  expect screens_before(each(Row.middle, Row.bottom)) == screens_before(:top)
 }
 
 test "the arrow lights up beside the row that it asks for" {

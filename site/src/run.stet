@@ -4,8 +4,9 @@
 // that's left out uses nothing up, and a row needn't be chosen until its arrow is due.
 import json { Json }
 import random { Rng }
+import ./letters { Letter }
 import ./scoring { Answer, Mark, mark, score }
-import ./sign { Row, column_count }
+import ./sign { Column, Row, column_count }
 import ./timing { Delay, Glimpse }
 
 // A round tests each of the three rows once at each of the four delays.
@@ -21,9 +22,23 @@ pub fn Question.is_for(self, delay: Delay, row: Row) -> Bool {
   @glimpse.delay == delay and @row == row
 }
 
-pub fn Trial.points(self) -> Int { score(@question.glimpse.sign, @question.row, @answer) }
+pub spec fn Trial.shown(self, column: Column) -> Letter {
+  @question.glimpse.sign.letters[4 * Int(@question.row) + column]
+}
+
+// A trial is scored against its own sign, in the row that its arrow pointed to.
+pub fn Trial.points(self) -> Int {
+  claim result == range_list(0, 4).count(column => @answer.slots[column] == @shown(column))
+
+  score(@question.glimpse.sign, @question.row, @answer)
+}
 
 pub fn Trial.marks(self) -> List<Mark> {
+  claim result.size == 4
+  claim every column in 0..4 {
+    result[column] == mark(@question.glimpse.sign, @question.row, @answer, column)
+  }
+
   List.filled_by(
     column_count,
     column => mark(@question.glimpse.sign, @question.row, @answer, column),
@@ -44,7 +59,11 @@ pub type Run {
 
 pub Run is Json
 
-pub fn Run.new(rounds: Rounds) -> Run { Run { rounds } }
+pub fn Run.new(rounds: Rounds) -> Run {
+  claim result.rounds == rounds and not result.has_begun() and result.left_out == 0
+
+  Run { rounds }
+}
 
 fn times_asked(trials: [Trial], waiting: Question?, delay: Delay, row: Row) -> Int {
   answered = trials.count(trial => trial.question.is_for(delay, row))
@@ -63,7 +82,43 @@ pub fn Run.owed(self, delay: Delay, row: Row) -> Int {
   @rounds - times_asked(@trials, @waiting, delay, row)
 }
 
-pub fn Run.length(self) -> Int { @rounds * round_size }
+// A run ends at just the number of signs that the player was told.
+pub fn Run.length(self) -> Int {
+  claim @trials.size <= result and @is_complete() == (@trials.size == result)
+
+  proof {
+    delays_add_up(@trials)
+    rows_add_up(@trials, :instant)
+    rows_add_up(@trials, :short)
+    rows_add_up(@trials, :medium)
+    rows_add_up(@trials, :long)
+  }
+
+  @rounds * round_size
+}
+
+spec fn count_at(trials: [Trial], delay: Delay) -> Int {
+  trials.count(trial => trial.question.glimpse.delay == delay)
+}
+
+proof fn delays_add_up(trials: [Trial]) {
+  claim trials.size
+    == count_at(trials, :instant)
+      + count_at(trials, :short)
+      + count_at(trials, :medium)
+      + count_at(trials, :long)
+
+  if trials.size > 0 { delays_add_up(trials[1..]) }
+}
+
+pub proof fn rows_add_up(trials: [Trial], delay: Delay) {
+  claim count_at(trials, delay)
+    == times_asked(trials, none, delay, :top)
+      + times_asked(trials, none, delay, :middle)
+      + times_asked(trials, none, delay, :bottom)
+
+  if trials.size > 0 { rows_add_up(trials[1..], delay) }
+}
 
 pub fn Run.has_begun(self) -> Bool { not @trials.is_empty() or @waiting is not none }
 
@@ -149,7 +204,7 @@ pub fn Run.record(edit self, trial: Trial) {
 
 // Counts a showing that went wrong. Its trial is still owed, which is how it gets replaced.
 pub fn Run.leave_out(edit self) {
-  claim @trials == old @trials and @waiting == old @waiting and @rounds == old @rounds
+  claim identical(self, Run { ..old self, left_out: old @left_out + 1 })
 
   @left_out += 1
 }
@@ -158,7 +213,8 @@ pub fn Run.can_extend(self) -> Bool { @is_complete() and @rounds < max_rounds }
 
 // Adds a round to a finished run, and keeps its trials.
 pub fn Run.extend(edit self) {
-  claim @trials == old @trials
+  claim @trials == old @trials and @waiting == old @waiting and @left_out == old @left_out
+  claim @rounds == old @rounds + (if old @is_complete() and old @rounds < 20 { 1 } else { 0 })
 
   if @can_extend() { @rounds += 1 }
 }

@@ -12,6 +12,8 @@ pub type Mark = right | misplaced | wrong | blank
 pub fn mark(sign: Sign, row: Row, answer: Answer, column: Column) -> Mark {
   claim (result == :right) == (answer.slots[column] == sign.at(row, column))
   claim (result == :blank) == (answer.slots[column] is none)
+  claim (result == :wrong)
+    == (answer.slots[column] is some(letter) and every at in 0..4 { sign.at(row, at) != letter })
 
   typed = answer.slots[column] else return :blank
   if typed == sign.at(row, column) { return :right }

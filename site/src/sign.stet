@@ -26,11 +26,18 @@ pub fn Sign.at(self, row: Row, column: Column) -> Letter {
 }
 
 pub fn Sign.row(self, row: Row) -> List<Letter> {
+  claim result == @letters[4 * Int(row)..4 * Int(row) + 4]
+
   List.filled_by(column_count, column => @at(row, column))
 }
 
 // Returns a sign of twelve different consonants. It's dealt with no knowledge of the row to come.
 pub fn deal(edit rng: Rng) -> Sign {
+  claim every letter in result.letters { consonants.has(letter) }
+  claim every later in 0..12 {
+    every earlier in 0..later { result.letters[earlier] != result.letters[later] }
+  }
+
   var stock = copy consonants
   rng.shuffle(edit stock)
   sign_of(stock)
@@ -39,6 +46,7 @@ pub fn deal(edit rng: Rng) -> Sign {
 // Makes a sign from the first twelve letters.
 pub fn sign_of(letters: [Letter]) -> Sign {
   require letters.size >= place_count
+  claim result.letters == letters[..12]
 
   var sign = Sign { letters: [:x; place_count] }
   for place in 0..place_count { sign.letters[place] = letters[place] }

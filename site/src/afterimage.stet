@@ -2,10 +2,20 @@
 // longest.
 import ./estimate { Amount, one_letter }
 import ./run { Trial }
-import ./sign { Place, column_count, place_count, place_of }
+import ./sign { Column, Place, Row, column_count, place_count, place_of }
+
+spec fn is_hit(trial: Trial, row: Row, column: Column) -> Bool {
+  trial.question.row == row and trial.answer.slots[column] == trial.shown(column)
+}
 
 // Returns how many letters the player got right in each place on the sign.
 pub fn hits_by_place(trials: [Trial]) -> [Int; place_count] {
+  claim every row: Row {
+    every column: Column {
+      result[4 * Int(row) + column] == trials.count(trial => is_hit(trial, row, column))
+    }
+  }
+
   var hits = [0; place_count]
   for trial in trials {
     for column, given in trial.marks() {
@@ -18,6 +28,9 @@ pub fn hits_by_place(trials: [Trial]) -> [Int; place_count] {
 
 // Returns the places, best read first. Ties go to the one that's nearer the cross.
 pub fn strongest_first(hits: [Int; place_count]) -> List<Place> {
+  claim result.size == 12 and every place: Place { result.has(place) }
+  claim every rank in 1..12 { hits[result[rank - 1]] >= hits[result[rank]] }
+
   var places: List<Place> = List.filled_by(place_count, place => place)
   places.sort_by(place => (-hits[place], distance_from_cross(place)))
   places
@@ -31,6 +44,10 @@ fn distance_from_cross(place: Place) -> Int {
 // How bright a letter is, from 0 to 100, if `rank` letters outlast it.
 pub fn brightness(rank: Place, available: Amount) -> Int {
   claim 0 <= result <= 100
+
+  // Letters go out one at a time, and the last in rank goes first.
+  claim if available >= 100 * (rank + 1) { result == 100 }
+  claim if available <= 100 * rank { result == 0 }
 
   (available - rank * one_letter).clamp(0, one_letter)
 }

@@ -14,6 +14,25 @@ pub type Fade { pub readonly levels: [Amount; 4] }
 pub fn Fade.new(measured: [Amount; 4]) -> Fade {
   claim if measured[0] >= measured[1] >= measured[2] >= measured[3] { result.levels == measured }
 
+  // Each level stretch of the line is at the mean of its own estimates, rounded down. It has no
+  // first part whose mean is higher, nor a last part whose mean is lower, so no fall is hidden.
+  claim every to in 0..4 {
+    every from in 0..=to {
+      level = result.levels[from]
+      mean = measured[from..=to].sum() / (to - from + 1)
+      if result.levels[to] == level {
+        (if from == 0 or result.levels[from - 1] > level { mean <= level })
+          and (if to == 3 or result.levels[to + 1] < level { mean >= level })
+      }
+    }
+  }
+
+  // The line credits the player with the letters that they had, and never leaves their range.
+  claim 0 <= measured.sum() - result.levels.sum() < 4
+  claim every level in result.levels {
+    measured.any(amount => amount <= level) and measured.any(amount => amount >= level)
+  }
+
   Fade {
     levels: [pooled(measured, 0), pooled(measured, 1), pooled(measured, 2), pooled(measured, 3)],
   }
@@ -43,6 +62,13 @@ fn highest_mean(measured: [Amount; 4], from: Int, at: Int) -> Amount {
 // level there.
 pub fn Fade.at(self, ms: Elapsed) -> Amount {
   claim every delay: Delay { ms != delay.ms or result == @levels[Int(delay)] }
+  claim if ms <= 50 { result == @levels[0] }
+  claim every index in 0..3 {
+    (from, to) = (Delay.all[index].ms, Delay.all[index + 1].ms)
+    if from <= ms <= to {
+      result == (@levels[index] * (to - ms) + @levels[index + 1] * (ms - from)).ceil_div(to - from)
+    }
+  }
 
   if ms <= Delay.instant.ms { return @levels[0] }
   if ms <= Delay.short.ms { return @between(:instant, :short, ms) }
@@ -61,6 +87,10 @@ pub proof fn never_rises(fade: Fade, earlier: Elapsed, later: Elapsed) {
 
 // Returns when half of the whole drop has happened.
 pub fn Fade.halfway_ms(self) -> Elapsed {
+  spec drop = @at(0) - @at(1000)
+  claim 2 * (@at(0) - @at(result)) >= drop
+  claim every ms in 0..result { 2 * (@at(0) - @at(ms)) < drop }
+
   for ms in 0..last_ms {
     if 2 * @at(ms) <= @levels[0] + @levels[3] { return ms }
   }

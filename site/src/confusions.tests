@@ -12,6 +12,12 @@ test "of pairs that are equally common, the more alike come first" {
   expect pairs.map(pair => pair.second) == [:e, :g, :z]
 }
 
+test "likeness is the share of all their tubes that both letters have" {
+  expect Confusion { first: :e, second: :f }.likeness() == 75
+  expect Confusion { first: :b, second: :r }.likeness() == 50
+  expect Confusion { first: :k, second: :x }.likeness() == 0
+}
+
 test "every wrong letter is in just one pair" (played: List<(Row, Answer)>) {
   trials = played.map(((row, answer)) => Trial { ..trial(:short, row, ""), answer })
   pairs = confusions(trials)

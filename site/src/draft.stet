@@ -32,6 +32,18 @@ pub fn Draft.press(edit self, key: Key) {
       or (key == :erase and @answer.slots[column] is none)
   }
 
+  // A letter or a gap fills the slot under the cursor and moves on, unless the row is full.
+  claim if key is :letter(_) | :gap {
+    if old @cursor == 4 {
+      identical(self, old self)
+    } else {
+      typed = if key is :letter(letter) { some(letter) } else { none }
+      @answer.slots[old @cursor] == typed and @cursor == old @cursor + 1
+    }
+  }
+
+  claim if key is :left | :right { @answer == old @answer }
+
   match key {
     :letter(letter) => @put(letter)
     :gap => @put(none)

@@ -55,6 +55,12 @@ const least_reading = 150
 pub fn trend(estimates: [Estimate]) -> Trend {
   require estimates.size > 0
 
+  // Nobody is told of a fade unless they read something, and lost at least a letter.
+  claim (result == :nothing_read) == estimates.all(found => found.available < 150)
+  claim if result != :nothing_read {
+    (result == :no_fade) == (estimates[0].available - estimates[estimates.size - 1].available < 100)
+  }
+
   if estimates.all(found => found.available < least_reading) { return :nothing_read }
   (first, last) = (estimates[0], estimates[estimates.size - 1])
   drop = first.available - last.available

@@ -1,11 +1,12 @@
 #!/usr/bin/env node
-// Holds the built page up on the real clock. The frame that follows a holdup can carry a time from
-// before it, which never happens in a page test.
+// Plays the built page on the real clock, for what a page test can't show. Each step of a page test
+// runs extra frames, so it can't count them, and none of its frames runs later than its own time.
 import assert from "node:assert/strict";
 import { runInPage } from "./lib/chromium.mjs";
 
 // This runs inside the page, so it can't use anything else in this file.
 async function play() {
+  const delays = { instant: 50, short: 200, medium: 500, long: 1000 };
   const sleep = (ms) => new Promise((resolve) => setTimeout(resolve, ms));
   const has = (selector) => document.querySelector(selector) !== null;
   const button = (label) => [...document.querySelectorAll("button")].find((b) => b.textContent === label);
@@ -13,7 +14,8 @@ async function play() {
   const isSpoiled = () => document.body.textContent.includes("That one doesn't count");
   const isOver = () => has(".arrow") || isSpoiled();
 
-  // Gives the time of the change to the page that makes the condition true.
+  // Gives the real time of the change to the page that makes the condition true. Whatever awaits this
+  // goes on in the same frame, before it's painted.
   const until = (condition) => new Promise((resolve) => {
     const observer = new MutationObserver(check);
     function check() {
@@ -39,8 +41,21 @@ async function play() {
     return true;
   }
 
+  const frameTime = () => Math.round(document.timeline.currentTime);
+
+  function isFullyLit(element) {
+    if (!element.checkVisibility({ visibilityProperty: true })) return false;
+    for (; element; element = element.parentElement) {
+      if (getComputedStyle(element).opacity !== "1") return false;
+    }
+    return true;
+  }
+
+  const countFullyLit = (selector) => [...document.querySelectorAll(selector)].filter(isFullyLit).length;
+  const watched = [];
+
   // Each of these says whether it brought about what it's named for, since a busy machine can miss
-  // its moment. The holdups end 3 ms past the limits.
+  // its moment. The first two holdups end 3 ms past the limits.
   const scenes = {
     async longFlash(lit) {
       return await holdUp(lit + 70, lit + 128, () => !has(".flash"));
@@ -50,17 +65,30 @@ async function play() {
     async lateArrow() {
       const dark = await until(() => !has(".flash"));
       const held = [];
-      for (const [name, ms] of Object.entries({ instant: 50, short: 200, medium: 500, long: 1000 })) {
+      for (const [name, ms] of Object.entries(delays)) {
         if (await holdUp(dark + ms - 30, dark + ms + 28, isOver)) held.push(name);
       }
       await until(isOver);
       return isSpoiled() || held.includes(saved().waiting.glimpse.delay);
     },
 
-    // A page that left every sign out would pass the other two.
+    // The letters are in the page for long enough, but are painted late.
+    async slowToLight(lit) {
+      while (performance.now() < lit + 90);
+      return true;
+    },
+
+    // A page that left every sign out would pass the others, so this goes on until some count.
     async counted() {
+      const lit = frameTime(), letters = countFullyLit(".flash .core");
+      await until(() => !has(".flash"));
+      const dark = frameTime();
       await until(isOver);
-      return has(".arrow");
+      if (isSpoiled()) return false;
+      const seen = { flash: dark - lit, gap: frameTime() - dark, letters, arrows: countFullyLit(".arrow .core") };
+      const { delay, timing } = saved().waiting.glimpse;
+      watched.push({ ...seen, delay: delays[delay], ...timing });
+      return true;
     },
   };
 
@@ -79,11 +107,19 @@ async function play() {
     }
   }
 
-  return { arrows, run: saved() };
+  return { arrows, watched, run: saved() };
 }
 
-const { arrows, run } = await runInPage(process.env.SITE, play, 180_000);
-console.log(arrows, run.trials.map((trial) => trial.question.glimpse.timing));
+const { arrows, watched, run } = await runInPage(process.env.SITE, play, 180_000);
+console.table(watched);
 assert.deepEqual(arrows.longFlash, [false, false, false, false], "a flash of 128 ms got an arrow");
 assert.deepEqual(arrows.lateArrow, [false, false, false, false], "an arrow came 28 ms late");
-assert.ok(run.left_out >= 8 && run.trials.length >= 4, "the saved run has the wrong counts");
+assert.deepEqual(arrows.slowToLight, [false, false, false, false], "a sign lit 90 ms late got an arrow");
+assert.ok(run.left_out >= 12 && run.trials.length >= 4, "the saved run has the wrong counts");
+
+// Each of two frames' times can round either way, so these allow 2 ms.
+for (const { flash, gap, letters, arrows, delay, least_flash_ms, most_flash_ms, gap_ms } of watched) {
+  assert.ok(least_flash_ms - 2 <= flash && flash <= most_flash_ms + 2, "a flash isn't what was measured");
+  assert.ok(Math.abs(gap - delay) <= Math.abs(gap_ms - delay) + 2, "a gap isn't what was measured");
+  assert.deepEqual([letters, arrows], [12, 1], "something isn't fully lit in its first frame");
+}

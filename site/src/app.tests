@@ -1,5 +1,7 @@
+import json
 import test_tabs { becomes_true, css, open_tab, wait }
-import ./player { check_in, give, has_arrow, is_lit, watch }
+import ./examples { trial }
+import ./player { check_in, give, has_arrow, is_lit, saved_run, watch }
 
 with test_tabs
 
@@ -65,6 +67,19 @@ test "two tabs that flash at once get one arrow, and it's answered once" {
   expect first.is_visible("2 of 24 read") and second.is_visible("2 of 24 read")
 }
 
+test "a tab that missed another's arrow asks that question, and not its own" {
+  tab = check_in()
+  var run = saved_run(tab)
+  expect run.ask(trial(:long, :bottom, "").question)
+  tab.press("enter")
+  tab.store(:local, "run", json.encode(run), is_heard: false)
+  wait(3s)
+  expect tab.attribute(css(".arrow"), "data-row") == "bottom"
+  give(tab, "LMNP")
+  expect tab.is_visible("4 of 4 in place")
+  expect saved_run(tab).trials == [trial(:long, :bottom, "LMNP")]
+}
+
 test "a run goes on when nothing can be saved" {
   tab = check_in()
   tab.set_storage_full(true)
@@ -82,6 +97,16 @@ test "a saved run that breaks the rules isn't believed" {
   expect tab.is_visible("Check in")
 }
 
+test "a saved run that asks one row too often isn't believed" {
+  tab = check_in()
+  one = json.encode(trial(:short, :top, "B"))
+  for (trials, is_believed) in [("{one},{one}", true), ("{one},{one},{one}", false)] {
+    tab.store(:local, "run", `{"rounds":2,"left_out":0,"trials":[` + trials + "]}")
+    tab.reload()
+    expect tab.is_visible("Carry on") == is_believed
+  }
+}
+
 test "the warm-up speeds up to the real flash, and doesn't count" {
   tab = open_tab("/")
   tab.set_frame_rate(20)
@@ -96,6 +121,15 @@ test "the warm-up speeds up to the real flash, and doesn't count" {
   }
 
   expect tab.is_visible("0 of 24 read")
+}
+
+test "a warm-up sign that's lost isn't counted as left out" {
+  tab = open_tab("/")
+  tab.click("Check in")
+  tab.press("enter")
+  tab.hide()
+  tab.show()
+  expect tab.is_visible("That one doesn't count") and saved_run(tab).left_out == 0
 }
 
 test "the first screen and the warm-up fit a narrow phone" {

@@ -32,6 +32,10 @@ pub fn open_results(run: Run) -> BrowserTab {
   tab
 }
 
+pub fn saved_run(tab: BrowserTab) -> Run {
+  json.try_decode<Run>(tab.stored(:local, "run") else "") else panic("no run is saved")
+}
+
 pub fn is_lit(tab: BrowserTab) -> Bool { tab.count(css(".flash")) == 1 }
 pub fn has_arrow(tab: BrowserTab) -> Bool { tab.count(css(".arrow")) == 1 }
 

@@ -1,6 +1,8 @@
 import test_tabs { BrowserTab, becomes_true, css, role, wait }
 import ./examples { trial }
-import ./player { check_in, give, has_arrow, is_lit, letters_in, open_saved, type_row, watch }
+import ./player {
+  check_in, give, has_arrow, is_lit, letters_in, open_saved, saved_run, type_row, watch,
+}
 import ./run { Run }
 import ./timing { Delay }
 
@@ -9,11 +11,12 @@ with test_tabs
 test "a run flashes for 100 ms, and points to every row twice at every delay" {
   set_time_limit(120s)
   tab = check_in()
-  var tally = Map<(Int, Row), Int>()
+  var tally = Map<(Int, Row), Int>(), signs = Set<Text>()
   for done in 0..24 {
     expect tab.is_visible("{done} of 24 read") and tab.count(css(".lamps .lit")) == done
     seen = watch(tab)
     expect seen.flash_ms == 100
+    signs.add(seen.letters)
     tally.get_or_insert((seen.delay_ms, seen.row), 0) += 1
     give(tab, seen.asked())
     expect tab.is_visible("4 of 4 in place")
@@ -23,6 +26,7 @@ test "a run flashes for 100 ms, and points to every row twice at every delay" {
     for row in Row.all { expect tally.get((ms, row)) == 2 }
   }
 
+  expect signs.size == 24
   expect tab.is_visible("See your results")
 }
 
@@ -49,7 +53,7 @@ test "a flash that runs long gets no arrow, and is replaced" {
   always(() => not has_arrow(tab), () => wait(3s))
   expect tab.is_visible("That one doesn't count")
   expect tab.has_text(css(".message"), "The flash ran to")
-  expect tab.is_visible("0 of 24 read")
+  expect tab.is_visible("0 of 24 read") and saved_run(tab).left_out == 1
 
   tab.set_frame_rate(20)
   give(tab, watch(tab).asked())
@@ -110,6 +114,22 @@ test "a sign is replaced if the tab is hidden before its arrow" {
   tab.show()
   always(() => not is_lit(tab), () => wait(3s))
   expect tab.has_text(css(".message"), "The page went out of sight.")
+}
+
+test "so is one that's hidden while it's lit, or in the dark that follows" {
+  tab = check_in()
+  tab.set_frame_rate(60)
+  tab.press("enter")
+  while not is_lit(tab) { wait(10ms) }
+  if each(false, true) {
+    while is_lit(tab) { wait(10ms) }
+  }
+
+  tab.hide()
+  tab.show()
+  always(() => not has_arrow(tab), () => wait(3s))
+  expect tab.has_text(css(".message"), "The page went out of sight.")
+  expect saved_run(tab).left_out == 1
 }
 
 test "keys that come early or twice neither answer nor skip a sign" {

@@ -62,13 +62,6 @@ fn highest_mean(measured: [Amount; 4], from: Int, at: Int) -> Amount {
 // level there.
 pub fn Fade.at(self, ms: Elapsed) -> Amount {
   claim every delay: Delay { ms != delay.ms or result == @levels[Int(delay)] }
-  claim if ms <= 50 { result == @levels[0] }
-  claim every index in 0..3 {
-    (from, to) = (Delay.all[index].ms, Delay.all[index + 1].ms)
-    if from <= ms <= to {
-      result == (@levels[index] * (to - ms) + @levels[index + 1] * (ms - from)).ceil_div(to - from)
-    }
-  }
 
   if ms <= Delay.instant.ms { return @levels[0] }
   if ms <= Delay.short.ms { return @between(:instant, :short, ms) }
@@ -79,6 +72,19 @@ pub fn Fade.at(self, ms: Elapsed) -> Amount {
 fn Fade.between(self, earlier: Delay, later: Delay, ms: Elapsed) -> Amount {
   (high, low) = (@levels[Int(earlier)], @levels[Int(later)])
   high - (high - low) * (ms - earlier.ms) / (later.ms - earlier.ms)
+}
+
+pub proof fn is_straight_between_delays(fade: Fade, ms: Elapsed) {
+  claim if ms <= 50 { fade.at(ms) == fade.levels[0] }
+  claim every index in 0..3 {
+    (from, to) = (Delay.all[index].ms, Delay.all[index + 1].ms)
+    if from <= ms <= to {
+      fade.at(ms)
+        == (fade.levels[index] * (to - ms) + fade.levels[index + 1] * (ms - from)).ceil_div(
+          to - from
+        )
+    }
+  }
 }
 
 pub proof fn never_rises(fade: Fade, earlier: Elapsed, later: Elapsed) {

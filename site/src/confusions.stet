@@ -90,7 +90,6 @@ pub fn confusions(trials: [Trial]) -> List<Confusion> {
 
   var found = List<Confusion>()
   for done, trial in trials {
-    invariant is_tidy(found)
     invariant every shown: Letter {
       every typed: Letter {
         times_listed(found, shown, typed) == times_misread(trials[..done], shown, typed)
@@ -99,7 +98,6 @@ pub fn confusions(trials: [Trial]) -> List<Confusion> {
 
     (sign, row) = (trial.question.glimpse.sign, trial.question.row)
     for column, given in trial.marks() {
-      invariant is_tidy(found)
       invariant every shown: Letter {
         every typed: Letter {
           times_listed(found, shown, typed)

@@ -5,7 +5,7 @@ For a moment after a sign goes out, you can still read it in your head. This pag
 Twelve letters flash for 100 ms. After 50, 200, 500 or 1000 ms of dark, an arrow points to one of the three rows, and you type that row, on your keyboard or on the page's keypad. Space leaves a gap, and Enter checks the row and lights the next sign. A run is 12, 24 or 48 signs, after a warm-up of three. At the end, the page estimates the letters that you had at each delay, replays your last sign fading at your rate, and lists the tube shapes that you confused. The run is kept in your browser, so you can take a break, or add more signs later.
 
     stet run --watch    # serves it at http://127.0.0.1:8080
-    stet test           # runs the tests, some of them in Chromium
+    stet test --scripts # runs the tests, some of them in Chromium
     stet prove          # proves the claims
     stet release        # writes the site to site/dist
 
@@ -17,25 +17,44 @@ Two of the brief's rules pull against each other. If each delay tests every row 
 
 ## The rules
 
-**Nothing before the arrow hints at the row.** The row isn't chosen until the frame that shows its arrow, and the choice knows nothing of the letters. This isn't proved. Tests check that nothing but the letters changes between the cross and the arrow, and that over many runs each delay brings each row about equally often at every point.
+Claims cover calls that return, and those about the whole page rest on Stet's experimental model of one. None says what's drawn.
 
-**Each delay tests every row equally often.** It's proved that no row is asked more than its share at any delay, that a run is finished just when each has had exactly its share, and that only a finished run has results. It's also proved that the next delay and row are always ones that are still owed. That the arrow is drawn at that row, after that delay, is only tested. An arrow that's been shown has to be answered, even after a reload.
+**Nothing before the arrow hints at the row.**
 
-**A letter scores only in its own position.** It's proved that a row's score is the number of slots that hold the very letter that the sign had there.
+- *Proved:* Nowhere in the page is a row drawn for a sign until the call that flashes it and waits out its delay has returned, and no frame passes between the draw and the asking. The row is one draw, with new random numbers, from a deck that has a card for each trial that's owed at that delay. That deck depends only on earlier delays and rows, and not on any letter or answer. The row that's drawn is the one that's saved.
+- *Only tested:* Stet's generator draws evenly. Nothing on the screen but the letters changes between the cross and the arrow, and the screen is the same whichever row is still owed. The arrow points to the row that was drawn.
 
-**A flash that ran too long is left out and replaced.** It's proved that a run holds no trial whose flash was measured at over 125 ms or under 75, or whose arrow was more than 25 ms off its delay. It's proved too that every showing within those limits is accepted, and that leaving one out uses up no trial. A sign is also replaced if the tab is hidden before its arrow. Taking the measurements is only tested. They come from each frame's own time and from the real clock, since a frame can run later than its time says. They can't see a slow monitor, or a holdup in painting the arrow.
+**Each delay tests every row equally often.**
+
+- *Proved:* No row is asked more than its share at any delay. A run is finished just when each has had exactly its share, which is just when it has reached its stated length. It has results then, and not before. The next delay and row are always ones that are still owed.
+- *Checked at run time:* A saved run is refused if it asks a row too often, or holds a mistimed trial.
+- *Only tested:* An arrow that's been shown has to be answered, even after a reload or from another tab.
+
+**A letter scores only in its own position.**
+
+- *Proved:* A trial's score is the number of slots that hold the very letter that its own sign had there, in the row that was asked for. A typed letter lands under the cursor, and no key moves one to another slot. A sign has twelve different consonants, so repeating one letter scores at most once.
+- *Only tested:* The keys and the keypad type what they say, and the answer that's typed is the one that's saved. Signs are dealt evenly, and afresh each time.
+
+**A flash that ran too long is left out and replaced.**
+
+- *Proved:* A sign is counted just when its frames show that the flash lasted from 75 to 125 ms, and that the arrow came within 25 ms of its delay, wherever in those frames the painting fell. Outside the warm-up, no other sign gets a row drawn for it. Leaving one out uses up no trial.
+- *Assumed by that proof:* A change is painted between its frame's own time and the real time at which the page ran in that frame. For the letters, it may be later by as much as the next frame is held up.
+- *Only tested:* The frames that are measured are the ones in which the letters come and go and the arrow appears, and their times and usual length are read rightly. A sign is also replaced if the tab is hidden before its arrow.
+- *Not seen at all:* The page can't see a slow monitor or compositor, or a holdup in painting the arrow. A holdup in painting the letters shows only as far as it delays the next frame, so about one frame of it can go unnoticed. No test looks at when pixels really change.
+
+A frame can run well after the time that the browser gives it, so each is timed by the real clock too. Page tests can't stage that, or count frames exactly. So test/real_clock.mjs plays the built site in Chromium, holds it up at the worst moments, and compares what was in the page with what was saved.
 
 ## The results
 
-- **Letters available** are twelve times the share that you got in place at that delay. That arithmetic is proved. Nothing is taken off for lucky guesses, which are worth up to about 0.6 of a letter. The error bars, and the sentence on whether a fade could be luck, are only tested, and with so few signs they're rough.
-- **The replay** follows straight lines between your four estimates, after averaging any that rise. It's proved that the line never rises, that it passes through the estimates when none of them rises, and that the brightnesses worked out for the twelve letters add up to the line. The averaging, the halfway time, and putting out your weakest places first are only tested.
-- **A confusion** is a typed letter that wasn't anywhere in the row that was asked for. Pairs are listed commonest first, and then most alike. This is only tested.
+- **Letters available** are twelve times the share that you got in place at that delay. That's proved, from the run's trials to the estimates that the results screen is given. Nothing is taken off for lucky guesses, which are worth up to about 0.6 of a letter. It's proved that the verdict is a fade just when some estimate reaches 1.5 letters and the last is at least a letter below the first. The rounding to tenths, the error bars, and whether a fade could be luck are only tested, and with so few signs the last two are rough.
+- **The replay** follows straight lines between your four estimates, after averaging any that rise. That's proved, to a hundredth of a letter, and so is that the line never rises, and the time at which it's halfway down. It's proved too that places are ranked by how often you read them, that the last in rank goes out first, and that the twelve brightnesses add up to the line. Breaking ties, giving each letter its brightness, and the replay's clock are only tested.
+- **A confusion** is a typed letter that wasn't anywhere in the row that was asked for. It's proved that the list has every such pair once and no others, with the right count each way, commonest first and then most alike. So is which tubes a pair has in common, by the table of letters. The measure of likeness is only tested.
 
-Nothing about what's drawn is proved. Page tests play whole runs, and compare the tables, the chart, the replay and the list of confusions with answers that were worked out by hand.
+Page tests play whole runs, and compare the tables, the chart, the replay and the list of confusions with answers that were worked out by hand.
 
 ## The code
 
-It's all in site/src.
+It's all in site/src, apart from the script in test/. The claims about the whole page are in app.stet.
 
 | Part | Files |
 |-|-|

@@ -21,7 +21,7 @@ Claims cover calls that return, and those about the whole page rest on Stet's ex
 
 **Nothing before the arrow hints at the row.**
 
-- *Proved:* Nowhere in the page is a row drawn for a sign until the call that flashes it and waits out its delay has returned, and no frame passes between the draw and the asking. The row is one draw, with new random numbers, from a deck that has a card for each trial that's owed at that delay. That deck depends only on earlier delays and rows, and not on any letter or answer. The row that's drawn is the one that's saved.
+- *Proved:* Nowhere in the page is a row drawn for a sign until the call that flashes it and waits out its delay has returned, and the code that draws it waits for no frame before asking for it. The row is one draw, with new random numbers, from a deck that has a card for each trial that's owed at that delay. That deck depends only on earlier delays and rows, and not on any letter or answer. The row that's drawn is the one that's saved.
 - *Only tested:* Stet's generator draws evenly. Nothing on the screen but the letters changes between the cross and the arrow, and the screen is the same whichever row is still owed. The arrow points to the row that was drawn.
 
 **Each delay tests every row equally often.**

@@ -90,6 +90,8 @@ pub fn confusions(trials: [Trial]) -> List<Confusion> {
 
   var found = List<Confusion>()
   for done, trial in trials {
+    // The prover can find this by itself, but takes minutes to.
+    invariant is_tidy(found)
     invariant every shown: Letter {
       every typed: Letter {
         times_listed(found, shown, typed) == times_misread(trials[..done], shown, typed)
@@ -98,6 +100,8 @@ pub fn confusions(trials: [Trial]) -> List<Confusion> {
 
     (sign, row) = (trial.question.glimpse.sign, trial.question.row)
     for column, given in trial.marks() {
+      // The same goes here.
+      invariant is_tidy(found)
       invariant every shown: Letter {
         every typed: Letter {
           times_listed(found, shown, typed)

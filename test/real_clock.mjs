@@ -5,33 +5,8 @@ import assert from "node:assert/strict";
 import { runInPage } from "./lib/chromium.mjs";
 
 // This runs inside the page, so it can't use anything else in this file.
-async function play() {
-  const delays = { instant: 50, short: 200, medium: 500, long: 1000 };
-  const sleep = (ms) => new Promise((resolve) => setTimeout(resolve, ms));
-  const has = (selector) => document.querySelector(selector) !== null;
-  const button = (label) => [...document.querySelectorAll("button")].find((b) => b.textContent === label);
-  const saved = () => JSON.parse(localStorage.getItem("run"));
-  const isSpoiled = () => document.body.textContent.includes("That one doesn't count");
+async function play({ delays, sleep, has, saved, isSpoiled, until, click }) {
   const isOver = () => has(".arrow") || isSpoiled();
-
-  // Gives the real time of the change to the page that makes the condition true. Whatever awaits this
-  // goes on in the same frame, before it's painted.
-  const until = (condition) => new Promise((resolve) => {
-    const observer = new MutationObserver(check);
-    function check() {
-      if (!condition()) return;
-      observer.disconnect();
-      resolve(performance.now());
-    }
-    observer.observe(document, { childList: true, subtree: true });
-    check();
-  });
-
-  async function click(label) {
-    await until(() => button(label));
-    button(label).click();
-    await sleep(0);
-  }
 
   // Blocks the page from one time to another, unless it has already moved on.
   async function holdUp(from, to, hasMovedOn) {

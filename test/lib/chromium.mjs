@@ -5,6 +5,7 @@ import { mkdtemp, readFile, rm } from "node:fs/promises";
 import { createServer } from "node:http";
 import { tmpdir } from "node:os";
 import { extname, join } from "node:path";
+import { helpers } from "./helpers.mjs";
 
 const types = { ".html": "text/html", ".js": "text/javascript", ".css": "text/css" };
 
@@ -35,7 +36,7 @@ function connect(chromium) {
   });
 }
 
-// Runs an async function inside the site's page, and returns its result.
+// Runs an async function inside the site's page, gives it the helpers, and returns its result.
 export async function runInPage(site, play, limitMs) {
   const server = await serve(site);
   const profile = await mkdtemp(join(tmpdir(), "neon-"));
@@ -52,7 +53,7 @@ export async function runInPage(site, play, limitMs) {
     const { targetId } = await send("Target.createTarget", { url: "about:blank" });
     const { sessionId } = await send("Target.attachToTarget", { targetId, flatten: true });
     await send("Page.navigate", { url: `http://127.0.0.1:${server.address().port}/` }, sessionId);
-    const script = { expression: `(${play})()`, awaitPromise: true, returnByValue: true };
+    const script = { expression: `(${play})((${helpers})())`, awaitPromise: true, returnByValue: true };
     const { result, exceptionDetails } = await send("Runtime.evaluate", script, sessionId);
     if (exceptionDetails) throw new Error(result.description);
     return result.value;

@@ -20,11 +20,21 @@ export function helpers() {
     check();
   });
 
+  // Waits until this frame has been laid out, which is the last moment that a script gets before it's
+  // painted, and gives the real time.
+  const beforePaint = () => new Promise((resolve) => {
+    const observer = new ResizeObserver(() => {
+      observer.disconnect();
+      resolve(performance.now());
+    });
+    observer.observe(document.documentElement);
+  });
+
   async function click(label) {
     await until(() => button(label));
     button(label).click();
     await sleep(0);
   }
 
-  return { delays, sleep, has, saved, isSpoiled, until, click };
+  return { delays, sleep, has, saved, isSpoiled, until, beforePaint, click };
 }

@@ -11,11 +11,13 @@ async function play({ delays, has, saved, isSpoiled, until, beforePaint, click }
     while (performance.now() < end);
   }
 
-  // Waits for a change, slows its drawing, and gives the time at which it went to be painted.
-  async function slowDown(hasChanged, ms) {
+  // Waits for a change, slows the making of it and then the drawing, and gives the time at which it
+  // went to be painted.
+  async function slowDown(hasChanged, { making, drawing } = {}) {
     await until(hasChanged);
+    block(making);
     await beforePaint();
-    block(ms);
+    block(drawing);
     return performance.now();
   }
 
@@ -28,9 +30,9 @@ async function play({ delays, has, saved, isSpoiled, until, beforePaint, click }
     const arrow = await slowDown(() => has(".arrow") || isSpoiled(), holdups.arrow);
     await until(() => has(".keypad") || isSpoiled());
     if (isSpoiled()) return;
-    const { delay } = saved().waiting.glimpse;
+    const { delay, timing } = saved().waiting.glimpse;
     const seen = { flash: Math.round(off - on), gap: Math.round(arrow - off), delay: delays[delay] };
-    counted.push({ holdups: JSON.stringify(holdups), ...seen });
+    counted.push({ holdups: JSON.stringify(holdups).replaceAll('"', ""), ...seen, ...timing });
     await click("I saw nothing");
     await until(() => has(".panel > button"));
   }
@@ -42,7 +44,21 @@ async function play({ delays, has, saved, isSpoiled, until, beforePaint, click }
   while (counted.length < 2) await playSign({});
 
   // The first two are too short to hold up the next frame by more than the 25 ms that's allowed.
-  for (const holdups of [{ lit: 31 }, { dark: 34 }, { arrow: 60 }]) await playSign(holdups);
+  await playSign({ lit: { drawing: 31 } });
+  await playSign({ dark: { drawing: 34 } });
+  await playSign({ arrow: { drawing: 60 } });
+
+  // Each step of each change gets a short holdup and a long one, and then all six get one at once.
+  let seed = 1960;
+  const below = (limit) => (seed = seed * 48271 % 2147483647) % limit;
+  for (const change of ["lit", "dark", "arrow"]) {
+    for (const step of ["making", "drawing"]) {
+      for (const least of [5, 25]) await playSign({ [change]: { [step]: least + below(15) } });
+    }
+  }
+
+  const both = () => ({ making: below(20), drawing: below(10) });
+  for (let sign = 0; sign < 4; sign++) await playSign({ lit: both(), dark: both(), arrow: both() });
   return counted;
 }
 
@@ -51,7 +67,9 @@ console.table(counted);
 
 // The page rounds each of two times, so these allow 2 ms.
 const isWithin = (ms, least, most) => least - 2 <= ms && ms <= most + 2;
-for (const { flash, gap, delay } of counted) {
+for (const { flash, gap, delay, least_flash_ms, most_flash_ms, gap_ms } of counted) {
   assert.ok(isWithin(flash, 75, 125), `a flash of ${flash} ms was counted`);
   assert.ok(isWithin(gap, delay - 25, delay + 25), `a gap of ${gap} ms was counted as ${delay}`);
+  assert.ok(isWithin(flash, least_flash_ms, most_flash_ms), `a flash of ${flash} ms was mismeasured`);
+  assert.ok(isWithin(Math.abs(gap - delay), 0, Math.abs(gap_ms - delay)), `a gap of ${gap} ms was mismeasured`);
 }

@@ -28,7 +28,7 @@ Claims cover calls that return, and those about the whole page rest on Stet's ex
 
 - *Proved:* No row is asked more than its share at any delay. A run is finished just when each has had exactly its share, which is just when it has reached its stated length. It has results then, and not before. The next delay and row are always ones that are still owed.
 - *Checked at run time:* A saved run is refused if it asks a row too often, or holds a mistimed trial.
-- *Only tested:* An arrow that's been shown has to be answered, even after a reload or from another tab.
+- *Only tested:* An arrow that's been shown on time has to be answered, even after a reload or from another tab.
 
 **A letter scores only in its own position.**
 
@@ -37,12 +37,12 @@ Claims cover calls that return, and those about the whole page rest on Stet's ex
 
 **A flash that ran too long is left out and replaced.**
 
-- *Proved:* A sign is counted just when its frames show that the flash lasted from 75 to 125 ms, and that the arrow came within 25 ms of its delay, wherever in those frames the painting fell. Outside the warm-up, no other sign gets a row drawn for it. Leaving one out uses up no trial.
-- *Assumed by that proof:* A change is painted between its frame's own time and the real time at which the page ran in that frame. For the letters, it may be later by as much as the next frame is held up.
-- *Only tested:* The frames that are measured are the ones in which the letters come and go and the arrow appears, and their times and usual length are read rightly. A sign is also replaced if the tab is hidden before its arrow.
-- *Not seen at all:* The page can't see a slow monitor or compositor, or a holdup in painting the arrow. A holdup in painting the letters shows only as far as it delays the next frame, so about one frame of it can go unnoticed. No test looks at when pixels really change.
+- *Proved:* A sign is judged clean just when its frames show that the flash lasted from 75 to 125 ms, and that the arrow came within 25 ms of its delay, wherever in those frames the painting fell. Outside the warm-up, a sign gets a row drawn for it only if it's clean so far, and counts only if it's still clean once its arrow has been drawn. Leaving one out uses up no trial.
+- *Assumed by that proof:* Each change to the sign is painted between the real time at which it was made and the time by which the browser had drawn it, or later by as much as the next frame is held up.
+- *Only tested:* A clean sign does get its arrow, and is counted. The changes that are timed are the ones in which the letters come and go and the arrow appears, and their times and the usual length of a frame are read rightly. A sign is also replaced if the tab is hidden before its arrow has been drawn.
+- *Not seen at all:* What happens once the browser has drawn a frame. A monitor holds it until its next refresh, which can add or take away up to one frame, and a slow monitor or compositor can't be seen. No test looks at when pixels really change.
 
-A frame can run well after the time that the browser gives it, so each is timed by the real clock too. Page tests can't stage that, or count frames exactly. So test/real_clock.mjs plays the built site in Chromium, holds it up at the worst moments, and compares what was in the page with what was saved.
+A frame can run well after the time that the browser gives it, and take a while to draw, so each change is timed by the real clock. Page tests can't stage that, or count frames exactly. So two scripts play the built site in Chromium, and compare what was in the page with what was saved. test/real_clock.mjs holds it up between frames, and test/slow_drawing.mjs inside them.
 
 ## The results
 
@@ -54,7 +54,7 @@ Page tests play whole runs, and compare the tables, the chart, the replay and th
 
 ## The code
 
-It's all in site/src, apart from the script in test/. The claims about the whole page are in app.stet.
+It's all in site/src, apart from the scripts in test/. The claims about the whole page are in app.stet.
 
 | Part | Files |
 |-|-|

@@ -5,8 +5,10 @@ import assert from "node:assert/strict";
 import { runInPage } from "./lib/chromium.mjs";
 
 // This runs inside the page, so it can't use anything else in this file.
-async function play({ delays, sleep, has, saved, isSpoiled, until, click }) {
+async function play({ delays, sleep, has, saved, isSpoiled, until, beforePaint, click }) {
   const isOver = () => has(".arrow") || isSpoiled();
+  const isSettled = () => has(".keypad") || isSpoiled();
+  const untilPainting = (condition) => until(condition).then(beforePaint);
 
   // Blocks the page from one time to another, unless it has already moved on.
   async function holdUp(from, to, hasMovedOn) {
@@ -15,8 +17,6 @@ async function play({ delays, sleep, has, saved, isSpoiled, until, click }) {
     while (performance.now() < to);
     return true;
   }
-
-  const frameTime = () => Math.round(document.timeline.currentTime);
 
   function isFullyLit(element) {
     if (!element.checkVisibility({ visibilityProperty: true })) return false;
@@ -38,12 +38,12 @@ async function play({ delays, sleep, has, saved, isSpoiled, until, click }) {
 
     // Nothing tells which delay this is, so each is held up in turn.
     async lateArrow() {
-      const dark = await until(() => !has(".flash"));
+      const dark = await untilPainting(() => !has(".flash"));
       const held = [];
       for (const [name, ms] of Object.entries(delays)) {
         if (await holdUp(dark + ms - 30, dark + ms + 28, isOver)) held.push(name);
       }
-      await until(isOver);
+      await until(isSettled);
       return isSpoiled() || held.includes(saved().waiting.glimpse.delay);
     },
 
@@ -54,13 +54,14 @@ async function play({ delays, sleep, has, saved, isSpoiled, until, click }) {
     },
 
     // A page that left every sign out would pass the others, so this goes on until some count.
-    async counted() {
-      const lit = frameTime(), letters = countFullyLit(".flash .core");
-      await until(() => !has(".flash"));
-      const dark = frameTime();
-      await until(isOver);
+    async counted(lit) {
+      const letters = countFullyLit(".flash .core");
+      const dark = await untilPainting(() => !has(".flash"));
+      const arrow = await untilPainting(isOver);
+      const arrows = countFullyLit(".arrow .core"), isAlone = !has(".keypad") && !saved().waiting;
+      await until(isSettled);
       if (isSpoiled()) return false;
-      const seen = { flash: dark - lit, gap: frameTime() - dark, letters, arrows: countFullyLit(".arrow .core") };
+      const seen = { flash: Math.round(dark - lit), gap: Math.round(arrow - dark), letters, arrows, isAlone };
       const { delay, timing } = saved().waiting.glimpse;
       watched.push({ ...seen, delay: delays[delay], ...timing });
       return true;
@@ -74,9 +75,10 @@ async function play({ delays, sleep, has, saved, isSpoiled, until, click }) {
     arrows[name] = [];
     while (arrows[name].length < 4) {
       document.querySelector(".panel > button").click();
-      const wasStaged = await scene(await until(() => has(".flash")));
+      const wasStaged = await scene(await untilPainting(() => has(".flash")));
       await until(isOver);
       if (wasStaged) arrows[name].push(has(".arrow"));
+      await until(isSettled);
       if (has(".arrow")) await click("I saw nothing");
       await until(() => has(".panel > button"));
     }
@@ -92,9 +94,10 @@ assert.deepEqual(arrows.lateArrow, [false, false, false, false], "an arrow came 
 assert.deepEqual(arrows.slowToLight, [false, false, false, false], "a sign lit 90 ms late got an arrow");
 assert.ok(run.left_out >= 12 && run.trials.length >= 4, "the saved run has the wrong counts");
 
-// Each of two frames' times can round either way, so these allow 2 ms.
-for (const { flash, gap, letters, arrows, delay, least_flash_ms, most_flash_ms, gap_ms } of watched) {
+// Each of two times can round either way, so these allow 2 ms.
+for (const { flash, gap, letters, arrows, isAlone, delay, least_flash_ms, most_flash_ms, gap_ms } of watched) {
   assert.ok(least_flash_ms - 2 <= flash && flash <= most_flash_ms + 2, "a flash isn't what was measured");
   assert.ok(Math.abs(gap - delay) <= Math.abs(gap_ms - delay) + 2, "a gap isn't what was measured");
   assert.deepEqual([letters, arrows], [12, 1], "something isn't fully lit in its first frame");
+  assert.ok(isAlone, "the arrow's frame had other work to do");
 }

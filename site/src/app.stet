@@ -12,21 +12,35 @@ import ./welcome { Welcome }
 // later.
 claim never uses Run.pick_row except [session.draw_row]
 claim never uses session.draw_row except [session.show_arrow]
-claim never uses Run.ask except [session.show_arrow]
-claim never uses session.ask except [session.show_arrow, session.show_warm_up_arrow, session.resume]
+claim never uses Run.ask except [session.save_and_ask]
+
+claim never uses session.ask except [
+  session.save_and_ask,
+  session.show_warm_up_arrow,
+  session.resume,
+]
+
 claim before session.show_warm_up_arrow(sign) { session.flash(sign) returned _ }
 
 // A sign that counts gets its arrow only after its own flash, and only if that was on time.
-claim before session.show_arrow(glimpse) {
+claim before session.show_arrow(due) {
   any session.flash(sign, length_ms, delay) returned frames {
-    length_ms == 100 and judge(sign, delay, measure(frames, delay)) == :clean(glimpse)
+    delay == due and length_ms == 100 and judge(sign, delay, measure(frames, delay)) is :clean(_)
   }
 }
 
-// The question that's saved is that sign, with the row that was drawn for its delay.
+// The question that's saved is that sign, with the row that was drawn for its delay, and only if
+// its arrow too was drawn on time.
+claim before session.time_arrow(_) { session.show_arrow returned some(_) }
+
 claim before Run.ask(_, question) {
-  judge returned :clean(question.glimpse)
-    and session.draw_row(delay: question.glimpse.delay) returned some(question.row)
+  any session.flash(sign, length_ms, delay) returned frames {
+    length_ms == 100
+      and session.show_arrow(delay) returned some(question.row)
+      and any session.time_arrow(flashed) returned timed {
+        flashed == frames and judge(sign, delay, measure(timed, delay)) == :clean(question.glimpse)
+      }
+  }
 }
 
 view Page() {

@@ -10,6 +10,7 @@ pub view Board() {
     match session.phase {
       :ready | :settling | :dark | :spoiled(_) => <Cross/>
       :lit(sign) => { <Cross/><Flash sign={sign}/> }
+      :pointing(row) => <Arrow row={row}/>
       :asking(_, row) => {
         <Arrow row={row}/><Typed row={row} draft={session.draft}/>
       }

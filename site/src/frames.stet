@@ -1,6 +1,6 @@
 // Waiting by the screen's own frames, since a timer knows nothing of when things are painted.
 import browser
-import ./timing { Frame, is_due, usual_length }
+import ./timing { Change, Frame, is_due, usual_length }
 
 // How long the player has to settle their eyes on the cross.
 const settling_ms = 900
@@ -29,8 +29,20 @@ pub fn next_frame() -> Frame {
   began = whole_ms(await Window.next_frame())
 
   // This is the clock that frames are timed by, but a browser may round it down.
-  Frame { began, ran: max(began, whole_ms(window.performance.now())) }
+  Frame { began, ran: max(began, real_time()) }
 }
+
+// Call this in a frame, just after changing what the page shows. It returns once that's been drawn.
+pub fn time_drawing() -> Change {
+  await next_draw()
+  made = real_time()
+
+  // A timer can't go off until the browser has finished the frame.
+  await sleep(0ms)
+  Change { made, drawn: real_time() }
+}
+
+fn real_time() -> Int { whole_ms(window.performance.now()) }
 
 fn whole_ms(time: F64) -> Int {
   time.round().to_int() else panic("a time is a finite number")

@@ -4,21 +4,22 @@ import storage
 import widgets/dialog
 import ./draft { Draft, Key }
 import ./findings { findings_of }
-import ./frames { frame_nearest, next_frame, settle }
+import ./frames { frame_nearest, next_frame, settle, time_drawing }
 import ./run { Question, Rounds, Run, Trial }
 import ./scoring { Answer }
 import ./sign { Row, Sign, deal, row_count }
-import ./timing { Delay, Fault, Frames, Glimpse, flash_ms, judge, measure }
+import ./timing { Change, Delay, Fault, Frames, flash_ms, judge, measure }
 import ./warm_up { Lesson }
 
 pub type Screen = welcome | stage | results
 
-// No phase before `asking` has a row in it, so there's nothing for a view to give away.
+// No phase before `pointing` has a row in it, so there's nothing for a view to give away.
 pub type Phase =
   | ready
   | settling
   | lit(Sign)
   | dark
+  | pointing(Row)
   | asking(Sign, Row)
   | marked(Sign, Row, Answer)
   | spoiled(Fault)
@@ -37,7 +38,7 @@ live saved = storage.slot("run", Run(1), on.outside_change: follow_other_tab())
 pub live run = @saved.value
 pub live findings = findings_of(@run)
 
-pub live is_watching = @phase is :settling | :lit(_) | :dark
+pub live is_watching = @phase is :settling | :lit(_) | :dark | :pointing(_)
 pub live is_mid_trial = @is_watching or @phase is :asking(_, _)
 
 fn fresh_rng() -> Rng {
@@ -119,8 +120,13 @@ action show_sign() {
 
   delay = @run.pick_delay(edit rng) else return
   frames = await flash(sign, flash_ms, delay)
-  match judge(sign, delay, measure(frames, delay)) {
-    :clean(glimpse) => show_arrow(glimpse)
+  if judge(sign, delay, measure(frames, delay)) is :spoiled(fault) { return spoil(fault) }
+  row = show_arrow(delay) else return resume()
+
+  // The arrow itself may be slow to draw, so the sign is judged again once that's known.
+  timed = await time_arrow(frames)
+  match judge(sign, delay, measure(timed, delay)) {
+    :clean(glimpse) => save_and_ask(Question { glimpse, row })
     :spoiled(fault) => spoil(fault)
   }
 }
@@ -132,13 +138,30 @@ fn show_warm_up_arrow(sign: Sign) {
   ask(sign, Row.all[Random.below(row_count)])
 }
 
-// The row is chosen only now, in the frame that shows it.
-fn show_arrow(glimpse: Glimpse) {
+// The row is chosen only now, in the frame that shows it. Saving it and building the keypad would
+// make that frame late, so they wait for the next.
+fn show_arrow(delay: Delay) -> Row? {
   claim never uses Window.next_frame
+  claim never uses Storage
+  claim draw_row.calls.size == 1 and draw_row(delay: delay) returned result
 
-  row = draw_row(@run, glimpse.delay) else return resume()
-  question = Question { glimpse, row }
-  if @saved.change(it => it.ask(question)) { ask(glimpse.sign, row) } else { resume() }
+  row = try draw_row(@run, delay)
+  @phase = :pointing(row)
+  row
+}
+
+fn time_arrow(frames: Frames) -> Frames {
+  claim time_drawing returned result.arrow and next_frame returned result.after_arrow
+  claim result == Frames { ..frames, arrow: result.arrow, after_arrow: result.after_arrow }
+
+  arrow = await time_drawing()
+  after_arrow = await next_frame()
+  Frames { ..frames, arrow, after_arrow }
+}
+
+fn save_and_ask(question: Question) {
+  if not @saved.change(it => it.ask(question)) { return resume() }
+  ask(question.glimpse.sign, question.row)
 }
 
 // A row gets new random numbers, so the ones that dealt the letters can't foretell it.
@@ -152,7 +175,8 @@ fn draw_row(run: Run, delay: Delay) -> Row? {
   run.pick_row(delay, edit rng)
 }
 
-// Lights the sign, puts it out, and returns in the frame that the arrow belongs in.
+// Lights the sign, puts it out, and returns in the frame that the arrow belongs in. The arrow's
+// times are those of one that took no time to draw.
 fn flash(sign: Sign, length_ms: Int, delay: Delay) -> Frames {
   claim never uses Random
   claim never uses Storage
@@ -160,15 +184,19 @@ fn flash(sign: Sign, length_ms: Int, delay: Delay) -> Frames {
   @phase = :settling
   frame_length = await settle()
 
-  lit = await next_frame()
+  first = await next_frame()
   @phase = :lit(sign)
+  lit = await time_drawing()
   after_lit = await next_frame()
-  dark = await frame_nearest(lit.began + length_ms, after_lit, frame_length)
 
+  last = await frame_nearest(first.began + length_ms, after_lit, frame_length)
   @phase = :dark
+  dark = await time_drawing()
   after_dark = await next_frame()
-  arrow = await frame_nearest(dark.began + delay.ms, after_dark, frame_length)
-  Frames { usual_length: frame_length, lit, after_lit, dark, after_dark, arrow }
+
+  due = await frame_nearest(last.began + delay.ms, after_dark, frame_length)
+  arrow = Change { made: due.ran, drawn: due.ran }
+  Frames { usual_length: frame_length, lit, after_lit, dark, after_dark, arrow, after_arrow: due }
 }
 
 fn ask(sign: Sign, row: Row) {

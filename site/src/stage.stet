@@ -73,7 +73,7 @@ view Message() {
         }
       </p>
     }
-    :settling | :lit(_) | :dark => {}
+    :settling | :lit(_) | :dark | :pointing(_) => {}
     :asking(_, row) => <p class="late">"Type the {row.name} row. Guesses are welcome."</p>
     :marked(sign, row, answer) => <Marks sign={sign} row={row} answer={answer}/>
     :spoiled(fault) => <Apology fault={fault}/>
@@ -123,7 +123,7 @@ view Apology(fault: Fault) {
 view Controls() {
   match session.phase {
     :ready => <CarryOn label="Light the sign"/>
-    :settling | :lit(_) | :dark => {}
+    :settling | :lit(_) | :dark | :pointing(_) => {}
     :asking(_, _) => <Keypad/>
     :marked(_, _, _) => <CarryOn label={next_step()}/>
     :spoiled(_) => <CarryOn label="Light a fresh sign"/>

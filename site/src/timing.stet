@@ -28,35 +28,40 @@ pub data Timing is Json { least_flash_ms: Int, most_flash_ms: Int, gap_ms: Int }
 // After a holdup, the two can be far apart.
 pub data Frame { began: Int, ran: Int } where began <= ran
 
-// The frames that matter in one showing.
+// The real times at which a change to the sign was in the page, and by which the browser had drawn
+// it. Both come after its frame began to run, and on a slow machine, long after.
+pub data Change { made: Int, drawn: Int } where made <= drawn
+
+// The three changes in one showing, and the frame that followed each.
 pub data Frames {
   usual_length: Int,
-  lit: Frame,
+  lit: Change,
   after_lit: Frame,
-  dark: Frame,
+  dark: Change,
   after_dark: Frame,
-  arrow: Frame,
+  arrow: Change,
+  after_arrow: Frame,
 }
 
-// When the changes that were made in three of those frames reached the screen.
+// When those changes were painted.
 spec data Painting { on: Int, off: Int, arrow: Int }
 
-// What's assumed of a screen. A change is painted no sooner than its frame begins, and no later
-// than it runs, unless the next frame is held up, when it may be late by as much.
-spec fn may_be_painted(at: Int, frame: Frame, next: Frame, usual: Int) -> Bool {
-  frame.began <= at and (at <= frame.ran or at + usual <= next.ran)
+// What's assumed of a screen. A change is painted no sooner than it's made, and no later than it's
+// been drawn, unless the next frame is held up, when it may be late by as much.
+spec fn may_be_painted(at: Int, change: Change, next: Frame, usual: Int) -> Bool {
+  change.made <= at and (at <= change.drawn or at + usual <= next.ran)
 }
 
 spec fn Frames.allow(self, painting: Painting) -> Bool {
   may_be_painted(painting.on, @lit, @after_lit, @usual_length)
     and may_be_painted(painting.off, @dark, @after_dark, @usual_length)
-    and @arrow.began <= painting.arrow <= @arrow.ran
+    and may_be_painted(painting.arrow, @arrow, @after_arrow, @usual_length)
 }
 
 pub fn measure(frames: Frames, delay: Delay) -> Timing {
   // A slow frame can never make a flash seem shorter than the letters were on the page.
-  claim result.most_flash_ms >= frames.dark.began - frames.lit.began
-  claim result.most_flash_ms >= frames.dark.ran - frames.lit.ran
+  claim result.most_flash_ms >= frames.dark.made - frames.lit.made
+  claim result.most_flash_ms >= frames.dark.drawn - frames.lit.drawn
 
   // However the frames were painted, the flash was within its two times, and the gap no worse.
   claim every on: Int {
@@ -70,13 +75,14 @@ pub fn measure(frames: Frames, delay: Delay) -> Timing {
     }
   }
 
-  latest_start = max(frames.lit.ran, frames.after_lit.ran - frames.usual_length)
-  latest_end = max(frames.dark.ran, frames.after_dark.ran - frames.usual_length)
-  least_gap = frames.arrow.began - latest_end
-  most_gap = frames.arrow.ran - frames.dark.began
+  latest_start = max(frames.lit.drawn, frames.after_lit.ran - frames.usual_length)
+  latest_end = max(frames.dark.drawn, frames.after_dark.ran - frames.usual_length)
+  latest_arrow = max(frames.arrow.drawn, frames.after_arrow.ran - frames.usual_length)
+  least_gap = frames.arrow.made - latest_end
+  most_gap = latest_arrow - frames.dark.made
   Timing {
-    least_flash_ms: frames.dark.began - latest_start,
-    most_flash_ms: latest_end - frames.lit.began,
+    least_flash_ms: frames.dark.made - latest_start,
+    most_flash_ms: latest_end - frames.lit.made,
     gap_ms: if delay.ms - least_gap > most_gap - delay.ms { least_gap } else { most_gap },
   }
 }
@@ -97,7 +103,7 @@ pub fn usual_length(frame_lengths: [Int]) -> Int {
   frame_lengths.sorted()[frame_lengths.size / 2]
 }
 
-// A showing that can be trusted. Only one of these can get an arrow, or be scored.
+// A showing that can be trusted. Only one of these can be asked about, or be scored.
 pub type Glimpse { pub readonly sign: Sign, pub readonly delay: Delay, pub readonly timing: Timing }
   claim @timing.most_flash_ms <= 125
   claim @timing.least_flash_ms >= 75
@@ -155,7 +161,7 @@ pub proof fn left_out_only_if_in_doubt(sign: Sign, delay: Delay, frames: Frames)
   claim if judge(sign, delay, measure(frames, delay)) is :spoiled(_) {
     any on in extremes(frames.lit, frames.after_lit, frames.usual_length) {
       any off in extremes(frames.dark, frames.after_dark, frames.usual_length) {
-        any arrow in [frames.arrow.began, frames.arrow.ran] {
+        any arrow in extremes(frames.arrow, frames.after_arrow, frames.usual_length) {
           frames.allow(Painting { on, off, arrow })
             and not is_fair(Painting { on, off, arrow }, delay)
         }
@@ -164,6 +170,6 @@ pub proof fn left_out_only_if_in_doubt(sign: Sign, delay: Delay, frames: Frames)
   }
 }
 
-spec fn extremes(frame: Frame, next: Frame, usual: Int) -> [Int] {
-  [frame.began, frame.ran, next.ran - usual]
+spec fn extremes(change: Change, next: Frame, usual: Int) -> [Int] {
+  [change.made, change.drawn, next.ran - usual]
 }

@@ -1,6 +1,6 @@
 import json
-import test_tabs { becomes_true, css, open_tab, wait }
-import ./examples { trial }
+import test_tabs { BrowserTab, becomes_true, css, open_tab, wait }
+import ./examples { fading_answers, finished_run, trial }
 import ./player { check_in, give, has_arrow, is_lit, saved_run, watch }
 
 with test_tabs
@@ -143,4 +143,36 @@ test "the first screen and the warm-up fit a narrow phone" {
 test "nothing that someone does at random breaks the page" {
   set_time_limit(120s)
   open_tab("/").run_random_steps(40)
+}
+
+// A tab that's frozen, or in the back/forward cache, misses what another saves.
+fn play_elsewhere(tab: BrowserTab, run: Run) {
+  tab.store(:local, "run", json.encode(run), is_heard: false)
+}
+
+test "checking in keeps a run that was played in another tab meanwhile" {
+  tab = open_tab("/")
+  run = finished_run(fading_answers)
+  play_elsewhere(tab, run)
+  tab.click("Check in")
+  expect saved_run(tab) == run
+  expect tab.is_visible("Welcome back. You've read 12 of 12 signs.")
+}
+
+test "starting over asks again if more signs were read while it was asking" {
+  first = check_in()
+  give(first, watch(first).asked())
+  first.click("Take a break")
+  first.click("Start over")
+  second = open_tab("/")
+  second.click("Carry on")
+  second.set_frame_rate(20)
+  give(second, watch(second).asked())
+
+  expect first.is_visible("This forgets the 1 sign that you've read.")
+  first.click("Forget them")
+  expect saved_run(first).trials.size == 2
+  expect first.is_visible("This forgets the 2 signs that you've read.")
+  first.click("Forget them")
+  expect first.is_visible("Check in") and second.is_visible("Check in")
 }

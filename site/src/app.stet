@@ -43,6 +43,9 @@ claim before Run.ask(_, question) {
   }
 }
 
+// Only `restart` can put a new run in the place of the saved one, and it looks at that first.
+claim never uses Run.new except [Run.restart, session.saved]
+
 view Page() {
   // Screens share one address, so the browser wouldn't go back to the top by itself.
   task open_at_top {

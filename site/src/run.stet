@@ -120,7 +120,25 @@ pub proof fn rows_add_up(trials: [Trial], delay: Delay) {
   if trials.size > 0 { rows_add_up(trials[1..], delay) }
 }
 
-pub fn Run.has_begun(self) -> Bool { not @trials.is_empty() or @waiting is not none }
+pub fn Run.has_begun(self) -> Bool {
+  claim result == (@trials.size > 0 or @waiting is some(_))
+
+  not @trials.is_empty() or @waiting is not none
+}
+
+// Forgets the run and begins another. `known` is the run as the player saw it when they chose to.
+// Returns false if it has since gained signs that they weren't told of, as from another tab.
+pub fn Run.restart(edit self, rounds: Rounds, known: Run) -> Bool {
+  claim result == (not old @has_begun() or (old @trials, old @waiting) == (known.trials, known.waiting))
+  claim identical(self, if result { Run { rounds } } else { old self })
+
+  // No answer is forgotten unless the player knew of it.
+  claim every trial in old @trials { @trials.has(trial) or known.trials.has(trial) }
+
+  if @has_begun() and (@trials != known.trials or @waiting != known.waiting) { return false }
+  self = Run(rounds)
+  true
+}
 
 pub fn Run.is_complete(self) -> Bool {
   claim result == every delay: Delay {

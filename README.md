@@ -44,6 +44,11 @@ Claims cover calls that return, and those about the whole page rest on Stet's ex
 
 A frame can run well after the time that the browser gives it, and take a while to draw, so each change is timed by the real clock. Page tests can't stage that, or count frames exactly. So two scripts play the built site in Chromium, and compare what was in the page with what was saved. test/real_clock.mjs holds it up between frames, and test/slow_drawing.mjs inside them.
 
+**No run is forgotten behind your back.** The brief doesn't ask for this, but the page keeps your run.
+
+- *Proved:* There's one way to put a new run in the place of the saved one. It refuses if that has signs other than those in the run that it's told you knew of.
+- *Only tested:* It's told of the run that you were shown. So "Check in" leaves another tab's run alone, and "Start over" asks again if that has changed.
+
 ## The results
 
 - **Letters available** are twelve times the share that you got in place at that delay. That's proved, from the run's trials to the estimates that the results screen is given. Nothing is taken off for lucky guesses, which are worth up to about 0.6 of a letter. It's proved that the verdict is a fade just when some estimate reaches 1.5 letters and the last is at least a letter below the first. The rounding to tenths, the error bars, and whether a fade could be luck are only tested, and with so few signs the last two are rough.

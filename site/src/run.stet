@@ -121,7 +121,7 @@ pub proof fn rows_add_up(trials: [Trial], delay: Delay) {
 }
 
 pub fn Run.has_begun(self) -> Bool {
-  claim result == (@trials.size > 0 or @waiting is some(_))
+  claim result == (@trials.size > 0 or @waiting is not none)
 
   not @trials.is_empty() or @waiting is not none
 }
@@ -129,7 +129,8 @@ pub fn Run.has_begun(self) -> Bool {
 // Forgets the run and begins another. `known` is the run as the player saw it when they chose to.
 // Returns false if it has since gained signs that they weren't told of, as from another tab.
 pub fn Run.restart(edit self, rounds: Rounds, known: Run) -> Bool {
-  claim result == (not old @has_begun() or (old @trials, old @waiting) == (known.trials, known.waiting))
+  claim result
+    == (not old @has_begun() or (old @trials, old @waiting) == (known.trials, known.waiting))
   claim identical(self, if result { Run { rounds } } else { old self })
 
   // No answer is forgotten unless the player knew of it.

@@ -50,7 +50,8 @@ fn fresh_rng() -> Rng {
 }
 
 pub fn start(rounds: Rounds) {
-  @saved.set(Run(rounds))
+  known = @run
+  if not @saved.change(it => it.restart(rounds, known)) { return }
   resume()
   @lesson = :slow
 }
@@ -63,15 +64,19 @@ pub fn extend() {
 pub action start_over() {
   skip if running
 
-  detail = "This forgets the {@run.trials.size.with_noun("sign", "signs")} that you've read."
-  if await dialog.confirm(
-    "Start over?",
-    detail: detail,
-    accept: "Forget them",
-    is_destructive: true,
-  ) {
-    @saved.set(Run(1))
-    leave()
+  // If another tab reads more signs while this is asking, it asks again.
+  loop {
+    known = copy @run
+    detail = "This forgets the {known.trials.size.with_noun("sign", "signs")} that you've read."
+    is_sure = await dialog.confirm(
+      "Start over?",
+      detail: detail,
+      accept: "Forget them",
+      is_destructive: true,
+    )
+    if not is_sure { return }
+    if @saved.change(it => it.restart(1, known)) { return leave() }
+    follow_other_tab()
   }
 }
 

@@ -1,6 +1,8 @@
 import json
 import test_tabs { BrowserTab, becomes_true, css, open_tab, wait }
 import ./examples { fading_answers, finished_run, trial }
+import ./sign { Row }
+import ./timing { Delay }
 import ./player { check_in, give, has_arrow, is_lit, saved_run, watch }
 
 with test_tabs
@@ -175,4 +177,26 @@ test "starting over asks again if more signs were read while it was asking" {
   expect first.is_visible("This forgets the 2 signs that you've read.")
   first.click("Forget them")
   expect first.is_visible("Check in") and second.is_visible("Check in")
+}
+
+// A run of twelve signs, of which this many have had their arrow, and this many their answer.
+fn run_up_to(asked: Int, answered: Int) -> Run {
+  var run = Run(1)
+  for index in 0..asked {
+    played = trial(Delay.all[index / 3], Row.all[index % 3], "")
+    expect run.ask(played.question)
+    if index < answered { run.record(played) }
+  }
+
+  run
+}
+
+test "an answer that comes too late isn't marked, and the tab goes on to the waiting question" {
+  tab = check_in()
+  seen = watch(tab)
+  play_elsewhere(tab, run_up_to(12, 11))
+  give(tab, seen.asked())
+  expect tab.has_text(css(".message"), "Type the bottom row.")
+  give(tab, "LMNP")
+  expect tab.is_visible("4 of 4 in place") and tab.is_visible("12 of 12 read")
 }

@@ -200,3 +200,35 @@ test "an answer that comes too late isn't marked, and the tab goes on to the wai
   give(tab, "LMNP")
   expect tab.is_visible("4 of 4 in place") and tab.is_visible("12 of 12 read")
 }
+
+type Point = before_flash | looking_away | answering | marked
+
+test "whenever a tab falls behind, it marks only what it keeps, and can finish the run" {
+  set_time_limit(120s)
+  (asked, answered) = each((11, 10), (11, 11), (12, 11), (12, 12))
+  point = each(Point.before_flash, Point.looking_away, Point.answering, Point.marked)
+  tab = check_in()
+  if point is :answering | :marked { _ = watch(tab) }
+  if point == :marked { give(tab, "-") }
+  elsewhere = run_up_to(asked, answered)
+  play_elsewhere(tab, elsewhere)
+  if point == :looking_away {
+    tab.press("enter")
+    tab.hide()
+    tab.show()
+  }
+
+  for _ in 0..6 {
+    if tab.count(css(".keypad")) == 1 {
+      read_before = saved_run(tab).trials.size
+      give(tab, "B")
+      expect tab.count(css(".marks")) == saved_run(tab).trials.size - read_before
+    } else if tab.count(css(".stage")) == 1 {
+      tab.press("enter")
+      wait(2500ms)
+    }
+  }
+
+  expect tab.count(css(".results")) == 1
+  expect saved_run(tab).trials[..answered] == elsewhere.trials
+}

@@ -185,7 +185,7 @@ fn run_up_to(asked: Int, answered: Int) -> Run {
   for index in 0..asked {
     played = trial(Delay.all[index / 3], Row.all[index % 3], "")
     expect run.ask(played.question)
-    if index < answered { run.record(played) }
+    if index < answered { expect run.record(played) }
   }
 
   run

@@ -37,7 +37,7 @@ pub fn finished_run(answers: [Text]) -> Run {
   for index, typed in answers {
     played = trial(Delay.all[index / 3 % 4], Row.all[index % 3], typed)
     expect run.ask(played.question)
-    run.record(played)
+    expect run.record(played)
   }
 
   run

@@ -208,17 +208,22 @@ pub fn Run.ask(edit self, question: Question) -> Bool {
   true
 }
 
-// Does nothing unless this is the question that's waiting, so none is answered twice.
-pub fn Run.record(edit self, trial: Trial) {
-  claim if old @waiting == trial.question {
-    @trials == old @trials + [trial] and @waiting is none and @rounds == old @rounds
+// Returns false unless this is the question that's waiting, so none is answered twice.
+pub fn Run.record(edit self, trial: Trial) -> Bool {
+  claim result == (old @waiting == trial.question)
+  claim if result {
+    @trials == old @trials + [trial]
+      and @waiting is none
+      and @rounds == old @rounds
+      and @left_out == old @left_out
   } else {
     identical(self, old self)
   }
 
-  if @waiting != trial.question { return }
+  if @waiting != trial.question { return false }
   @trials.push(trial)
   @waiting = none
+  true
 }
 
 // Counts a showing that went wrong. Its trial is still owed, which is how it gets replaced.

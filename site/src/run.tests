@@ -6,7 +6,7 @@ fn play(edit run: Run, edit rng: Rng) -> (Delay, Row) {
   row = run.pick_row(delay, edit rng) else panic("no row is owed")
   played = trial(delay, row, "")
   expect run.ask(played.question)
-  run.record(played)
+  expect run.record(played)
   (delay, row)
 }
 
@@ -43,8 +43,8 @@ test "a row that's had its turn at a delay isn't asked again, and no answer coun
   first = trial(:short, :top, "BCDF")
   expect run.ask(first.question)
   expect not run.ask(trial(:long, :top, "").question)
-  run.record(first)
-  run.record(first)
+  expect run.record(first)
+  expect not run.record(first)
   expect run.trials == [first]
   expect not run.ask(first.question)
 }

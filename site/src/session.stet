@@ -80,6 +80,8 @@ pub action start_over() {
   }
 }
 
+// The slot calls this when it hears of another tab's change, but not when a save here brings one
+// in.
 fn follow_other_tab() {
   if @screen == :welcome { return }
   if @run.has_begun() { resume() } else { leave() }
@@ -106,7 +108,7 @@ pub fn carry_on() {
   if @lesson is some(lesson) and @phase is :marked(_, _, _) {
     @lesson = lesson.next()
     @phase = :ready
-  } else if @run.is_complete() {
+  } else if @run.is_complete() or @run.waiting is not none {
     resume()
   } else {
     show_sign()
@@ -123,7 +125,7 @@ action show_sign() {
     return show_warm_up_arrow(sign)
   }
 
-  delay = @run.pick_delay(edit rng) else return
+  delay = @run.pick_delay(edit rng) else panic("carry_on saw that a trial is owed")
   frames = await flash(sign, flash_ms, delay)
   if judge(sign, delay, measure(frames, delay)) is :spoiled(fault) { return spoil(fault) }
   row = show_arrow(delay) else return resume()
@@ -236,7 +238,7 @@ pub fn submit() {
   answer = @draft.answer
   if @run.waiting is some(question) {
     trial = Trial { question, answer }
-    @saved.change(it => it.record(trial))
+    if not @saved.change(it => it.record(trial)) { return follow_other_tab() }
   }
 
   @phase = :marked(sign, row, answer)

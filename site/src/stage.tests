@@ -213,7 +213,7 @@ fn screens_before(last_row: Row) -> List<(Text, Int)> {
       if (delay, row) == (:short, last_row) { continue }
       played = trial(delay, row, "")
       expect run.ask(played.question)
-      run.record(played)
+      expect run.record(played)
     }
   }
 

@@ -36,5 +36,6 @@ h1, h2, p { margin: 0 }
   background: none;
 }
 
-button:not(.primary, .danger, .ghost, .plain, .link, th *) { background: #2a2450 }
-button:not(.primary, .danger, .ghost, .plain, .link, th *):hover { background: #39316b }
+/* Stet's notices are outside the night, and keep their own colors. */
+:where(.night) button:not(.primary, .danger, .ghost, .plain, .link, th *) { background: #2a2450 }
+:where(.night) button:not(.primary, .danger, .ghost, .plain, .link, th *):hover { background: #39316b }

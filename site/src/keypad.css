@@ -1,5 +1,6 @@
-/* The keypad comes late, so that its letters can't be mixed up with the ones that are fading. */
-.keypad { display: grid; gap: 0.6rem; width: min(100%, 32rem); animation: arrive 400ms 700ms backwards }
+.keypad { display: grid; gap: 0.6rem; width: min(100%, 32rem) }
+.keypad:not(.arrived) { visibility: hidden }
+.keypad.arrived { animation: arrive 400ms }
 button { touch-action: manipulation }
 
 .letters { display: flex; flex-wrap: wrap; gap: 5px; justify-content: center; --across: 10 }

@@ -5,7 +5,16 @@ import ./letters { consonants, outline }
 import ./session
 
 pub view Keypad() {
-  <div class="keypad" role="group" aria-label="Keypad">
+  var has_arrived = false
+
+  // The keypad comes late, so that its letters can't be mixed up with the ones that are fading.
+  // Until then it's hidden, and not just see-through, so that it takes no taps.
+  task arrive {
+    await sleep(700ms)
+    @has_arrived = true
+  }
+
+  <div class="keypad" class.arrived={@has_arrived} role="group" aria-label="Keypad">
     <div class="letters">
       for letter in consonants {
         <button class="plain" aria-label={letter.capital()} on.click={tap(:letter(letter))}>

@@ -37,6 +37,7 @@ test "a letter scores only in its own position" {
   (first, second) = (row[0..1], row[1..2])
   type_row(tab, "{first}-{second}A")
   expect letters_in(tab, ".typed", 4) == "{first}-{second}A"
+  wait(1s)
   tab.click("Check")
   expect tab.is_visible("1 of 4 in place")
   expect tab.texts(css(".marks li"))
@@ -98,7 +99,7 @@ test "common screens all keep good enough time" {
   tab.set_frame_rate(each(30, 50, 60, 75, 144))
   for _ in 0..4 {
     tab.press("enter")
-    wait(2500ms)
+    wait(3s)
     tab.click("I saw nothing")
   }
 
@@ -158,6 +159,8 @@ test "the keys still work after a button is clicked" {
 test "the keypad types, leaves gaps and erases, and Enter then checks the row" {
   tab = check_in()
   row = watch(tab).asked()
+  expect not tab.is_visible(css(".keypad"))
+  wait(1s)
   for key in ["Gap", row[1..2], "X", "Erase", row[2..3]] { tab.click(role(:button, key)) }
   expect letters_in(tab, ".typed", 4) == "-{row[1..3]}-"
   tab.press("enter")
@@ -171,6 +174,7 @@ test "the sign stays put through a trial, and the keypad fits on the screen" {
   tab.resize(width, height)
   before = tab.bounding_box(css(".face"))
   _ = watch(tab)
+  wait(1s)
   expect tab.bounding_box(css(".face")) == before
   keypad = tab.bounding_box(css(".keypad"))
   expect keypad.y + keypad.height <= F64(height) and not keypad.overlaps(before)

@@ -1,9 +1,9 @@
 import test_tabs { BrowserTab, becomes_true, css, role, wait }
-import ./examples { trial }
+import ./examples { finished_run, trial }
 import ./player {
   check_in, give, has_arrow, is_lit, letters_in, open_saved, saved_run, type_row, watch,
 }
-import ./run { Run }
+import ./run { Run, max_rounds }
 import ./timing { Delay }
 
 with test_tabs
@@ -255,4 +255,19 @@ test "the arrow lights up beside the row that it asks for" {
     expect tab.has_text(css(".message"), "Type the {seen.row.name} row.")
     give(tab, "-")
   }
+}
+
+test "the header stays clear of the sign, however long the run has grown" {
+  set_time_limit(120s)
+  var run = finished_run(List.filled((max_rounds - 1) * 12, ""))
+  run.extend()
+  tab = open_saved(run)
+  tab.click("Carry on")
+  for (width, height) in [(1280, 720), (360, 640), (740, 360)] {
+    tab.resize(width, height)
+    sign = tab.bounding_box(css(".sign"))
+    expect not tab.bounding_boxes(css("header > *")).any(part => part.overlaps(sign))
+  }
+
+  expect tab.count(css(".lamps i:not(.lit)")) == 12
 }

@@ -39,6 +39,9 @@ fn hear_key(event: KeyEvent) {
   }
 }
 
+// The header has room for no more, so a longer run shows only its last lamps.
+const max_lamps = 48
+
 // This shows how far along the run is, but no tally of rows or delays that could be counted down.
 view Progress() {
   done = session.run.trials.size
@@ -55,7 +58,7 @@ view Progress() {
       </button>
     } else {
       <div class="lamps" aria-hidden="true">
-        for lamp in 0..length { <i class.lit={lamp < done}></i> }
+        for lamp in max(length - max_lamps, 0)..length { <i class.lit={lamp < done}></i> }
       </div>
       <p class="count">"{done} of {length} read"</p>
     }

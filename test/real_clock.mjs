@@ -59,11 +59,12 @@ async function play({ delays, sleep, has, saved, isSpoiled, until, beforePaint, 
       const dark = await untilPainting(() => !has(".flash"));
       const arrow = await untilPainting(isOver);
       const arrows = countFullyLit(".arrow .core"), isAlone = !has(".keypad") && !saved().waiting;
+      const pointedTo = document.querySelector(".arrow")?.dataset.row;
       await until(isSettled);
       if (isSpoiled()) return false;
       const seen = { flash: Math.round(dark - lit), gap: Math.round(arrow - dark), letters, arrows, isAlone };
-      const { delay, timing } = saved().waiting.glimpse;
-      watched.push({ ...seen, delay: delays[delay], ...timing });
+      const { row, glimpse: { delay, timing } } = saved().waiting;
+      watched.push({ ...seen, pointedTo, row, delay: delays[delay], ...timing });
       return true;
     },
   };
@@ -95,9 +96,13 @@ assert.deepEqual(arrows.slowToLight, [false, false, false, false], "a sign lit 9
 assert.ok(run.left_out >= 12 && run.trials.length >= 4, "the saved run has the wrong counts");
 
 // Each of two times can round either way, so these allow 2 ms.
-for (const { flash, gap, letters, arrows, isAlone, delay, least_flash_ms, most_flash_ms, gap_ms } of watched) {
+for (const { flash, gap, delay, least_flash_ms, most_flash_ms, gap_ms } of watched) {
   assert.ok(least_flash_ms - 2 <= flash && flash <= most_flash_ms + 2, "a flash isn't what was measured");
   assert.ok(Math.abs(gap - delay) <= Math.abs(gap_ms - delay) + 2, "a gap isn't what was measured");
+}
+
+for (const { letters, arrows, isAlone, pointedTo, row } of watched) {
   assert.deepEqual([letters, arrows], [12, 1], "something isn't fully lit in its first frame");
   assert.ok(isAlone, "the arrow's frame had other work to do");
+  assert.equal(pointedTo, row, "the arrow first pointed to another row");
 }

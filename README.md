@@ -11,9 +11,13 @@ Twelve letters flash for 100 ms. After 50, 200, 500 or 1000 ms of dark, an arrow
 
 It's written in Stet, whose pages are experimental. It has only been tried in Chromium, and needs Node 22.15 or later to build.
 
-## An open question
+## Open questions for the owner
 
-Two of the brief's rules pull against each other. If each delay tests every row exactly equally often, someone who keeps a tally of the arrows can narrow down the last few. The page keeps the exact balance, and makes counting hard: it draws from the whole run at once, and names no delay and shows no tally until the end. A run of 12 signs, or 12 added ones, is the easiest to count.
+1. **Should the balance give way, so that a tally tells nothing?** Two of the brief's rules pull against each other. If each delay tests every row exactly equally often, someone who tallies the arrows can narrow down the next, and always knows the last. In simulated runs of 12, 24 and 48 signs, a tally calls the row 51%, 47% and 43% of the time, where chance is 33%. So someone who reads only the row that they expect is credited with 6.1, 5.6 or 5.2 letters, and not 4. The page keeps the exact balance, and names no delay and shows no tally until the end. The alternative is to draw every row at even odds, and quietly not count a sign whose row has had its share. A run would then have no fixed length, and take about 22 signs for 12 that count.
+2. **Is a letter from another row a confusion of shapes?** The page says so, and someone who types the wrong row perfectly is shown four pairs of tubes. Leaving such letters out would drop over half of the real confusions too, since 12 of the 20 consonants are on every sign.
+3. **Should a question that's been interrupted count?** After a reload, even days later, the page asks for the row of a sign that's long forgotten, and scores it, so that nobody can dodge an arrow. In a run of 12, that can take 4 letters off one estimate. The alternative is to replace the sign.
+4. **Should a finished run's results stay in reach while it's sharpened?** They're hidden from that click until all 12 new signs are read. The alternative is to show those of the finished rounds.
+5. **Should the verdict be more careful?** In simulation, a player whose letters don't fade at all is told of a clear fade in 3 to 5% of runs. Two in five blind guessers aren't told that they were guessing, in runs of 12 or 24. Stricter limits would miss more real fades.
 
 ## The rules
 
@@ -21,7 +25,7 @@ Claims cover calls that return, and those about the whole page rest on Stet's ex
 
 **Nothing before the arrow hints at the row.**
 
-- *Proved:* Nowhere in the page is a row drawn for a sign until the call that flashes it and waits out its delay has returned, and the code that draws it waits for no frame before asking for it. The row is one draw, with new random numbers, from a deck that has a card for each trial that's owed at that delay. That deck depends only on earlier delays and rows, and not on any letter or answer. The row that's drawn is the one that's saved.
+- *Proved:* Nowhere in the page is a row drawn for a sign until the call that flashes it and waits out its delay has returned, and the code that draws it waits for no frame before showing its arrow. The row is one draw, with new random numbers, from a deck that has a card for each trial that's owed at that delay. That deck depends only on earlier delays and rows, and not on any letter or answer. The row that's drawn is the one that's saved.
 - *Only tested:* Stet's generator draws evenly. Nothing on the screen but the letters changes between the cross and the arrow, and the screen is the same whichever row is still owed. The arrow points to the row that was drawn.
 
 **Each delay tests every row equally often.**
@@ -42,12 +46,12 @@ Claims cover calls that return, and those about the whole page rest on Stet's ex
 - *Only tested:* A clean sign does get its arrow, and is counted. The changes that are timed are the ones in which the letters come and go and the arrow appears, and their times and the usual length of a frame are read rightly. A sign is also replaced if the tab is hidden before its arrow has been drawn.
 - *Not seen at all:* What happens once the browser has drawn a frame. A monitor holds it until its next refresh, which can add or take away up to one frame, and a slow monitor or compositor can't be seen. No test looks at when pixels really change.
 
-A frame can run well after the time that the browser gives it, and take a while to draw, so each change is timed by the real clock. Page tests can't stage that, or count frames exactly. So two scripts play the built site in Chromium, and compare what was in the page with what was saved. test/real_clock.mjs holds it up between frames, and test/slow_drawing.mjs inside them.
+A frame can run well after the time that the browser gives it, and take a while to draw, so each change is timed by the real clock. Page tests can't stage that, or count frames exactly. So two of the scripts play the built site in Chromium, and compare what was in the page with what was saved. test/real_clock.mjs holds it up between frames, and test/slow_drawing.mjs inside them.
 
 **No run is forgotten behind your back.** The brief doesn't ask for this, but the page keeps your run.
 
-- *Proved:* There's one way to put a new run in the place of the saved one. It refuses if that has signs other than those in the run that it's told you knew of.
-- *Only tested:* It's told of the run that you were shown. So "Check in" leaves another tab's run alone, and "Start over" asks again if that has changed.
+- *Proved:* Apart from the empty run that stands in while none is saved, one function makes every new run, in the place of an old one. It refuses if that has begun, and its signs aren't just those of the run that it's told you knew of.
+- *Only tested:* It's given the newest saved run, and told of the one that you were shown. So "Check in" leaves another tab's run alone, and "Start over" asks again if that has changed. An answer to a sign that counts is marked only if it was kept.
 
 ## The results
 
@@ -55,7 +59,7 @@ A frame can run well after the time that the browser gives it, and take a while 
 - **The replay** follows straight lines between your four estimates, after averaging any that rise. That's proved, to a hundredth of a letter, and so is that the line never rises, and the time at which it's halfway down. It's proved too that places are ranked by how often you read them, that the last in rank goes out first, and that the twelve brightnesses add up to the line. Breaking ties, giving each letter its brightness, and the replay's clock are only tested.
 - **A confusion** is a typed letter that wasn't anywhere in the row that was asked for. It's proved that the list has every such pair once and no others, with the right count each way, commonest first and then most alike. So is which tubes a pair has in common, by the table of letters. The measure of likeness is only tested.
 
-Page tests play whole runs, and compare the tables, the chart, the replay and the list of confusions with answers that were worked out by hand.
+Page tests play whole runs, and compare the tables, the chart, the replay and the list of confusions with answers that were worked out by hand. test/buttons.mjs checks that each button on the way through a sign can be seen whenever it can be pressed.
 
 ## The code
 

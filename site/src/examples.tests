@@ -42,3 +42,6 @@ pub fn finished_run(answers: [Text]) -> Run {
 
   run
 }
+
+// The plain sign's rows, for a player who reads all twelve signs rightly.
+pub const right_answers: List<Text> = List.filled_by(12, i => ["BCDF", "GHJK", "LMNP"][i % 3])

@@ -14,12 +14,8 @@ claim never uses Run.pick_row except [session.draw_row]
 claim never uses session.draw_row except [session.show_arrow]
 claim never uses Run.ask except [session.save_and_ask]
 
-claim never uses session.ask except [
-  session.save_and_ask,
-  session.show_warm_up_arrow,
-  session.resume,
-]
-
+// A page asks only about a sign that it has just flashed itself.
+claim never uses session.ask except [session.save_and_ask, session.show_warm_up_arrow]
 claim before session.show_warm_up_arrow(sign) { session.flash(sign) returned _ }
 
 // A sign that counts gets its arrow only after its own flash, and only if that was on time.

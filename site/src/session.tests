@@ -57,3 +57,56 @@ test "another tab costs nothing until it presses on, and then the first can't an
   give(first, lost.asked())
   expect not is_marked(first) and counts(first) == (1, 1)
 }
+
+type Move = go_on | reload | switch_away
+data Turn { is_second: Bool, move: Move, is_heard: Bool }
+
+// The tabs are in two browsers, so that the test decides whether each hears of the other's saves.
+// The player goes on after every turn, and types what they last saw flash in that tab.
+test "a sign is answered on the page that flashed it, or else left out, and just once" (
+  turns: [Turn; 10],
+) {
+  set_time_limit(120s)
+  tabs = [check_in(), open_tab("/", browser: "second")]
+  give(tabs[0], watch(tabs[0]).asked())
+  tabs[1].store(:local, "run", tabs[0].stored(:local, "run"))
+  tabs[1].set_frame_rate(20)
+
+  var signs_read = 1, left_out = 0, remembered: [Text; 2] = ["", ""]
+  var is_waiting = false, flashed_by: Int? = none
+  for turn in turns {
+    here = if turn.is_second { 1 } else { 0 }
+    (tab, other) = (tabs[here], tabs[1 - here])
+    if turn.move == :switch_away {
+      tab.hide()
+      tab.show()
+    } else if turn.move == :reload {
+      tab.reload()
+      tab.set_frame_rate(20)
+      if flashed_by == here { flashed_by = none }
+    }
+
+    if flashed_by == here { expect is_asking(tab) }
+    if is_asking(tab) {
+      give(tab, remembered[here])
+      expect is_marked(tab) == (flashed_by == here)
+      if flashed_by == here {
+        signs_read += 1
+        (is_waiting, flashed_by) = (false, none)
+      }
+    } else if is_waiting or tab.count(css(".welcome")) == 1 {
+      tab.click(css("button.primary"))
+      expect not is_asking(tab) and says_interrupted(tab) == is_waiting
+      if is_waiting { left_out += 1 }
+      (is_waiting, flashed_by) = (false, none)
+    } else {
+      remembered[here] = watch(tab).asked()
+      (is_waiting, flashed_by) = (true, some(here))
+    }
+
+    expect counts(tab) == (signs_read, left_out)
+    other.store(:local, "run", tab.stored(:local, "run"), is_heard: turn.is_heard)
+  }
+
+  expect saved_run(tabs[0]).trials.all(played => played.points() == 4)
+}

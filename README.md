@@ -15,9 +15,8 @@ It's written in Stet, whose pages are experimental. It has only been tried in Ch
 
 1. **Should the balance give way, so that a tally tells nothing?** Two of the brief's rules pull against each other. If each delay tests every row exactly equally often, someone who tallies the arrows can narrow down the next, and always knows the last. In simulated runs of 12, 24 and 48 signs, a tally calls the row 51%, 47% and 43% of the time, where chance is 33%. So someone who reads only the row that they expect is credited with 6.1, 5.6 or 5.2 letters, and not 4. The page keeps the exact balance, and names no delay and shows no tally until the end. The alternative is to draw every row at even odds, and quietly not count a sign whose row has had its share. A run would then have no fixed length, and take about 22 signs for 12 that count.
 2. **Is a letter from another row a confusion of shapes?** The page says so, and someone who types the wrong row perfectly is shown four pairs of tubes. Leaving such letters out would drop over half of the real confusions too, since 12 of the 20 consonants are on every sign.
-3. **Should a question that's been interrupted count?** After a reload, even days later, the page asks for the row of a sign that's long forgotten, and scores it, so that nobody can dodge an arrow. In a run of 12, that can take 4 letters off one estimate. The alternative is to replace the sign.
-4. **Should a finished run's results stay in reach while it's sharpened?** They're hidden from that click until all 12 new signs are read. The alternative is to show those of the finished rounds.
-5. **Should the verdict be more careful?** In simulation, a player whose letters don't fade at all is told of a clear fade in 3 to 5% of runs. Two in five blind guessers aren't told that they were guessing, in runs of 12 or 24. Stricter limits would miss more real fades.
+3. **Should a finished run's results stay in reach while it's sharpened?** They're hidden from that click until all 12 new signs are read. The alternative is to show those of the finished rounds.
+4. **Should the verdict be more careful?** In simulation, a player whose letters don't fade at all is told of a clear fade in 3 to 5% of runs. Two in five blind guessers aren't told that they were guessing, in runs of 12 or 24. Stricter limits would miss more real fades.
 
 ## The rules
 
@@ -32,7 +31,6 @@ Claims cover calls that return, and those about the whole page rest on Stet's ex
 
 - *Proved:* No row is asked more than its share at any delay. A run is finished just when each has had exactly its share, which is just when it has reached its stated length. It has results then, and not before. The next delay and row are always ones that are still owed.
 - *Checked at run time:* A saved run is refused if it asks a row too often, or holds a mistimed trial.
-- *Only tested:* An arrow that's been shown on time has to be answered, even after a reload or from another tab.
 
 **A letter scores only in its own position.**
 
@@ -48,10 +46,15 @@ Claims cover calls that return, and those about the whole page rest on Stet's ex
 
 A frame can run well after the time that the browser gives it, and take a while to draw, so each change is timed by the real clock. Page tests can't stage that, or count frames exactly. So two of the scripts play the built site in Chromium, and compare what was in the page with what was saved. test/real_clock.mjs holds it up between frames, and test/slow_drawing.mjs inside them.
 
+**A question is answered only on the page that flashed its sign.** If you press on after a reload, or in another tab, that sign is left out, and both pages say that it was interrupted. Pressing on is "Carry on", "Sharpen it", or asking for the next sign. Opening another tab costs nothing, and nor does switching away and back while you're being asked. The results have one count of the signs that were left out, whether mistimed or interrupted.
+
+- *Proved:* A page puts a question to you only straight after flashing its sign. A run takes an answer only to the question that's waiting. Answering that or leaving it out ends its wait, so neither can happen again. Leaving it out adds one to the count, and its delay and row are owed again.
+- *Only tested:* An answer is given to the question that its own page asked, and is marked only if it was kept. Pressing on leaves a waiting question out, and opening or hiding a tab doesn't. A run is kept even if its first question is interrupted.
+
 **No run is forgotten behind your back.** The brief doesn't ask for this, but the page keeps your run.
 
 - *Proved:* Apart from the empty run that stands in while none is saved, one function makes every new run, in the place of an old one. It refuses if that has begun, and its signs aren't just those of the run that it's told you knew of.
-- *Only tested:* It's given the newest saved run, and told of the one that you were shown. So "Check in" leaves another tab's run alone, and "Start over" asks again if that has changed. An answer to a sign that counts is marked only if it was kept.
+- *Only tested:* It's given the newest saved run, and told of the one that you were shown. So "Check in" leaves another tab's run alone, and "Start over" asks again if that has changed.
 
 ## The results
 

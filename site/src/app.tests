@@ -1,9 +1,9 @@
 import json
-import test_tabs { BrowserTab, becomes_true, css, open_tab, wait }
+import test_tabs { BrowserTab, css, open_tab, wait }
 import ./examples { fading_answers, finished_run, trial }
 import ./sign { Row }
 import ./timing { Delay }
-import ./player { check_in, give, has_arrow, is_lit, saved_run, watch }
+import ./player { check_in, give, has_arrow, saved_run, watch }
 
 with test_tabs
 
@@ -32,17 +32,6 @@ test "a run outlasts a break and a reload" {
   expect tab.is_visible("1 of 24 read")
 }
 
-test "a reload can't dodge an arrow that's been shown" {
-  tab = check_in()
-  seen = watch(tab)
-  tab.reload()
-  tab.click("Carry on")
-  expect not is_lit(tab)
-  expect tab.attribute(css(".arrow"), "data-row") == seen.row.name
-  give(tab, seen.asked())
-  expect tab.is_visible("4 of 4 in place") and tab.is_visible("1 of 24 read")
-}
-
 test "starting over asks first" {
   tab = check_in()
   give(tab, watch(tab).asked())
@@ -63,23 +52,24 @@ test "two tabs that flash at once get one arrow, and it's answered once" {
   first.press("enter")
   second.press("enter")
   wait(4s)
-  expect first.attribute(css(".arrow"), "data-row") == second.attribute(css(".arrow"), "data-row")
-  give(second, "B")
-  expect becomes_true(1s, () => not has_arrow(first))
+  expect has_arrow(first) != has_arrow(second)
+  give(if has_arrow(first) { first } else { second }, "B")
+  expect not (first.is_visible(css(".marks")) and second.is_visible(css(".marks")))
+  expect saved_run(first).left_out == 0
   expect first.is_visible("2 of 24 read") and second.is_visible("2 of 24 read")
 }
 
-test "a tab that missed another's arrow asks that question, and not its own" {
+test "a tab that missed another's arrow asks neither that question nor its own" {
   tab = check_in()
   var run = saved_run(tab)
   expect run.ask(trial(:long, :bottom, "").question)
   tab.press("enter")
   tab.store(:local, "run", json.encode(run), is_heard: false)
   wait(3s)
-  expect tab.attribute(css(".arrow"), "data-row") == "bottom"
-  give(tab, "LMNP")
-  expect tab.is_visible("4 of 4 in place")
-  expect saved_run(tab).trials == [trial(:long, :bottom, "LMNP")]
+  expect not has_arrow(tab) and saved_run(tab) == run
+  tab.click("Light the sign")
+  expect tab.has_text(css(".message"), "was interrupted")
+  expect saved_run(tab).trials == [] and saved_run(tab).left_out == 1
 }
 
 test "a run goes on when nothing can be saved" {
@@ -191,13 +181,15 @@ fn run_up_to(asked: Int, answered: Int) -> Run {
   run
 }
 
-test "an answer that comes too late isn't marked, and the tab goes on to the waiting question" {
+test "an answer that comes too late isn't marked, and isn't taken for the waiting question's" {
   tab = check_in()
   seen = watch(tab)
   play_elsewhere(tab, run_up_to(12, 11))
   give(tab, seen.asked())
-  expect tab.has_text(css(".message"), "Type the bottom row.")
-  give(tab, "LMNP")
+  expect tab.has_text(css(".message"), "was interrupted") and saved_run(tab) == run_up_to(12, 11)
+  tab.click("Light a fresh sign")
+  expect saved_run(tab).left_out == 1
+  give(tab, watch(tab).asked())
   expect tab.is_visible("4 of 4 in place") and tab.is_visible("12 of 12 read")
 }
 
@@ -218,7 +210,7 @@ test "whenever a tab falls behind, it marks only what it keeps, and can finish t
     tab.show()
   }
 
-  for _ in 0..6 {
+  for _ in 0..7 {
     if tab.count(css(".keypad")) == 1 {
       read_before = saved_run(tab).trials.size
       give(tab, "B")

@@ -61,7 +61,8 @@ fn verdict(findings: Findings) -> Text {
 
 fn left_out(count: Int) -> Text {
   if count == 0 { return "Every flash was on time, so no sign was left out." }
-  "Left out and replaced: {count.with_noun("sign", "signs")} that didn't show on time."
+  were = if count == 1 { "was" } else { "were" }
+  "Left out and replaced: {count.with_noun("sign", "signs")} that didn't show on time or {were} interrupted."
 }
 
 // A result to paste to a friend, with a row of lamps for each delay.

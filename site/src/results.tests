@@ -51,7 +51,9 @@ test "more signs are added to those already read" {
     "1000 ms 8 of 24 4.0 of 12",
   ]
   expect letters_in(tab, ".afterimage", 12) == last_sign
-  expect tab.is_visible("Left out and replaced: 1 sign that didn't show on time.")
+  expect tab.is_visible(
+    "Left out and replaced: 1 sign that didn't show on time or was interrupted."
+  )
 }
 
 test "results give way when another tab starts over" {
@@ -90,13 +92,16 @@ test "the verdict says when the line is halfway down, and whether that could be 
 test "every sign is listed, with the number that were left out" {
   var run = finished_run(fading_answers)
   run.leave_out()
+  run.leave_out()
   tab = open_results(run)
   tab.click("Every sign you read")
   lines = tab.texts(css(".signs tbody tr"))
   expect lines.size == 12
   expect lines[1] == "2 middle GHJK GHJX 3 50 100"
   expect lines[11] == "12 bottom LMNP L--R 1 1000 100"
-  expect tab.is_visible("Left out and replaced: 1 sign that didn't show on time.")
+  expect tab.is_visible(
+    "Left out and replaced: 2 signs that didn't show on time or were interrupted."
+  )
 }
 
 test "the result can be copied for a friend" {

@@ -49,9 +49,12 @@ pub type Run {
   pub readonly rounds: Rounds,
   pub readonly trials: List<Trial> = [],
 
-  // An arrow that's been shown has to be answered, even after a reload.
+  // This is saved so that, if the page that flashed it doesn't answer, another can leave it out.
   pub readonly waiting: Question? = none,
   pub readonly left_out: Size = 0,
+
+  // A run has still begun if the only question that it's asked was left out.
+  pub readonly was_interrupted: Bool = false,
 }
   claim every delay in Delay.all {
     every row in Row.all { times_asked(@trials, @waiting, delay, row) <= @rounds }
@@ -121,9 +124,9 @@ pub proof fn rows_add_up(trials: [Trial], delay: Delay) {
 }
 
 pub fn Run.has_begun(self) -> Bool {
-  claim result == (@trials.size > 0 or @waiting is not none)
+  claim result == (@trials.size > 0 or @waiting is not none or @was_interrupted)
 
-  not @trials.is_empty() or @waiting is not none
+  not @trials.is_empty() or @waiting is not none or @was_interrupted
 }
 
 // Forgets the run and begins another. `known` is the run as the player saw it when they chose to.
@@ -231,6 +234,33 @@ pub fn Run.leave_out(edit self) {
   claim identical(self, Run { ..old self, left_out: old @left_out + 1 })
 
   @left_out += 1
+}
+
+// Leaves out the question that's waiting. Returns false if there's none, so none is left out twice.
+pub fn Run.interrupt(edit self) -> Bool {
+  claim result == (old @waiting is not none)
+  claim if result {
+    identical(self, Run {
+      ..old self,
+      waiting: none,
+      left_out: old @left_out + 1,
+      was_interrupted: true,
+    })
+  } else {
+    identical(self, old self)
+  }
+
+  // Its delay and row are owed again.
+  claim if old @waiting is some(question) {
+    @owed(question.glimpse.delay, question.row)
+      == old @owed(question.glimpse.delay, question.row) + 1
+  }
+
+  if @waiting is none { return false }
+  @waiting = none
+  @was_interrupted = true
+  @leave_out()
+  true
 }
 
 pub fn Run.can_extend(self) -> Bool { @is_complete() and @rounds < max_rounds }

@@ -41,6 +41,15 @@ pub live findings = findings_of(@run)
 pub live is_watching = @phase is :settling | :lit(_) | :dark | :pointing(_)
 pub live is_mid_trial = @is_watching or @phase is :asking(_, _)
 
+// The run's waiting question, if it's about the sign that this page flashed and is asking about.
+live own_question = if @phase is :asking(sign, row)
+    and @run.waiting is some(question)
+    and (question.glimpse.sign, question.row) == (sign, row) {
+  some(question)
+} else {
+  none
+}
+
 fn fresh_rng() -> Rng {
   claim any Random.bytes(count) returned seed {
     count == 8 and identical(result, random.new(seed.load_le64(0)))
@@ -58,7 +67,7 @@ pub fn start(rounds: Rounds) {
 
 pub fn extend() {
   @saved.change(it => it.extend())
-  resume()
+  press_on()
 }
 
 pub action start_over() {
@@ -83,8 +92,11 @@ pub action start_over() {
 // The slot calls this when it hears of another tab's change, but not when a save here brings one
 // in.
 fn follow_other_tab() {
-  if @screen == :welcome { return }
-  if @run.has_begun() { resume() } else { leave() }
+  if @screen == :welcome or @own_question is not none { return }
+  if not @run.has_begun() { return leave() }
+  has_lost_question = @lesson is none and @phase is :asking(_, _) | :spoiled(:interrupted)
+  resume()
+  if has_lost_question { @phase = :spoiled(:interrupted) }
 }
 
 // Goes to wherever the run has got to.
@@ -93,7 +105,14 @@ pub fn resume() {
   @screen = if @run.is_complete() { :results } else { :stage }
   @phase = :ready
   @lesson = none
-  if @run.waiting is some(question) { ask(question.glimpse.sign, question.row) }
+}
+
+// Takes the run up in this page. A question that's waiting was flashed on another, or before a
+// reload, so it's left out.
+pub fn press_on() {
+  was_waiting = @saved.change(it => it.interrupt())
+  resume()
+  if was_waiting { @phase = :spoiled(:interrupted) }
 }
 
 pub fn leave() {
@@ -105,13 +124,15 @@ pub fn leave() {
 // Moves on from a phase that's waiting for the player to be ready.
 pub fn carry_on() {
   if @is_mid_trial { return }
-  if @lesson is some(lesson) and @phase is :marked(_, _, _) {
+  if @lesson is some(lesson) {
+    if @phase is not :marked(_, _, _) { return show_sign() }
     @lesson = lesson.next()
     @phase = :ready
-  } else if @run.is_complete() or @run.waiting is not none {
+  } else if @run.is_complete() {
     resume()
   } else {
-    show_sign()
+    press_on()
+    if @screen == :stage and @phase == :ready { show_sign() }
   }
 }
 
@@ -236,7 +257,8 @@ pub fn press(key: Key) {
 pub fn submit() {
   :asking(sign, row) = @phase else return
   answer = @draft.answer
-  if @run.waiting is some(question) {
+  if @lesson is none {
+    question = @own_question else return follow_other_tab()
     trial = Trial { question, answer }
     if not @saved.change(it => it.record(trial)) { return follow_other_tab() }
   }

@@ -1,4 +1,6 @@
 // Reloads and other tabs, which can come between a sign and its answer.
+import json
+import random
 import test_tabs { BrowserTab, css, open_tab, wait }
 import ./examples { right_answers, trial }
 import ./player { check_in, give, has_arrow, open_saved, saved_run, type_row, watch }
@@ -58,29 +60,50 @@ test "another tab costs nothing until it presses on, and then the first can't an
   expect not is_marked(first) and counts(first) == (1, 1)
 }
 
-type Move = go_on | reload | switch_away
-data Turn { is_second: Bool, move: Move, is_heard: Bool }
+test "a question keeps what's been typed when its tab is hidden, or another is opened and saves" {
+  first = check_in()
+  row = watch(first).asked()
+  type_row(first, row[..2])
+  first.hide()
+  second = open_tab("/")
+  var elsewhere = saved_run(second)
+  elsewhere.leave_out()
+  first.store(:local, "run", json.encode(elsewhere))
+  first.show()
+  give(first, row[2..])
+  expect first.is_visible("4 of 4 in place") and counts(first) == (1, 1)
+}
+
+test "a run isn't forgotten when its very first question is interrupted" {
+  tab = check_in()
+  _ = watch(tab)
+  for is_first_time in [true, false] {
+    tab.reload()
+    expect tab.is_visible("Welcome back. You've read 0 of 24 signs.")
+    tab.click("Carry on")
+    expect says_interrupted(tab) == is_first_time and counts(tab) == (0, 1)
+  }
+}
 
 // The tabs are in two browsers, so that the test decides whether each hears of the other's saves.
 // The player goes on after every turn, and types what they last saw flash in that tab.
-test "a sign is answered on the page that flashed it, or else left out, and just once" (
-  turns: [Turn; 10],
-) {
+test "a sign is answered on the page that flashed it, or else left out, and just once" {
   set_time_limit(120s)
+  var rng = random.new(each(0..6))
   tabs = [check_in(), open_tab("/", browser: "second")]
   give(tabs[0], watch(tabs[0]).asked())
   tabs[1].store(:local, "run", tabs[0].stored(:local, "run"))
   tabs[1].set_frame_rate(20)
 
   var signs_read = 1, left_out = 0, remembered: [Text; 2] = ["", ""]
-  var is_waiting = false, flashed_by: Int? = none
-  for turn in turns {
-    here = if turn.is_second { 1 } else { 0 }
+  var is_waiting = false, flashed_by: Int? = none, here = 0
+  for _ in 0..30 {
+    here = if rng.chance(0.3) { 1 - here } else { here }
     (tab, other) = (tabs[here], tabs[1 - here])
-    if turn.move == :switch_away {
+    if rng.chance(0.2) {
       tab.hide()
       tab.show()
-    } else if turn.move == :reload {
+    } else if rng.chance(0.2) {
       tab.reload()
       tab.set_frame_rate(20)
       if flashed_by == here { flashed_by = none }
@@ -105,8 +128,9 @@ test "a sign is answered on the page that flashed it, or else left out, and just
     }
 
     expect counts(tab) == (signs_read, left_out)
-    other.store(:local, "run", tab.stored(:local, "run"), is_heard: turn.is_heard)
+    other.store(:local, "run", tab.stored(:local, "run"), is_heard: rng.chance(0.5))
   }
 
   expect saved_run(tabs[0]).trials.all(played => played.points() == 4)
+  expect signs_read > 1 and left_out > 0
 }

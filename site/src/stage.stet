@@ -110,6 +110,7 @@ fn explain(fault: Fault) -> Text {
     :flash_too_short => "Your screen was slow to light the sign."
     :arrow_mistimed => "Your screen couldn't show the arrow on time."
     :looked_away => "The page went out of sight."
+    :interrupted => "The sign was interrupted before you answered."
   }
 }
 

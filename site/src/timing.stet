@@ -111,7 +111,13 @@ pub type Glimpse { pub readonly sign: Sign, pub readonly delay: Delay, pub reado
 
 pub Glimpse is Json
 
-pub type Fault = flash_too_long(ms: Int) | flash_too_short | arrow_mistimed | looked_away
+pub type Fault =
+  | flash_too_long(ms: Int)
+  | flash_too_short
+  | arrow_mistimed
+  | looked_away
+  | interrupted
+
 pub type Verdict = clean(Glimpse) | spoiled(Fault)
 
 pub fn judge(sign: Sign, delay: Delay, timing: Timing) -> Verdict {
@@ -129,7 +135,7 @@ pub fn judge(sign: Sign, delay: Delay, timing: Timing) -> Verdict {
       :flash_too_long(ms) => ms == timing.most_flash_ms and ms > 125
       :flash_too_short => timing.least_flash_ms < 75
       :arrow_mistimed => distance(timing.gap_ms, delay.ms) > 25
-      :looked_away => false
+      :looked_away | :interrupted => false
     }
   }
 

@@ -60,7 +60,10 @@ view CheckIn() {
 view ComeBack() {
   <p>"Welcome back. You've read {session.run.trials.size} of {session.run.length()} signs."</p>
   <div class="row">
-    <button class="primary" on.click={session.resume()}>
+    <button
+      class="primary"
+      on.click={if session.run.is_complete() { session.resume() } else { session.press_on() }}
+    >
       if session.run.is_complete() { "See your results" } else { "Carry on" }
     </button>
     <button on.click={session.start_over()}>"Start over"</button>

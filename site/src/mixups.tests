@@ -1,5 +1,5 @@
 import test_tabs { css }
-import ./examples { fading_answers, finished_run }
+import ./examples { fading_answers, finished_run, right_answers }
 import ./letters { Tube }
 import ./player { open_results }
 
@@ -20,6 +20,19 @@ test "confused pairs are listed with their counts and their tubes" {
   // In the first pair, the R's leg is all that's amber.
   amber = css(".mixups li:first-child svg > g:last-child .gas-amber .core")
   expect tab.attribute(amber, "d") == Tube.leg.path
+}
+
+test "reading the wrong row has its own count, and confuses no shapes" {
+  tab = open_results(finished_run(["GHJK"] + right_answers[1..]))
+  expect tab.count(css(".mixups li")) == 0
+  expect tab.texts(css(".tally")) == [
+    "You got 44 letters in place, put 0 in the wrong spot, read 4 from the wrong row, left 0 blank, and took 0 for another letter.",
+  ]
+}
+
+test "a letter from another row is still a confusion if it's from another column too" {
+  tab = open_results(finished_run(["BMCG"] + right_answers[1..]))
+  expect tab.texts(css(".mixups li strong")) == ["F read as G"]
 }
 
 test "a player who confused nothing is told so" {

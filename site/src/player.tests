@@ -9,6 +9,12 @@ pub data Sighting { letters: Text, row: Row, flash_ms: Int, delay_ms: Int }
 
 pub fn Sighting.asked(self) -> Text { @letters[Int(@row) * 4..Int(@row) * 4 + 4] }
 
+// The row that's this many below the one that was asked for, going round from the bottom to the
+// top.
+pub fn Sighting.below(self, rows: Int) -> Text {
+  Sighting { ..self, row: Row.all[(Int(@row) + rows) % 3] }.asked()
+}
+
 // Opens the page and starts a run without its warm-up. At 20 frames a second, every time is a whole
 // number of frames.
 pub fn check_in() -> BrowserTab {

@@ -46,6 +46,25 @@ test "a letter scores only in its own position" {
   expect tab.count(css(".revealed .gas-green")) == 1
 }
 
+test "another row's letters score nothing, and are marked as the wrong row" {
+  tab = check_in()
+  give(tab, watch(tab).below(each(1, 2)))
+  expect tab.is_visible("0 of 4 in place")
+  expect tab.texts(css(".marks small")) == ["wrong row", "wrong row", "wrong row", "wrong row"]
+}
+
+test "four different marks can be read on a narrow phone" {
+  tab = check_in()
+  tab.resize(320, 640)
+  seen = watch(tab)
+  give(tab, "{seen.asked()[0..1]}{seen.below(2)[1..2]}{seen.asked()[1..2]}{seen.below(1)[0..1]}")
+  expect tab.is_visible("1 of 4 in place")
+  expect tab.texts(css(".marks small")) == ["right", "wrong row", "wrong spot", "wrong"]
+  expect not tab.overflows_horizontally(css("html, .marks li"))
+  expect tab.bounding_boxes(css(".marks li"))
+    .all(box => box.x >= 0.0 and box.x + box.width <= 320.0)
+}
+
 test "a flash that runs long gets no arrow, and is replaced" {
   tab = check_in()
   tab.press("enter")

@@ -29,11 +29,15 @@ pub fn Confusion.differing(self) -> List<Tube> {
 // The percentage of their tubes that the two letters share.
 fn Confusion.likeness(self) -> Int { 100 * @shared().size / (@shared().size + @differing().size) }
 
-// The sign had one letter in this slot, and the player typed another that wasn't in the row at all.
+// The sign had one letter in this slot, and the player typed another that was in neither its row
+// nor its column.
 spec fn is_misread(trial: Trial, column: Column, shown: Letter, typed: Letter) -> Bool {
   trial.shown(column) == shown
     and trial.answer.slots[column] == typed
     and every other in 0..4 { trial.shown(other) != typed }
+    and every row in 0..3 {
+      trial.question.glimpse.sign.letters[4 * row + column] != typed
+    }
 }
 
 spec fn misread_in(trial: Trial, columns: Int, shown: Letter, typed: Letter) -> Int {

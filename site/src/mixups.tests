@@ -1,3 +1,4 @@
+import random
 import test_tabs { css }
 import ./examples { fading_answers, finished_run, right_answers }
 import ./letters { Tube }
@@ -33,6 +34,35 @@ test "reading the wrong row has its own count, and confuses no shapes" {
 test "a letter from another row is still a confusion if it's from another column too" {
   tab = open_results(finished_run(["BMCG"] + right_answers[1..]))
   expect tab.texts(css(".mixups li strong")) == ["F read as G"]
+}
+
+// Each letter that's typed is made to be of a known kind, by where on the sign it's taken from.
+test "each letter that was asked for is in just one count of the tally, and the right one" {
+  var rng = random.new(each(0..8)), answers = List<Text>(), counts = [0; 5]
+  for index in 0..12 {
+    var typed = ""
+    for column in 0..4 {
+      other_row = (index + 1 + rng.below(2)) % 3
+      other_column = (column + 1 + rng.below(3)) % 4
+      (own, other) = (right_answers[index], right_answers[other_row])
+      kinds = [
+        own[column..column + 1],
+        own[other_column..other_column + 1],
+        other[column..column + 1],
+        "-",
+        if rng.chance(0.5) { other[other_column..other_column + 1] } else { "Z" },
+      ]
+      kind = rng.below(5)
+      typed.add(kinds[kind])
+      counts[kind] += 1
+    }
+
+    answers.push(typed)
+  }
+
+  tab = open_results(finished_run(answers))
+  expect tab.texts(css(".tally")).join("").words().list().filter_map(word => word.to_int())
+    == counts
 }
 
 test "a player who confused nothing is told so" {

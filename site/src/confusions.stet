@@ -81,7 +81,7 @@ spec fn is_in_order(pairs: [Confusion]) -> Bool {
 }
 
 // Returns the commonest first, and among those the most alike. A letter that belongs elsewhere in
-// its row isn't counted, since its shape was seen and only its place was lost.
+// its row or its column isn't counted, since its shape was seen and only its place was lost.
 pub fn confusions(trials: [Trial]) -> List<Confusion> {
   claim is_tidy(result)
   claim every shown: Letter {
@@ -171,4 +171,16 @@ pub fn count_marks(trials: [Trial], wanted: Mark) -> Int {
   claim result == trials.sum(trial => trial.marks().count(given => given == wanted))
 
   trials.flat_map(trial => trial.marks()).count(given => given == wanted)
+}
+
+// Each letter that was asked for is in just one of the five counts.
+pub proof fn counts_add_up(trials: [Trial]) {
+  claim count_marks(trials, :right)
+      + count_marks(trials, :misplaced)
+      + count_marks(trials, :wrong_row)
+      + count_marks(trials, :blank)
+      + count_marks(trials, :wrong)
+    == 4 * trials.size
+
+  if trials.size > 0 { counts_add_up(trials[1..]) }
 }

@@ -38,6 +38,7 @@ pub view Mixups(trials: List<Trial>) {
 fn tally(trials: [Trial]) -> Text {
   "You got {count_marks(trials, :right).with_noun("letter", "letters")} in place, "
     + "put {count_marks(trials, :misplaced)} in the wrong spot, "
+    + "read {count_marks(trials, :wrong_row)} from the wrong row, "
     + "left {count_marks(trials, :blank)} blank, "
     + "and took {count_marks(trials, :wrong)} for another letter."
 }

@@ -9,7 +9,7 @@ with test_tabs
 test "confused pairs are listed with their counts and their tubes" {
   tab = open_results(finished_run(fading_answers))
   expect tab.texts(css(".tally")) == [
-    "You got 27 letters in place, put 2 in the wrong spot, left 12 blank, and took 7 for another letter.",
+    "You got 27 letters in place, put 2 in the wrong spot, read 0 from the wrong row, left 12 blank, and took 7 for another letter.",
   ]
   expect tab.texts(css(".mixups li")) == [
     "P read as R, 3 times Only the leg tells them apart.",

@@ -6,17 +6,23 @@ import ./sign { Column, Row, Sign, column_count }
 // A slot is none if the player left it blank.
 pub data Answer is Json { slots: [Letter?; column_count] = [none; column_count] }
 
-// A letter is misplaced if it belongs somewhere else in the same row.
-pub type Mark = right | misplaced | wrong | blank
+// A letter is misplaced if it belongs somewhere else in the same row, and from the wrong row if it
+// belongs somewhere else in the same column.
+pub type Mark = right | misplaced | wrong_row | wrong | blank
 
 pub fn mark(sign: Sign, row: Row, answer: Answer, column: Column) -> Mark {
   claim (result == :right) == (answer.slots[column] == sign.at(row, column))
   claim (result == :blank) == (answer.slots[column] is none)
+  spec is_in_column = any other: Row { answer.slots[column] == sign.at(other, column) }
+  claim (result == :wrong_row) == (is_in_column and answer.slots[column] != sign.at(row, column))
   claim (result == :wrong)
-    == (answer.slots[column] is some(letter) and every at in 0..4 { sign.at(row, at) != letter })
+    == (not is_in_column
+      and answer.slots[column] is some(letter)
+      and every at in 0..4 { sign.at(row, at) != letter })
 
   typed = answer.slots[column] else return :blank
   if typed == sign.at(row, column) { return :right }
+  if Row.all.any(other => sign.at(other, column) == typed) { return :wrong_row }
   if sign.row(row).has(typed) { :misplaced } else { :wrong }
 }
 

@@ -21,6 +21,11 @@ test "a blank keeps the later letters in their places" {
   expect score(plain_sign(), :top, answer("DF--")) == 0
 }
 
-test "a letter from another row is wrong, and not just misplaced" {
+test "a letter from the same column of another row is from the wrong row" {
+  expect marks(:top, "GHJK") == [:wrong_row, :wrong_row, :wrong_row, :wrong_row]
+  expect marks(:top, "BMCG") == [:right, :wrong_row, :misplaced, :wrong]
+}
+
+test "a letter from another row and column is wrong, and not just misplaced" {
   expect marks(:top, "BG-D") == [:right, :wrong, :blank, :misplaced]
 }

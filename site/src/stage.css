@@ -27,12 +27,13 @@ header > :last-child { justify-self: end }
 .message .advice { color: var(--amber) }
 .panel > button { min-width: 12rem; height: 2.75rem }
 
-.marks { display: flex; gap: 0.5rem; margin: 0; padding: 0; list-style: none }
-.marks li { display: grid; width: 4.8rem; margin: 0; padding: 0.25rem 0; border: 1px solid; border-radius: 10px; background: var(--panel) }
+.marks { display: grid; grid-template-columns: repeat(4, minmax(0, 4.8rem)); gap: 0.5rem; margin: 0; padding: 0; list-style: none }
+.marks li { display: grid; margin: 0; padding: 0.25rem 0; border: 1px solid; border-radius: 10px; background: var(--panel) }
 .marks b { font-size: 1.4rem; line-height: 1.2 }
 .marks small { color: inherit; font-size: 0.75rem }
 .mark-right { color: var(--green) }
 .mark-misplaced { color: var(--amber) }
+.mark-wrong_row { color: var(--ice) }
 .mark-wrong { color: var(--red) }
 .mark-blank { color: #958dba }
 

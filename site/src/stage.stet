@@ -86,6 +86,7 @@ view Message() {
 table mark_words(mark: Mark) -> Str {
   :right     => "right"
   :misplaced => "wrong spot"
+  :wrong_row => "wrong row"
   :wrong     => "wrong"
   :blank     => "blank"
 }

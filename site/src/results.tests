@@ -1,6 +1,8 @@
-import test_tabs { css, open_tab, wait }
-import ./examples { fading_answers, finished_run }
-import ./player { give, letters_in, open_results, watch }
+import json
+import test_tabs { BrowserTab, css, open_tab, wait }
+import ./examples { fading_answers, finished_run, right_answers }
+import ./player { give, letters_in, open_results, open_saved, watch }
+import ./run { Run }
 
 with test_tabs
 
@@ -54,6 +56,59 @@ test "more signs are added to those already read" {
   expect tab.is_visible(
     "Left out and replaced: 1 sign that didn't show on time or was interrupted."
   )
+}
+
+fn see_nothing(tab: BrowserTab, signs: Int) {
+  tab.set_frame_rate(20)
+  for _ in 0..signs {
+    _ = watch(tab)
+    wait(1s)
+    tab.click("I saw nothing")
+  }
+}
+
+test "while a run is sharpened, its results are those from when it was last finished" {
+  set_time_limit(120s)
+  tab = open_results(finished_run(right_answers))
+  tab.click("Copy result")
+  postcard_before = tab.copied()
+  tab.click("Sharpen it with 12 more signs")
+  tab.press("enter")
+  tab.hide()
+  tab.show()
+  see_nothing(tab, 5)
+  tab.click("Take a break")
+  tab.reload()
+  expect tab.is_visible("Welcome back. You've read 17 of 24 signs.")
+  expect tab.texts(css("button")) == ["Carry on", "See your results", "Start over"]
+
+  tab.click("See your results")
+  tab.click("Every sign you read")
+  expect tab.is_visible("These results cover your first 12 signs. Finish all 24 to sharpen them.")
+  expect tab.texts(css(".point text")) == ["12.0", "12.0", "12.0", "12.0"]
+  expect tab.count(css(".signs tbody tr")) == 12 and tab.has_text(css(".tally"), "left 0 blank")
+  expect letters_in(tab, ".afterimage", 12) == "BCDFGHJKLMNP"
+  expect tab.is_visible("Every flash was on time, so no sign was left out.")
+  expect tab.texts(css(".actions button")) == ["Carry on", "Copy result", "Start over"]
+  tab.set_clipboard("")
+  tab.click("Copy result")
+  expect tab.copied() == postcard_before
+
+  tab.click("Carry on")
+  see_nothing(tab, 7)
+  tab.click("See your results")
+  tab.click("Every sign you read")
+  expect tab.texts(css(".point text")) == ["6.0", "6.0", "6.0", "6.0"]
+  expect tab.count(css(".signs tbody tr")) == 24 and tab.has_text(css(".left-out"), ": 1 sign ")
+  expect not tab.screen().contains("These results cover")
+}
+
+test "a run that's never been finished has no results, even if its signs so far are balanced" {
+  tab = open_saved(Run(2))
+  saved = json.encode(finished_run(right_answers))
+  tab.store(:local, "run", saved.replace(`"rounds":1`, `"rounds":2`))
+  expect tab.is_visible("Welcome back. You've read 12 of 24 signs.")
+  expect tab.texts(css("button")) == ["Carry on", "Start over"]
 }
 
 test "results give way when another tab starts over" {

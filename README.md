@@ -14,8 +14,7 @@ It's written in Stet, whose pages are experimental. It has only been tried in Ch
 ## Open questions for the owner
 
 1. **Should the balance give way, so that a tally tells nothing?** Two of the brief's rules pull against each other. If each delay tests every row exactly equally often, someone who tallies the arrows can narrow down the next, and always knows the last. In simulated runs of 12, 24 and 48 signs, a tally calls the row 51%, 47% and 43% of the time, where chance is 33%. So someone who reads only the row that they expect is credited with 6.1, 5.6 or 5.2 letters, and not 4. The page keeps the exact balance, and names no delay and shows no tally until the end. The alternative is to draw every row at even odds, and quietly not count a sign whose row has had its share. A run would then have no fixed length, and take about 22 signs for 12 that count.
-2. **Should a finished run's results stay in reach while it's sharpened?** They're hidden from that click until all 12 new signs are read. The alternative is to show those of the finished rounds.
-3. **Should the verdict be more careful?** In simulation, a player whose letters don't fade at all is told of a clear fade in 3 to 5% of runs. Two in five blind guessers aren't told that they were guessing, in runs of 12 or 24. Stricter limits would miss more real fades.
+2. **Should the verdict be more careful?** In simulation, a player whose letters don't fade at all is told of a clear fade in 3 to 5% of runs. Two in five blind guessers aren't told that they were guessing, in runs of 12 or 24. Stricter limits would miss more real fades.
 
 ## The rules
 
@@ -28,8 +27,8 @@ Claims cover calls that return, and those about the whole page rest on Stet's ex
 
 **Each delay tests every row equally often.**
 
-- *Proved:* No row is asked more than its share at any delay. A run is finished just when each has had exactly its share, which is just when it has reached its stated length. It has results then, and not before. The next delay and row are always ones that are still owed.
-- *Checked at run time:* A saved run is refused if it asks a row too often, or holds a mistimed trial.
+- *Proved:* No row is asked more than its share at any delay. A run is finished just when each has had exactly its share, which is just when it has reached its stated length. Results come only from signs in which each delay tested every row equally often. The next delay and row are always ones that are still owed.
+- *Checked at run time:* A saved run is refused if it asks a row too often, holds a mistimed trial, or says that it was once finished at signs that aren't balanced.
 
 **A letter scores only in its own position.**
 
@@ -49,6 +48,11 @@ A frame can run well after the time that the browser gives it, and take a while 
 
 - *Proved:* A page puts a question to you only straight after flashing its sign. A run takes an answer only to the question that's waiting. Answering that or leaving it out ends its wait, so neither can happen again. Leaving it out adds one to the count, and its delay and row are owed again.
 - *Only tested:* An answer is given to the question that its own page asked, and is marked only if it was kept. Pressing on leaves a waiting question out, and opening or hiding a tab doesn't. A run is kept even if its first question is interrupted.
+
+**Sharpening a run doesn't hide its results.** Until the new round is finished, they're those from when the run was last finished, with the signs that had been left out by then, and they say how many signs they cover. They stay on the screen while another tab sharpens the run, and looking at them interrupts nothing. A run that an earlier version saved part way through sharpening has no record of being finished, and so waits for its results.
+
+- *Proved:* A new run has no results until it's finished. Its results are then of all its signs, and nothing changes which signs they cover, or their count of signs left out, while the run is unfinished, apart from starting over.
+- *Only tested:* The first screen offers them, and every part of the results screen shows just those signs.
 
 **No run is forgotten behind your back.** The brief doesn't ask for this, but the page keeps your run.
 

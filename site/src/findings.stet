@@ -3,7 +3,7 @@ import ./afterimage { hits_by_place }
 import ./estimate { Amount, Estimate, Trend, estimate, trend }
 import ./fade { Fade }
 import ./run { Run, Trial, rows_add_up }
-import ./sign { place_count }
+import ./sign { Row, place_count }
 import ./timing { Delay }
 
 // The estimates are in the order of their delays.
@@ -13,6 +13,7 @@ pub data Findings {
   trend: Trend,
   fade: Fade,
   hits: [Int; place_count],
+  left_out: Int,
 }
 
 // Each round asks for all twelve places at each delay.
@@ -24,14 +25,27 @@ spec fn is_estimate_of(run: Run, delay: Delay, found: Estimate) -> Bool {
     and found.available == 1200 * found.right / found.asked
 }
 
-// An unfinished run has no findings, since its rows haven't been tested equally.
+// These are of the run as it was last finished, since its rows haven't been tested equally in any
+// signs after that.
 pub fn findings_of(run: Run) -> Findings? {
   claim never panics
-  claim (result is not none) == run.is_complete()
-  claim if result is some(found) {
-    found.trials == run.trials
+  claim (result is none) == (run.last_finished() is none)
+  claim if result is some(found) and run.last_finished() is some(finished) {
+    found.trials == finished.trials
+      and found.left_out == finished.left_out
       and found.estimates.size == 4
-      and every delay: Delay { is_estimate_of(run, delay, found.at(delay)) }
+      and every delay: Delay { is_estimate_of(finished, delay, found.at(delay)) }
+  }
+
+  // Nobody is shown results from signs in which a delay tested one row more often than another.
+  claim if result is some(found) {
+    every delay: Delay {
+      every row: Row {
+        12 * found.trials.count(
+          trial => trial.question.glimpse.delay == delay and trial.question.row == row
+        ) == found.trials.size
+      }
+    }
   }
 
   // The replay and the verdict come from those same estimates and trials.
@@ -43,20 +57,22 @@ pub fn findings_of(run: Run) -> Findings? {
       found.at(:long).available,
     ]
     found.fade == Fade(measured)
-      and found.hits == hits_by_place(run.trials)
+      and found.hits == hits_by_place(found.trials)
       and found.trend == trend(found.estimates)
   }
 
-  if not run.is_complete() { return none }
-  estimates = Delay.all.map(delay => estimate_at(run, delay))
+  finished = try run.last_finished()
+  prove finished.trials.size == finished.length()
+  estimates = Delay.all.map(delay => estimate_at(finished, delay))
   var measured: [Amount; 4] = [0; 4]
   for index, found in estimates { measured[index] = found.available }
   Findings {
-    trials: run.trials,
+    trials: finished.trials,
     estimates,
     trend: trend(estimates),
     fade: Fade(measured),
-    hits: hits_by_place(run.trials),
+    hits: hits_by_place(finished.trials),
+    left_out: finished.left_out,
   }
 }
 

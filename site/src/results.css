@@ -6,6 +6,7 @@ header { display: grid; grid-template-columns: minmax(0, 1fr) 18rem; gap: 1rem 2
 h1 { font-size: clamp(1.5rem, 2.9vw, 2.1rem); line-height: 1.15; text-wrap: balance }
 .results :global(h2) { font-family: var(--font-heading); font-size: 1.4rem }
 .verdict { color: var(--soft); font-size: 1.1rem }
+.covers { color: var(--amber) }
 
 .method { display: grid; grid-template-columns: minmax(0, 1fr) minmax(0, 1fr); gap: 1.5rem 3rem; align-items: start }
 .method p { margin-top: 0.75rem; color: var(--soft) }

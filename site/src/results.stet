@@ -1,4 +1,4 @@
-// The screen that ends a run.
+// The screen that ends a run, and that can still be seen while the run is sharpened.
 import ./estimate { in_letters, one_letter }
 import ./findings { Findings }
 import ./mixups { Mixups }
@@ -15,6 +15,12 @@ pub view Results(findings: Findings) {
         <p class="eyebrow">"Before the Neon Fades"</p>
         <h1>{headline("You", findings)}</h1>
         <p class="verdict">{verdict(findings)}</p>
+        if not session.run.is_complete() {
+          <p class="covers">
+            "These results cover your first {findings.trials.size} signs. "
+            "Finish all {session.run.length()} to sharpen them."
+          </p>
+        }
       </div>
       <Actions findings={findings}/>
     </header>
@@ -39,7 +45,7 @@ pub view Results(findings: Findings) {
       <summary>"Every sign you read"</summary>
       <SignTable trials={findings.trials}/>
     </details>
-    <p class="left-out">{left_out(session.run.left_out)}</p>
+    <p class="left-out">{left_out(findings.left_out)}</p>
   </main>
 }
 
@@ -87,7 +93,9 @@ view Actions(findings: Findings) {
   }
 
   <div class="actions">
-    if session.run.can_extend() {
+    if not session.run.is_complete() {
+      <button class="primary" on.click={session.press_on()}>"Carry on"</button>
+    } else if session.run.can_extend() {
       <button class="primary" on.click={session.extend()}>
         "Sharpen it with {round_size} more signs"
       </button>

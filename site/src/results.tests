@@ -1,7 +1,7 @@
 import json
 import test_tabs { BrowserTab, css, open_tab, wait }
 import ./examples { fading_answers, finished_run, right_answers }
-import ./player { give, letters_in, open_results, open_saved, watch }
+import ./player { give, letters_in, open_results, open_saved, saved_run, watch }
 import ./run { Run }
 
 with test_tabs
@@ -109,6 +109,51 @@ test "a run that's never been finished has no results, even if its signs so far 
   tab.store(:local, "run", saved.replace(`"rounds":1`, `"rounds":2`))
   expect tab.is_visible("Welcome back. You've read 12 of 24 signs.")
   expect tab.texts(css("button")) == ["Carry on", "Start over"]
+}
+
+test "results stay up while another tab sharpens the run, and looking at them interrupts nothing" {
+  first = open_results(finished_run(right_answers))
+  second = open_tab("/")
+  second.set_frame_rate(20)
+  second.click("See your results")
+  second.click("Sharpen it with 12 more signs")
+  seen = watch(second)
+  expect first.has_text(css(".covers"), "your first 12 signs")
+  first.reload()
+  first.click("See your results")
+  give(second, seen.asked())
+  expect second.is_visible("4 of 4 in place") and first.count(css(".results")) == 1
+
+  _ = watch(second)
+  first.click("Carry on")
+  expect first.has_text(css(".message"), "was interrupted") and first.is_visible("13 of 24 read")
+  expect saved_run(first).left_out == 1
+}
+
+test "a run that was saved without a record of being finished still opens" {
+  tab = open_saved(Run(1))
+  trials = json.encode(finished_run(right_answers).trials)
+  for (rounds, buttons) in [(2, "Carry on, Start over"), (1, "See your results, Start over")] {
+    tab.store(:local, "run", `{"rounds":` + "{rounds}" + `,"trials":` + trials + `,"left_out":1}`)
+    tab.reload()
+    expect tab.texts(css("button")).join(", ") == buttons
+  }
+
+  tab.click("See your results")
+  tab.click("Sharpen it with 12 more signs")
+  tab.click("Take a break")
+  tab.click("See your results")
+  expect tab.count(css(".covers")) == 1 and tab.has_text(css(".left-out"), ": 1 sign ")
+}
+
+test "a saved run isn't believed if it says that it was finished at signs that aren't balanced" {
+  var run = finished_run(right_answers)
+  run.extend()
+  tab = open_saved(run)
+  expect tab.is_visible("See your results")
+  tab.store(:local, "run", json.encode(run).replace(`"row":"middle"`, `"row":"top"`))
+  tab.reload()
+  expect tab.is_visible("Check in")
 }
 
 test "results give way when another tab starts over" {

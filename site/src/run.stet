@@ -45,6 +45,9 @@ pub fn Trial.marks(self) -> List<Mark> {
   )
 }
 
+// Where a run stood when it was finished.
+pub data Finish is Json { rounds: Rounds, left_out: Size }
+
 pub type Run {
   pub readonly rounds: Rounds,
   pub readonly trials: List<Trial> = [],
@@ -55,10 +58,16 @@ pub type Run {
 
   // A run has still begun if the only question that it's asked was left out.
   pub readonly was_interrupted: Bool = false,
+
+  // The trials alone can't tell this, since a longer run may happen to be balanced part way.
+  pub readonly extended_from: Finish? = none,
 }
   claim every delay in Delay.all {
     every row in Row.all { times_asked(@trials, @waiting, delay, row) <= @rounds }
   }
+  claim if @extended_from is some(finish) { begins_balanced(@trials, finish.rounds) }
+  // Only finishing the run again, or starting over, changes what it was when it was last finished.
+  claim every method except [restart] { @is_complete() or @last_finished() == old @last_finished() }
 
 pub Run is Json
 
@@ -71,6 +80,14 @@ pub fn Run.new(rounds: Rounds) -> Run {
 fn times_asked(trials: [Trial], waiting: Question?, delay: Delay, row: Row) -> Int {
   answered = trials.count(trial => trial.question.is_for(delay, row))
   if waiting is some(question) and question.is_for(delay, row) { answered + 1 } else { answered }
+}
+
+fn begins_balanced(trials: [Trial], rounds: Rounds) -> Bool {
+  size = rounds * round_size
+  size <= trials.size
+    and Delay.all.all(
+      delay => Row.all.all(row => times_asked(trials[..size], none, delay, row) == rounds)
+    )
 }
 
 // How many more times this delay has to test this row.
@@ -270,5 +287,26 @@ pub fn Run.extend(edit self) {
   claim @trials == old @trials and @waiting == old @waiting and @left_out == old @left_out
   claim @rounds == old @rounds + (if old @is_complete() and old @rounds < 20 { 1 } else { 0 })
 
-  if @can_extend() { @rounds += 1 }
+  if not @can_extend() { return }
+  prove @trials.size == @length()
+  @extended_from = @finish()
+  @rounds += 1
+}
+
+fn Run.finish(self) -> Finish { Finish { rounds: @rounds, left_out: @left_out } }
+
+// Returns the run as it stood when it was last finished, or none if it never has been.
+pub fn Run.last_finished(self) -> Run? {
+  claim (result is none) == (not @is_complete() and @extended_from is none)
+  claim if result is some(finished) {
+    finished.is_complete() and @trials.starts_with(finished.trials)
+  }
+
+  claim if @is_complete() {
+    result == Run { rounds: @rounds, trials: @trials, left_out: @left_out, extended_from: none }
+  }
+
+  prove @is_complete() == (@trials.size == @length())
+  Finish { rounds, left_out } = if @is_complete() { @finish() } else { try @extended_from }
+  Run { rounds, trials: @trials[..rounds * round_size], left_out, extended_from: none }
 }

@@ -93,6 +93,7 @@ pub action start_over() {
 // in.
 fn follow_other_tab() {
   if @screen == :welcome or @own_question is not none { return }
+  if @screen == :results and @findings is not none { return }
   if not @run.has_begun() { return leave() }
   has_lost_question = @lesson is none and @phase is :asking(_, _) | :spoiled(:interrupted)
   resume()
@@ -114,6 +115,8 @@ pub fn press_on() {
   resume()
   if was_waiting { @phase = :spoiled(:interrupted) }
 }
+
+pub fn see_results() { @screen = :results }
 
 pub fn leave() {
   show_sign.stop()

@@ -70,6 +70,7 @@ button.primary { min-width: 11rem; box-shadow: 0 0 28px #ff4fa366 }
   .stays label { padding: 0.5rem; font-size: 0.85rem }
   .stays small { font-size: 0.72rem }
   button.primary { flex: 1 }
+  .row:has(> :nth-child(3)) button { flex-grow: 1 }
   h1 { font-size: min(2rem, 6.6vw) }
   .lead { font-size: 1rem }
 }

@@ -60,12 +60,14 @@ view CheckIn() {
 view ComeBack() {
   <p>"Welcome back. You've read {session.run.trials.size} of {session.run.length()} signs."</p>
   <div class="row">
-    <button
-      class="primary"
-      on.click={if session.run.is_complete() { session.resume() } else { session.press_on() }}
-    >
-      if session.run.is_complete() { "See your results" } else { "Carry on" }
-    </button>
+    if not session.run.is_complete() {
+      <button class="primary" on.click={session.press_on()}>"Carry on"</button>
+    }
+    if session.findings is not none {
+      <button class.primary={session.run.is_complete()} on.click={session.see_results()}>
+        "See your results"
+      </button>
+    }
     <button on.click={session.start_over()}>"Start over"</button>
   </div>
 }

@@ -2,8 +2,8 @@
 import json
 import random
 import test_tabs { BrowserTab, css, open_tab, wait }
-import ./examples { right_answers, trial }
-import ./player { check_in, give, has_arrow, open_saved, saved_run, type_row, watch }
+import ./examples { finished_run, right_answers, trial }
+import ./player { check_in, give, has_arrow, open_results, open_saved, saved_run, type_row, watch }
 
 with test_tabs
 
@@ -133,4 +133,59 @@ test "a sign is answered on the page that flashed it, or else left out, and just
 
   expect saved_run(tabs[0]).trials.all(played => played.points() == 4)
   expect signs_read > 1 and left_out > 0
+}
+
+// Another tab sharpens a run of 12 and reads 3 more signs, and this one doesn't hear of it.
+fn fall_behind(tab: BrowserTab) -> Run {
+  var elsewhere = finished_run(right_answers)
+  elsewhere.extend()
+  for row in Row.all {
+    played = trial(:long, row, "")
+    expect elsewhere.ask(played.question)
+    expect elsewhere.record(played)
+  }
+
+  tab.store(:local, "run", json.encode(elsewhere), is_heard: false)
+  elsewhere
+}
+
+test "sharpening in a tab that's fallen behind keeps the signs that another has read" {
+  tab = open_results(finished_run(right_answers))
+  elsewhere = fall_behind(tab)
+  tab.click("Sharpen it with 12 more signs")
+  expect saved_run(tab) == elsewhere and tab.is_visible("15 of 24 read")
+}
+
+type Save = checking_in | starting_over | pressing_on | asking | spoiling | answering
+
+test "so does every other save, when the tab falls behind just before it" {
+  save = each(
+    Save.checking_in, Save.starting_over, Save.pressing_on, Save.asking, Save.spoiling,
+    Save.answering,
+  )
+  tab = if save == :checking_in { open_tab("/") } else { open_results(finished_run(right_answers)) }
+  tab.set_frame_rate(20)
+  if save == :starting_over {
+    tab.click("Start over")
+  } else if save != :checking_in {
+    tab.click("Sharpen it with 12 more signs")
+  }
+
+  if save is :asking | :spoiling { tab.press("enter") }
+  if save == :answering { _ = watch(tab) }
+  elsewhere = fall_behind(tab)
+  match save {
+    :checking_in => tab.click("Check in")
+    :starting_over => tab.click("Forget them")
+    :pressing_on => tab.click("Light the sign")
+    :asking => wait(3s)
+    :spoiling => {
+      tab.hide()
+      tab.show()
+    }
+    :answering => give(tab, "B")
+  }
+
+  expect saved_run(tab).trials == elsewhere.trials
+  expect tab.screen().contains("15 of 24") or tab.screen().contains("the 15 signs")
 }

@@ -56,8 +56,9 @@ A frame can run well after the time that the browser gives it, and take a while 
 
 **No run is forgotten behind your back.** The brief doesn't ask for this, but the page keeps your run.
 
-- *Proved:* Apart from the empty run that stands in while none is saved, one function makes every new run, in the place of an old one. It refuses if that has begun, and its signs aren't just those of the run that it's told you knew of.
-- *Only tested:* It's given the newest saved run, and told of the one that you were shown. So "Check in" leaves another tab's run alone, and "Start over" asks again if that has changed.
+- *Proved:* Apart from the empty run that stands in while none is saved, one function makes every new run, in the place of an old one. It refuses if that has begun, and its signs aren't just those of the run that it's told you knew of. The page saves in only two places, one for a new run and one for every other change.
+- *Checked on every call:* Any other change keeps each sign that's been read, or else it's stopped before it's saved.
+- *Only tested:* Both start from the newest saved run, so a tab that's fallen behind wipes nothing. The function that makes a run is told of the one that you were shown. So "Check in" leaves another tab's run alone, and "Start over" asks again if that has changed.
 
 ## The results
 

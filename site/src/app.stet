@@ -42,6 +42,9 @@ claim before Run.ask(_, question) {
 // Only `restart` can put a new run in the place of the saved one, and it looks at that first.
 claim never uses Run.new except [Run.restart, session.saved]
 
+// Nor can a tab that's fallen behind save its own copy over a newer one.
+claim never uses Storage.set except [session.change_run, session.restart_run]
+
 view Page() {
   // Screens share one address, so the browser wouldn't go back to the top by itself.
   task open_at_top {

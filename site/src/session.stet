@@ -50,6 +50,21 @@ live own_question = if @phase is :asking(sign, row)
   none
 }
 
+// This and `restart_run` are the only ways to save. Both start from the newest saved run, since
+// `@run` may be missing signs that were read in another tab.
+fn change_run<R: Owned>(make_change: pure fn(edit Run) -> R) -> R {
+  @saved.change(it => {
+    already_read = copy it.trials
+    outcome = make_change(edit it)
+    if not it.trials.starts_with(already_read) { panic("only a restart may forget signs") }
+    outcome
+  })
+}
+
+fn restart_run(rounds: Rounds, known: Run) -> Bool {
+  @saved.change(it => it.restart(rounds, known))
+}
+
 fn fresh_rng() -> Rng {
   claim any Random.bytes(count) returned seed {
     count == 8 and identical(result, random.new(seed.load_le64(0)))
@@ -60,13 +75,13 @@ fn fresh_rng() -> Rng {
 
 pub fn start(rounds: Rounds) {
   known = @run
-  if not @saved.change(it => it.restart(rounds, known)) { return }
+  if not restart_run(rounds, known) { return }
   resume()
   @lesson = :slow
 }
 
 pub fn extend() {
-  @saved.change(it => it.extend())
+  change_run(it => it.extend())
   press_on()
 }
 
@@ -84,7 +99,7 @@ pub action start_over() {
       is_destructive: true,
     )
     if not is_sure { return }
-    if @saved.change(it => it.restart(1, known)) { return leave() }
+    if restart_run(1, known) { return leave() }
     follow_other_tab()
   }
 }
@@ -111,7 +126,7 @@ pub fn resume() {
 // Takes the run up in this page. A question that's waiting was flashed on another, or before a
 // reload, so it's left out.
 pub fn press_on() {
-  was_waiting = @saved.change(it => it.interrupt())
+  was_waiting = change_run(it => it.interrupt())
   resume()
   if was_waiting { @phase = :spoiled(:interrupted) }
 }
@@ -191,7 +206,7 @@ fn time_arrow(frames: Frames) -> Frames {
 }
 
 fn save_and_ask(question: Question) {
-  if not @saved.change(it => it.ask(question)) { return resume() }
+  if not change_run(it => it.ask(question)) { return resume() }
   ask(question.glimpse.sign, question.row)
 }
 
@@ -237,7 +252,7 @@ fn ask(sign: Sign, row: Row) {
 }
 
 fn spoil(fault: Fault) {
-  if @lesson is none { @saved.change(it => it.leave_out()) }
+  if @lesson is none { change_run(it => it.leave_out()) }
   @phase = :spoiled(fault)
   if fault != :looked_away { @spoiled_in_a_row += 1 }
 }
@@ -263,7 +278,7 @@ pub fn submit() {
   if @lesson is none {
     question = @own_question else return follow_other_tab()
     trial = Trial { question, answer }
-    if not @saved.change(it => it.record(trial)) { return follow_other_tab() }
+    if not change_run(it => it.record(trial)) { return follow_other_tab() }
   }
 
   @phase = :marked(sign, row, answer)

@@ -46,8 +46,8 @@ A frame can run well after the time that the browser gives it, and take a while 
 
 **A question is answered only on the page that flashed its sign.** If you press on after a reload, or in another tab, that sign is left out, and both pages say that it was interrupted. Pressing on is "Carry on", "Sharpen it", or asking for the next sign. Opening another tab costs nothing, and nor does switching away and back while you're being asked. The results have one count of the signs that were left out, whether mistimed or interrupted.
 
-- *Proved:* A page puts a question to you only straight after flashing its sign. A run takes an answer only to the question that's waiting. Answering that or leaving it out ends its wait, so neither can happen again. Leaving it out adds one to the count, and its delay and row are owed again.
-- *Only tested:* An answer is given to the question that its own page asked, and is marked only if it was kept. Pressing on leaves a waiting question out, and opening or hiding a tab doesn't. A run is kept even if its first question is interrupted.
+- *Proved:* The function that puts a question to you is called only after that page's own flash of the same sign. A run takes an answer only to the question that's waiting. Answering that or leaving it out ends its wait, so neither can happen again. Leaving it out adds one to the count, and its delay and row are owed again.
+- *Only tested:* No other code puts a question. An answer is given to the question that its own page asked, and is marked only if it was kept. Pressing on leaves a waiting question out, and opening or hiding a tab doesn't. A run is kept even if its first question is interrupted.
 
 **Sharpening a run doesn't hide its results.** Until the new round is finished, they're those from when the run was last finished, with the signs that had been left out by then, and they say how many signs they cover. They stay on the screen while another tab sharpens the run, and looking at them interrupts nothing. A run that an earlier version saved part way through sharpening has no record of being finished, and so waits for its results.
 

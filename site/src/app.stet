@@ -16,6 +16,7 @@ claim never uses Run.ask except [session.save_and_ask]
 
 // A page asks only about a sign that it has just flashed itself.
 claim never uses session.ask except [session.save_and_ask, session.show_warm_up_arrow]
+claim before session.ask(sign, _) { session.flash(sign) returned _ }
 claim before session.show_warm_up_arrow(sign) { session.flash(sign) returned _ }
 
 // A sign that counts gets its arrow only after its own flash, and only if that was on time.

@@ -11,10 +11,12 @@ Twelve letters flash for 100 ms. After 50, 200, 500 or 1000 ms of dark, an arrow
 
 It's written in Stet, whose pages are experimental. It has only been tried in Chromium, and needs Node 22.15 or later to build.
 
-## Open questions for the owner
+## Known limits
 
-1. **Should the balance give way, so that a tally tells nothing?** Two of the brief's rules pull against each other. If each delay tests every row exactly equally often, someone who tallies the arrows can narrow down the next, and always knows the last. In simulated runs of 12, 24 and 48 signs, a tally calls the row 51%, 47% and 43% of the time, where chance is 33%. So someone who reads only the row that they expect is credited with 6.1, 5.6 or 5.2 letters, and not 4. The page keeps the exact balance, and names no delay and shows no tally until the end. The alternative is to draw every row at even odds, and quietly not count a sign whose row has had its share. A run would then have no fixed length, and take about 22 signs for 12 that count.
-2. **Should the verdict be more careful?** In simulation, a player whose letters don't fade at all is told of a clear fade in 3 to 5% of runs. Two in five blind guessers aren't told that they were guessing, in runs of 12 or 24. Stricter limits would miss more real fades.
+- **Counting the arrows narrows down the row.** Each delay tests every row exactly equally often, and a run has a fixed length, so someone who tallies the arrows can narrow down the next, and always knows the last. In simulated runs of 12, 24 and 48 signs, a tally calls the row 51%, 47% and 43% of the time, where chance is 33%. So someone who reads only the row that they expect is credited with 6.1, 5.6 or 5.2 letters, and not 4. They only fool themselves, and the page shows no tally of rows or delays for unfinished signs.
+- **The verdict can be wrong.** In simulation, a player whose letters don't fade at all is told of a clear fade in 3 to 5% of runs. Two in five blind guessers aren't told that they were guessing, in runs of 12 or 24. Stricter limits would miss more real fades.
+- **About one real confusion in eight is dropped.** Of the 16 consonants that aren't in the row that was asked for, 2 are in the same column of another row, and typing one of those counts as reading the wrong row.
+- **A reload can dodge an arrow.** Its sign is left out, and its delay and row are asked again.
 
 ## The rules
 
@@ -65,7 +67,7 @@ A frame can run well after the time that the browser gives it, and take a while 
 - **Letters available** are twelve times the share that you got in place at that delay. That's proved, from the run's trials to the estimates that the results screen is given. Nothing is taken off for lucky guesses, which are worth up to about 0.6 of a letter. It's proved that the verdict is a fade just when some estimate reaches 1.5 letters and the last is at least a letter below the first. The rounding to tenths, the error bars, and whether a fade could be luck are only tested, and with so few signs the last two are rough.
 - **The replay** follows straight lines between your four estimates, after averaging any that rise. That's proved, to a hundredth of a letter, and so is that the line never rises, and the time at which it's halfway down. It's proved too that places are ranked by how often you read them, that the last in rank goes out first, and that the twelve brightnesses add up to the line. Breaking ties, giving each letter its brightness, and the replay's clock are only tested.
 - **The tally** counts the letters that were in place, in the wrong spot of their row, from the wrong row, blank or wrong. A letter is from the wrong row if the sign had it in the same column of another row, and it scores nothing. It's proved that each letter that was asked for gets the mark that fits it, and is in just one of those five counts. That the page shows all five is only tested.
-- **A confusion** is a typed letter that was neither in the row that was asked for, nor in the same column of another. This also drops about one real confusion in eight, since 2 of the 16 consonants outside the row are in that column. It's proved that the list has every such pair once and no others, with the right count each way, commonest first and then most alike. So is which tubes a pair has in common, by the table of letters. The measure of likeness is only tested.
+- **A confusion** is a typed letter that was neither in the row that was asked for, nor in the same column of another. It's proved that the list has every such pair once and no others, with the right count each way, commonest first and then most alike. So is which tubes a pair has in common, by the table of letters. The measure of likeness is only tested.
 
 Page tests play whole runs, and compare the tables, the chart, the replay and the list of confusions with answers that were worked out by hand. test/buttons.mjs checks that each button on the way through a sign can be seen whenever it can be pressed.
 

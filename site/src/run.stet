@@ -214,6 +214,8 @@ pub fn Run.pick_row(self, delay: Delay, edit rng: Rng) -> Row? {
 }
 
 fn Run.rows_owed(self, delay: Delay) -> List<Row> {
+  claim result.size == Row.all.sum(row => @owed(delay, row))
+
   Row.all.flat_map(row => List.filled(@owed(delay, row), row))
 }
 

@@ -71,6 +71,20 @@ A frame can run well after the time that the browser gives it, and take a while 
 
 Page tests play whole runs, and compare the tables, the chart, the replay and the list of confusions with answers that were worked out by hand. test/buttons.mjs checks that each button on the way through a sign can be seen whenever it can be pressed.
 
+## Whole signs
+
+Whenever results are shown, they offer six whole signs, once in a run. Each is dealt, flashed and timed like any other, and all three arrows light after 50 ms. You type into twelve places, running on from row to row. Left and Right cross the ends of rows, Up and Down keep the column and stop at the edges, and tapping a place moves the cursor there. Once the last place is filled, Up counts from that place.
+
+The offer reads "Finish the whole signs" once one has been read, asked about or left out. Until all six are read, the results show only your progress. Then they show your span, which is the six signs' mean score to the nearest tenth, in a sentence, on the chart and in the copied text, and they list the six.
+
+**Your span comes from exactly six whole signs, each flashed on time on the page where you answered it.** One that's mistimed or interrupted is left out and replaced, and whole signs have their own count of those. Pressing either offer, or asking for the next whole sign, is pressing on. Only one question waits at a time, so pressing on leaves out a waiting question of either kind, which is counted with its own kind.
+
+**A whole sign never changes the estimates, the fade's verdict, the replay, the tally, the confusions, or the rows and delays that are owed.** Whole signs belong to the run, so sharpening keeps them, and "Start over" says how many it will forget. Older saved runs open with none.
+
+**A letter scores only in its own row and column.** It's marked as if its row had been asked for.
+
+**Your lead** is the estimate at 50 ms less your span, taking both as they're shown. Under 1.0, no lead shows. One that's no more than twice the two figures' combined standard error could be luck.
+
 ## The code
 
 It's all in site/src, apart from the scripts in test/. The claims about the whole page are in app.stet.

@@ -26,7 +26,7 @@ fn describe(findings: Findings) -> Text {
 }
 
 pub view Chart(findings: Findings, playhead: Elapsed) {
-  <svg class="chart" viewBox="0 0 570 398" role="img" aria-label={describe(findings)}>
+  <svg class="chart" viewBox="0 -24 570 422" role="img" aria-label={describe(findings)}>
     <linearGradient id="afterglow" x1="0" y1="0" x2="0" y2="1">
       <stop offset="0" stop-color="#ff4fa3" stop-opacity="0.3"/>
       <stop offset="1" stop-color="#ff4fa3" stop-opacity="0"/>
@@ -49,7 +49,9 @@ view Axes() {
   for delay in Delay.all {
     <text x={x_of(delay.ms)} y={bottom + 24.0} text-anchor="middle">"{delay.ms}"</text>
   }
-  <text x="12" y="17">"Letters available"</text>
+
+  // This is high enough to clear the label of a dot at twelve letters.
+  <text x="12" y="-2">"Letters available"</text>
   <text x={(left + right) / 2.0} y={bottom + 50.0} text-anchor="middle">
     "Milliseconds since the sign went dark"
   </text>

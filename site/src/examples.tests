@@ -1,9 +1,10 @@
 // Short ways to write the values that tests need.
 import ./letters { Letter, spell }
 import ./run { Question, Run, Trial }
-import ./scoring { Answer }
+import ./scoring { Answer, Answers }
 import ./sign { Row, Sign, sign_of }
 import ./timing { Delay, Glimpse, Timing, judge }
+import ./whole { WholeTrial }
 
 pub fn plain_sign() -> Sign { sign_of(spell("BCDF GHJK LMNP")) }
 
@@ -45,3 +46,27 @@ pub fn finished_run(answers: [Text]) -> Run {
 
 // The plain sign's rows, for a player who reads all twelve signs rightly.
 pub const right_answers: List<Text> = List.filled_by(12, i => ["BCDF", "GHJK", "LMNP"][i % 3])
+
+// Reads three rows such as "BC-F LJ-- --NZ".
+pub fn answers(text: Str) -> Answers {
+  rows = text.split(' ').list()
+  [answer(rows[0]), answer(rows[1]), answer(rows[2])]
+}
+
+// A whole sign in which just this many places are right, and the rest are blank.
+pub fn whole_trial(score: Int) -> WholeTrial {
+  typed = "BCDFGHJKLMNP".first_bytes(score).pad_end(12, fill: '-')
+  WholeTrial {
+    glimpse: glimpse(:instant),
+    answers: answers("{typed[..4]} {typed[4..8]} {typed[8..]}"),
+  }
+}
+
+pub fn with_wholes(take run: Run, scores: [Int]) -> Run {
+  for score in scores {
+    expect run.ask_whole(glimpse(:instant))
+    expect run.record_whole(whole_trial(score))
+  }
+
+  run
+}

@@ -1,6 +1,6 @@
 import json
 import random
-import ./examples { answer, right_answers, trial }
+import ./examples { answer, glimpse, right_answers, trial, whole_trial }
 
 type Step = read_one | finish | ask | interrupt | leave_out | extend | reload
 type Steps = List<Step> where it.size <= 24
@@ -35,5 +35,37 @@ test "whatever is done to a run, its findings are those that it had when it was 
 
     if run.is_complete() { expected = findings_of(run) }
     expect findings_of(run) == expected
+  }
+}
+
+type WholeStep = ask | record(score: u8) | leave_out | interrupt | reload
+type WholeSteps = List<WholeStep> where it.size <= 24
+
+fn rows_owed(run: Run) -> List<Int> {
+  Delay.all.flat_map(delay => Row.all.map(row => run.owed(delay, row)))
+}
+
+test "no whole sign changes the findings, or the rows and delays that are owed" (
+  steps: WholeSteps,
+  seed: u32,
+) {
+  var run = Run(1), rng = random.new(seed)
+  while not run.is_complete() { read_next(edit run, edit rng) }
+  if each(false, true) {
+    run.extend()
+    read_next(edit run, edit rng)
+  }
+
+  before = copy run
+  for step in steps {
+    match step {
+      :ask => _ = run.ask_whole(glimpse(:instant))
+      :record(score) => _ = run.record_whole(whole_trial(score % 13))
+      :leave_out => run.leave_out_whole()
+      :interrupt => _ = run.interrupt()
+      :reload => run = json.try_decode<Run>(json.encode(run)) else panic("the run was refused")
+    }
+
+    expect findings_of(run) == findings_of(before) and rows_owed(run) == rows_owed(before)
   }
 }

@@ -8,6 +8,7 @@ import ./letters { Letter }
 import ./scoring { Answer, Mark, mark, score }
 import ./sign { Column, Row, column_count }
 import ./timing { Delay, Glimpse }
+import ./whole { WholeSigns, WholeTrial }
 
 // A round tests each of the three rows once at each of the four delays.
 pub const round_size = 12
@@ -61,13 +62,21 @@ pub type Run {
 
   // The trials alone can't tell this, since a longer run may happen to be balanced part way.
   pub readonly extended_from: Finish? = none,
+
+  // These are kept apart from the trials, so that nothing that's worked out from those can see
+  // them.
+  pub readonly wholes: WholeSigns = WholeSigns(),
 }
+  // Only one question waits at a time.
+  claim @waiting is none or @wholes.waiting is none
   claim every delay in Delay.all {
     every row in Row.all { times_asked(@trials, @waiting, delay, row) <= @rounds }
   }
   claim if @extended_from is some(finish) { begins_balanced(@trials, finish.rounds) }
   // Only finishing the run again, or starting over, changes what it was when it was last finished.
   claim every method except [restart] { @is_complete() or @last_finished() == old @last_finished() }
+  // Nothing but starting over forgets a whole sign.
+  claim every method except [restart] { @wholes.trials.starts_with(old @wholes.trials) }
 
 pub Run is Json
 
@@ -141,22 +150,31 @@ pub proof fn rows_add_up(trials: [Trial], delay: Delay) {
 }
 
 pub fn Run.has_begun(self) -> Bool {
-  claim result == (@trials.size > 0 or @waiting is not none or @was_interrupted)
+  claim result
+    == (@trials.size > 0 or @waiting is not none or @was_interrupted or @wholes.has_begun())
 
-  not @trials.is_empty() or @waiting is not none or @was_interrupted
+  not @trials.is_empty() or @waiting is not none or @was_interrupted or @wholes.has_begun()
 }
 
 // Forgets the run and begins another. `known` is the run as the player saw it when they chose to.
 // Returns false if it has since gained signs that they weren't told of, as from another tab.
 pub fn Run.restart(edit self, rounds: Rounds, known: Run) -> Bool {
-  claim result
-    == (not old @has_begun() or (old @trials, old @waiting) == (known.trials, known.waiting))
+  spec is_known = (old @trials, old @waiting) == (known.trials, known.waiting)
+    and (old @wholes.trials, old @wholes.waiting) == (known.wholes.trials, known.wholes.waiting)
+  claim result == (not old @has_begun() or is_known)
   claim identical(self, if result { Run { rounds } } else { old self })
 
   // No answer is forgotten unless the player knew of it.
   claim every trial in old @trials { @trials.has(trial) or known.trials.has(trial) }
+  claim every trial in old @wholes.trials {
+    @wholes.trials.has(trial) or known.wholes.trials.has(trial)
+  }
 
-  if @has_begun() and (@trials != known.trials or @waiting != known.waiting) { return false }
+  has_changed = @trials != known.trials
+    or @waiting != known.waiting
+    or @wholes.trials != known.wholes.trials
+    or @wholes.waiting != known.wholes.waiting
+  if @has_begun() and has_changed { return false }
   self = Run(rounds)
   true
 }
@@ -219,13 +237,19 @@ fn Run.rows_owed(self, delay: Delay) -> List<Row> {
   Row.all.flat_map(row => List.filled(@owed(delay, row), row))
 }
 
+pub fn Run.is_waiting(self) -> Bool {
+  claim result == (@waiting is not none or @wholes.waiting is not none)
+
+  @waiting is not none or @wholes.waiting is not none
+}
+
 // Returns false if the run has no room for the question, as when another tab got there first.
 pub fn Run.ask(edit self, question: Question) -> Bool {
-  claim result == (old @waiting is none and old @owed(question.glimpse.delay, question.row) > 0)
+  claim result == (not old @is_waiting() and old @owed(question.glimpse.delay, question.row) > 0)
   claim if result { identical(self, Run { ..old self, waiting: question }) }
   claim if not result { identical(self, old self) }
 
-  if @waiting is not none or @owed(question.glimpse.delay, question.row) == 0 { return false }
+  if @is_waiting() or @owed(question.glimpse.delay, question.row) == 0 { return false }
   @waiting = question
   true
 }
@@ -238,6 +262,7 @@ pub fn Run.record(edit self, trial: Trial) -> Bool {
       and @waiting is none
       and @rounds == old @rounds
       and @left_out == old @left_out
+      and @wholes == old @wholes
   } else {
     identical(self, old self)
   }
@@ -255,10 +280,53 @@ pub fn Run.leave_out(edit self) {
   @left_out += 1
 }
 
-// Leaves out the question that's waiting. Returns false if there's none, so none is left out twice.
-pub fn Run.interrupt(edit self) -> Bool {
-  claim result == (old @waiting is not none)
+// Whole signs are offered with the results, until all six have been read.
+pub fn Run.owes_whole_sign(self) -> Bool {
+  claim result == (@last_finished() is not none and @wholes.trials.size < 6)
+
+  (@is_complete() or @extended_from is not none) and not @wholes.is_complete()
+}
+
+// Returns false if the run has no room for the question.
+pub fn Run.ask_whole(edit self, glimpse: Glimpse) -> Bool {
+  claim result == (not old @is_waiting() and old @owes_whole_sign() and glimpse.delay.ms == 50)
+  claim identical(self, Run { ..old self, wholes: @wholes })
+  claim @wholes.waiting == (if result { some(glimpse) } else { old @wholes.waiting })
+  claim @wholes.trials == old @wholes.trials and @wholes.left_out == old @wholes.left_out
+
+  not @is_waiting() and @owes_whole_sign() and @wholes.ask(glimpse)
+}
+
+pub fn Run.record_whole(edit self, trial: WholeTrial) -> Bool {
+  claim result == (old @wholes.waiting == trial.glimpse)
+  claim identical(self, Run { ..old self, wholes: @wholes })
   claim if result {
+    @wholes.trials == old @wholes.trials + [trial]
+      and not @is_waiting()
+      and @wholes.left_out == old @wholes.left_out
+  } else {
+    identical(self, old self)
+  }
+
+  @wholes.record(trial)
+}
+
+// A tab that's fallen behind may spoil a whole sign when none is owed, and nothing replaces that.
+pub fn Run.leave_out_whole(edit self) {
+  claim identical(self, Run { ..old self, wholes: @wholes })
+  claim @wholes.left_out == old @wholes.left_out + (if old @owes_whole_sign() { 1 } else { 0 })
+  claim @wholes.trials == old @wholes.trials and @wholes.waiting == old @wholes.waiting
+
+  if @owes_whole_sign() { @wholes.leave_out() }
+}
+
+// Leaves out the question that's waiting, and counts it with its own kind. Returns false if there's
+// none, so none is left out twice.
+pub fn Run.interrupt(edit self) -> Bool {
+  claim result == old @is_waiting() and not @is_waiting()
+  claim @wholes.trials == old @wholes.trials
+  claim @wholes.left_out == old @wholes.left_out + (if old @wholes.waiting is none { 0 } else { 1 })
+  claim if old @waiting is not none {
     identical(self, Run {
       ..old self,
       waiting: none,
@@ -266,7 +334,7 @@ pub fn Run.interrupt(edit self) -> Bool {
       was_interrupted: true,
     })
   } else {
-    identical(self, old self)
+    identical(self, Run { ..old self, wholes: @wholes })
   }
 
   // Its delay and row are owed again.
@@ -275,7 +343,7 @@ pub fn Run.interrupt(edit self) -> Bool {
       == old @owed(question.glimpse.delay, question.row) + 1
   }
 
-  if @waiting is none { return false }
+  if @waiting is none { return @wholes.interrupt() }
   @waiting = none
   @was_interrupted = true
   @leave_out()
@@ -287,6 +355,7 @@ pub fn Run.can_extend(self) -> Bool { @is_complete() and @rounds < max_rounds }
 // Adds a round to a finished run, and keeps its trials.
 pub fn Run.extend(edit self) {
   claim @trials == old @trials and @waiting == old @waiting and @left_out == old @left_out
+  claim @wholes == old @wholes
   claim @rounds == old @rounds + (if old @is_complete() and old @rounds < 20 { 1 } else { 0 })
 
   if not @can_extend() { return }
@@ -297,7 +366,8 @@ pub fn Run.extend(edit self) {
 
 fn Run.finish(self) -> Finish { Finish { rounds: @rounds, left_out: @left_out } }
 
-// Returns the run as it stood when it was last finished, or none if it never has been.
+// Returns the run as it stood when it was last finished, without its whole signs, or none if it
+// never has been.
 pub fn Run.last_finished(self) -> Run? {
   claim (result is none) == (not @is_complete() and @extended_from is none)
   claim if result is some(finished) {
@@ -305,10 +375,22 @@ pub fn Run.last_finished(self) -> Run? {
   }
 
   claim if @is_complete() {
-    result == Run { rounds: @rounds, trials: @trials, left_out: @left_out, extended_from: none }
+    result == Run {
+      rounds: @rounds,
+      trials: @trials,
+      left_out: @left_out,
+      extended_from: none,
+      wholes: WholeSigns(),
+    }
   }
 
   prove @is_complete() == (@trials.size == @length())
   Finish { rounds, left_out } = if @is_complete() { @finish() } else { try @extended_from }
-  Run { rounds, trials: @trials[..rounds * round_size], left_out, extended_from: none }
+  Run {
+    rounds,
+    trials: @trials[..rounds * round_size],
+    left_out,
+    extended_from: none,
+    wholes: WholeSigns(),
+  }
 }

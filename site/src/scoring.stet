@@ -1,10 +1,13 @@
 // Marks what the player typed against the row that the arrow pointed to.
 import json { Json }
 import ./letters { Letter }
-import ./sign { Column, Row, Sign, column_count }
+import ./sign { Column, Row, Sign, column_count, row_count }
 
 // A slot is none if the player left it blank.
 pub data Answer is Json { slots: [Letter?; column_count] = [none; column_count] }
+
+// An answer for each row, from the top.
+pub type Answers = [Answer; row_count]
 
 // A letter is misplaced if it belongs somewhere else in the same row, and from the wrong row if it
 // belongs somewhere else in the same column.

@@ -1,24 +1,28 @@
 // What's lit on the sign in each phase of a trial.
 import ./draft { Draft }
 import ./motel_sign { Arrow, Cross, LitLetter, MotelSign, Socket }
-import ./scoring { Answer, mark }
+import ./scoring { Answers, mark }
 import ./session
-import ./sign { Row, Sign, column_count }
+import ./sign { Cue, Row, Sign, column_count, place_of }
 
 pub view Board() {
   <MotelSign label="The motel sign" is_dimmed={session.is_mid_trial}>
     match session.phase {
       :ready | :settling | :dark | :spoiled(_) => <Cross/>
       :lit(sign) => { <Cross/><Flash sign={sign}/> }
-      :pointing(row) => <Arrow row={row}/>
-      :asking(_, row) => {
-        <Arrow row={row}/><Typed row={row} draft={session.draft}/>
+      :pointing(cue) => <Arrows cue={cue}/>
+      :asking(_, cue) => {
+        <Arrows cue={cue}/><Typed draft={session.draft}/>
       }
-      :marked(sign, row, answer) => {
-        <Arrow row={row}/><Revealed sign={sign} asked={row} answer={answer}/>
+      :marked(sign, cue, answers) => {
+        <Arrows cue={cue}/><Revealed sign={sign} cue={cue} answers={answers}/>
       }
     }
   </MotelSign>
+}
+
+view Arrows(cue: Cue) {
+  for row in cue.rows() { <Arrow row={row}/> }
 }
 
 view Flash(sign: Sign) {
@@ -31,22 +35,26 @@ view Flash(sign: Sign) {
   </g>
 }
 
-view Typed(row: Row, draft: Draft) {
+view Typed(draft: Draft) {
   <g class="typed">
-    for column in 0..column_count {
-      <Socket row={row} column={column}>
-        <path class="slot" class.current={column == draft.cursor} d="M0 106H60"/>
-        if draft.answer.slots[column] is some(letter) { <LitLetter letter={letter} gas={:amber}/> }
-      </Socket>
+    for row in draft.cue.rows() {
+      for column in 0..column_count {
+        place = place_of(row, column)
+        <Socket row={row} column={column}>
+          <path class="slot" class.current={place == draft.cursor} d="M0 106H60"/>
+          if draft.at(place) is some(letter) { <LitLetter letter={letter} gas={:amber}/> }
+        </Socket>
+      }
     }
   </g>
 }
 
-view Revealed(sign: Sign, asked: Row, answer: Answer) {
+view Revealed(sign: Sign, cue: Cue, answers: Answers) {
   for row in Row.all {
-    <g class="revealed" class.asked={row == asked}>
+    is_asked = cue.rows().has(row)
+    <g class="revealed" class.asked={is_asked}>
       for column in 0..column_count {
-        is_right = row == asked and mark(sign, row, answer, column) == :right
+        is_right = is_asked and mark(sign, row, answers[Int(row)], column) == :right
         <Socket row={row} column={column}>
           <LitLetter letter={sign.at(row, column)} gas={if is_right { :green } else { :ice }}/>
         </Socket>

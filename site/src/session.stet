@@ -6,8 +6,8 @@ import ./draft { Draft, Key }
 import ./findings { findings_of }
 import ./frames { frame_nearest, next_frame, settle, time_drawing }
 import ./run { Question, Rounds, Run, Trial }
-import ./scoring { Answer }
-import ./sign { Row, Sign, deal, row_count }
+import ./scoring { Answers }
+import ./sign { Cue, Row, Sign, deal, row_count }
 import ./timing { Change, Delay, Fault, Frames, flash_ms, judge, measure }
 import ./warm_up { Lesson }
 
@@ -19,14 +19,14 @@ pub type Phase =
   | settling
   | lit(Sign)
   | dark
-  | pointing(Row)
-  | asking(Sign, Row)
-  | marked(Sign, Row, Answer)
+  | pointing(Cue)
+  | asking(Sign, Cue)
+  | marked(Sign, Cue, Answers)
   | spoiled(Fault)
 
 pub var screen = Screen.welcome
 pub var phase = Phase.ready
-pub var draft = Draft {}
+pub var draft = Draft(:whole)
 
 // This is none once the signs count.
 pub var lesson: Lesson? = none
@@ -42,7 +42,7 @@ pub live is_watching = @phase is :settling | :lit(_) | :dark | :pointing(_)
 pub live is_mid_trial = @is_watching or @phase is :asking(_, _)
 
 // The run's waiting question, if it's about the sign that this page flashed and is asking about.
-live own_question = if @phase is :asking(sign, row)
+live own_question = if @phase is :asking(sign, :row(row))
     and @run.waiting is some(question)
     and (question.glimpse.sign, question.row) == (sign, row) {
   some(question)
@@ -179,9 +179,11 @@ action show_sign() {
 
 fn show_warm_up_arrow(sign: Sign) {
   claim never uses Window.next_frame
-  claim before ask(asked, row) { asked == sign and Random.below(3) returned Int(row) }
+  claim before ask(asked, cue) {
+    asked == sign and cue is :row(row) and Random.below(3) returned Int(row)
+  }
 
-  ask(sign, Row.all[Random.below(row_count)])
+  ask(sign, :row(Row.all[Random.below(row_count)]))
 }
 
 // The row is chosen only now, in the frame that shows it. Saving it and building the keypad would
@@ -192,7 +194,7 @@ fn show_arrow(delay: Delay) -> Row? {
   claim draw_row.calls.size == 1 and draw_row(delay: delay) returned result
 
   row = try draw_row(@run, delay)
-  @phase = :pointing(row)
+  @phase = :pointing(:row(row))
   row
 }
 
@@ -207,7 +209,7 @@ fn time_arrow(frames: Frames) -> Frames {
 
 fn save_and_ask(question: Question) {
   if not change_run(it => it.ask(question)) { return resume() }
-  ask(question.glimpse.sign, question.row)
+  ask(question.glimpse.sign, :row(question.row))
 }
 
 // A row gets new random numbers, so the ones that dealt the letters can't foretell it.
@@ -245,9 +247,9 @@ fn flash(sign: Sign, length_ms: Int, delay: Delay) -> Frames {
   Frames { usual_length: frame_length, lit, after_lit, dark, after_dark, arrow, after_arrow: due }
 }
 
-fn ask(sign: Sign, row: Row) {
-  @phase = :asking(sign, row)
-  @draft = Draft {}
+fn ask(sign: Sign, cue: Cue) {
+  @phase = :asking(sign, cue)
+  @draft = Draft(cue)
   @spoiled_in_a_row = 0
 }
 
@@ -273,13 +275,13 @@ pub fn press(key: Key) {
 }
 
 pub fn submit() {
-  :asking(sign, row) = @phase else return
-  answer = @draft.answer
+  :asking(sign, cue) = @phase else return
+  answers = @draft.answers
   if @lesson is none {
     question = @own_question else return follow_other_tab()
-    trial = Trial { question, answer }
+    trial = Trial { question, answer: answers[Int(question.row)] }
     if not change_run(it => it.record(trial)) { return follow_other_tab() }
   }
 
-  @phase = :marked(sign, row, answer)
+  @phase = :marked(sign, cue, answers)
 }

@@ -17,6 +17,22 @@ pub data Sign is Json { letters: [Letter; place_count] }
 
 pub fn place_of(row: Row, column: Column) -> Place { Int(row) * column_count + column }
 
+// What the arrows ask for.
+pub type Cue = row(Row) | whole
+
+pub fn Cue.rows(self) -> List<Row> {
+  if self is :row(row) { [row] } else { Row.all }
+}
+
+// The places that are asked for go from the start up to the end, which isn't one of them.
+pub fn Cue.start(self) -> Place {
+  if self is :row(row) { place_of(row, 0) } else { 0 }
+}
+
+pub fn Cue.end(self) -> Int {
+  if self is :row(_) { @start() + column_count } else { place_count }
+}
+
 pub fn Sign.at(self, row: Row, column: Column) -> Letter {
   claim row != :top or result == @letters[column]
   claim row != :middle or result == @letters[4 + column]

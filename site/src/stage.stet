@@ -2,9 +2,9 @@
 import ./board { Board }
 import ./draft { Key }
 import ./keypad { Keypad }
-import ./scoring { Answer, Mark, mark, score }
+import ./scoring { Answers, Mark, mark, score }
 import ./session
-import ./sign { Row, Sign, column_count }
+import ./sign { Cue, Sign, column_count }
 import ./timing { Fault, flash_ms }
 import ./warm_up { Lesson }
 
@@ -26,6 +26,9 @@ fn hear_key(event: KeyEvent) {
   is_press = event.key is "Enter" | " "
   if is_press and not event.target_is_self { return }
   if not is_press and Key.read(event.key) is none { return }
+
+  // With only one row to type, Up and Down are left to scroll the page.
+  if event.key is "ArrowUp" | "ArrowDown" { return }
   event.prevent_default()
   if event.repeat { return }
 
@@ -77,8 +80,9 @@ view Message() {
       </p>
     }
     :settling | :lit(_) | :dark | :pointing(_) => {}
-    :asking(_, row) => <p class="late">"Type the {row.name} row. Guesses are welcome."</p>
-    :marked(sign, row, answer) => <Marks sign={sign} row={row} answer={answer}/>
+    :asking(_, :row(row)) => <p class="late">"Type the {row.name} row. Guesses are welcome."</p>
+    :asking(_, :whole) => <p class="late">"Type all three rows. Guesses are welcome."</p>
+    :marked(sign, cue, answers) => <Marks sign={sign} cue={cue} answers={answers}/>
     :spoiled(fault) => <Apology fault={fault}/>
   }
 }
@@ -91,16 +95,21 @@ table mark_words(mark: Mark) -> Str {
   :blank     => "blank"
 }
 
-view Marks(sign: Sign, row: Row, answer: Answer) {
-  <h2>"{score(sign, row, answer)} of {column_count} in place"</h2>
+view Marks(sign: Sign, cue: Cue, answers: Answers) {
+  points = cue.rows().sum(row => score(sign, row, answers[Int(row)]))
+
+  <h2>"{points} of {cue.rows().size * column_count} in place"</h2>
   <ol class="marks" aria-label="What you typed">
-    for column in 0..column_count {
-      given = mark(sign, row, answer, column)
-      <li class="mark-{given.name}">
-        <b>{answer.slots[column]?.capital() else "–"}</b>
-        " "
-        <small>{mark_words(given)}</small>
-      </li>
+    for row in cue.rows() {
+      answer = answers[Int(row)]
+      for column in 0..column_count {
+        given = mark(sign, row, answer, column)
+        <li class="mark-{given.name}">
+          <b>{answer.slots[column]?.capital() else "–"}</b>
+          " "
+          <small>{mark_words(given)}</small>
+        </li>
+      }
     }
   </ol>
 }

@@ -4,6 +4,7 @@ import ./player {
   check_in, give, has_arrow, is_lit, letters_in, open_saved, saved_run, type_row, watch,
 }
 import ./run { Run, max_rounds }
+import ./sign { Row }
 import ./timing { Delay }
 
 with test_tabs

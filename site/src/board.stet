@@ -1,5 +1,6 @@
 // What's lit on the sign in each phase of a trial.
 import ./draft { Draft }
+import ./keypad { tap }
 import ./motel_sign { Arrow, Cross, LitLetter, MotelSign, Socket }
 import ./scoring { Answers, mark }
 import ./session
@@ -43,6 +44,19 @@ view Typed(draft: Draft) {
         <Socket row={row} column={column}>
           <path class="slot" class.current={place == draft.cursor} d="M0 106H60"/>
           if draft.at(place) is some(letter) { <LitLetter letter={letter} gas={:amber}/> }
+
+          // On a keyboard, the arrow keys do this job.
+          if draft.cue == :whole {
+            <rect
+              class="place"
+              role="presentation"
+              x="-31"
+              y="-24"
+              width="122"
+              height="146"
+              on.click={tap(:place(place))}
+            />
+          }
         </Socket>
       }
     }

@@ -33,7 +33,7 @@ pub view Keypad() {
 }
 
 // The focus goes back to the stage, so that Enter checks the row and doesn't press this key again.
-fn tap(key: Key) {
+pub fn tap(key: Key) {
   session.press(key)
   Window.focus("stage")
 }

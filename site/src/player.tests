@@ -38,6 +38,14 @@ pub fn open_results(run: Run) -> BrowserTab {
   tab
 }
 
+// Opens a run's results, and takes up the offer of whole signs.
+pub fn open_wholes(run: Run) -> BrowserTab {
+  tab = open_results(run)
+  tab.set_frame_rate(20)
+  tab.click(css(".offer button"))
+  tab
+}
+
 pub fn saved_run(tab: BrowserTab) -> Run {
   json.try_decode<Run>(tab.stored(:local, "run") else "") else panic("no run is saved")
 }
@@ -70,15 +78,35 @@ fn time_until(condition: fn() -> Bool) -> Int {
   ms
 }
 
-// Asks for the next sign, and watches until its arrow shows.
-pub fn watch(tab: BrowserTab) -> Sighting {
+// Asks for the next sign, and watches until an arrow shows. Returns its letters, and the
+// milliseconds of its flash and of its delay.
+fn watch_flash(tab: BrowserTab) -> (Text, Int, Int) {
   tab.press("enter")
   _ = time_until(() => is_lit(tab))
   letters = letters_in(tab, ".flash", 12)
   flash_ms = time_until(() => not is_lit(tab))
-  delay_ms = time_until(() => has_arrow(tab))
+  (letters, flash_ms, time_until(() => tab.count(css(".arrow")) > 0))
+}
+
+pub fn watch(tab: BrowserTab) -> Sighting {
+  (letters, flash_ms, delay_ms) = watch_flash(tab)
   row = Row.from_name(tab.attribute(css(".arrow"), "data-row") else "") else panic("no such row")
   Sighting { letters, row, flash_ms, delay_ms }
+}
+
+// Returns the letters of the next whole sign.
+pub fn watch_whole(tab: BrowserTab) -> Text {
+  (letters, flash_ms, delay_ms) = watch_flash(tab)
+  expect (flash_ms, delay_ms) == (100, 50) and tab.count(css(".arrow")) == 3
+  letters
+}
+
+// Reads a whole sign for each score, by typing that many of its letters.
+pub fn read_wholes(tab: BrowserTab, scores: [Int]) {
+  for score in scores {
+    give(tab, watch_whole(tab).first_bytes(score) + "-")
+    expect tab.is_visible("{score} of 12 in place")
+  }
 }
 
 // Types a row, in which a dash is a gap.

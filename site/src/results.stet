@@ -7,6 +7,7 @@ import ./run { round_size }
 import ./session
 import ./sign { place_count }
 import ./tables { DelayTable, SignTable }
+import ./whole { WholeSigns }
 
 pub view Results(findings: Findings) {
   <main class="results" tabindex="-1" autofocus>
@@ -21,6 +22,7 @@ pub view Results(findings: Findings) {
             "Finish all {session.run.length()} to sharpen them."
           </p>
         }
+        if session.run.owes_whole_sign() { <Offer wholes={session.run.wholes}/> }
       </div>
       <Actions findings={findings}/>
     </header>
@@ -47,6 +49,17 @@ pub view Results(findings: Findings) {
     </details>
     <p class="left-out">{left_out(findings.left_out)}</p>
   </main>
+}
+
+view Offer(wholes: WholeSigns) {
+  <div class="offer">
+    <button on.click={session.press_on(:whole)}>
+      if wholes.has_begun() { "Finish the whole signs" } else { "Try the whole sign" }
+    </button>
+    <p>
+      if wholes.has_begun() { {wholes.progress()} } else { "How many of the twelve can you name?" }
+    </p>
+  </div>
 }
 
 fn headline(who: Str, findings: Findings) -> Text {
@@ -94,7 +107,7 @@ view Actions(findings: Findings) {
 
   <div class="actions">
     if not session.run.is_complete() {
-      <button class="primary" on.click={session.press_on()}>"Carry on"</button>
+      <button class="primary" on.click={session.press_on(:one_row)}>"Carry on"</button>
     } else if session.run.can_extend() {
       <button class="primary" on.click={session.extend()}>
         "Sharpen it with {round_size} more signs"

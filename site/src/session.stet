@@ -8,10 +8,14 @@ import ./frames { frame_nearest, next_frame, settle, time_drawing }
 import ./run { Question, Rounds, Run, Trial }
 import ./scoring { Answers }
 import ./sign { Cue, Row, Sign, deal, row_count }
-import ./timing { Change, Delay, Fault, Frames, flash_ms, judge, measure }
+import ./timing { Change, Delay, Fault, Frames, Glimpse, flash_ms, judge, measure }
 import ./warm_up { Lesson }
+import ./whole { WholeTrial, whole_delay }
 
 pub type Screen = welcome | stage | results
+
+// The kind of sign that this page is reading. Another tab may be reading the other kind.
+pub type Kind = one_row | whole
 
 // No phase before `pointing` has a row in it, so there's nothing for a view to give away.
 pub type Phase =
@@ -25,6 +29,7 @@ pub type Phase =
   | spoiled(Fault)
 
 pub var screen = Screen.welcome
+pub var kind = Kind.one_row
 pub var phase = Phase.ready
 pub var draft = Draft(:whole)
 
@@ -41,22 +46,37 @@ pub live findings = findings_of(@run)
 pub live is_watching = @phase is :settling | :lit(_) | :dark | :pointing(_)
 pub live is_mid_trial = @is_watching or @phase is :asking(_, _)
 
+// Whether the run has room for another sign of this page's kind.
+pub live is_sign_owed = if @kind == :whole {
+  @run.owes_whole_sign()
+} else {
+  not @run.is_complete()
+}
+
 // The run's waiting question, if it's about the sign that this page flashed and is asking about.
-live own_question = if @phase is :asking(sign, :row(row))
-    and @run.waiting is some(question)
-    and (question.glimpse.sign, question.row) == (sign, row) {
-  some(question)
+live own_glimpse = if @phase is :asking(sign, cue)
+    and waiting_for(@run, cue) is some(glimpse)
+    and glimpse.sign == sign {
+  some(glimpse)
 } else {
   none
+}
+
+fn waiting_for(run: Run, cue: Cue) -> Glimpse? {
+  :row(row) = cue else return run.wholes.waiting
+  question = try run.waiting
+  if question.row == row { question.glimpse } else { none }
 }
 
 // This and `restart_run` are the only ways to save. Both start from the newest saved run, since
 // `@run` may be missing signs that were read in another tab.
 fn change_run<R: Owned>(make_change: pure fn(edit Run) -> R) -> R {
   @saved.change(it => {
-    already_read = copy it.trials
+    before = copy it
     outcome = make_change(edit it)
-    if not it.trials.starts_with(already_read) { panic("only a restart may forget signs") }
+    keeps_all =
+      it.trials.starts_with(before.trials) and it.wholes.trials.starts_with(before.wholes.trials)
+    if not keeps_all { panic("only a restart may forget signs") }
     outcome
   })
 }
@@ -76,13 +96,14 @@ fn fresh_rng() -> Rng {
 pub fn start(rounds: Rounds) {
   known = @run
   if not restart_run(rounds, known) { return }
+  @kind = :one_row
   resume()
   @lesson = :slow
 }
 
 pub fn extend() {
   change_run(it => it.extend())
-  press_on()
+  press_on(:one_row)
 }
 
 pub action start_over() {
@@ -107,7 +128,7 @@ pub action start_over() {
 // The slot calls this when it hears of another tab's change, but not when a save here brings one
 // in.
 fn follow_other_tab() {
-  if @screen == :welcome or @own_question is not none { return }
+  if @screen == :welcome or @own_glimpse is not none { return }
   if @screen == :results and @findings is not none { return }
   if not @run.has_begun() { return leave() }
   has_lost_question = @lesson is none and @phase is :asking(_, _) | :spoiled(:interrupted)
@@ -118,14 +139,17 @@ fn follow_other_tab() {
 // Goes to wherever the run has got to.
 pub fn resume() {
   show_sign.stop()
-  @screen = if @run.is_complete() { :results } else { :stage }
+
+  // With neither, this page was reading the whole signs of a run that's since been forgotten.
+  @screen = if @is_sign_owed { :stage } else if @findings is not none { :results } else { :welcome }
   @phase = :ready
   @lesson = none
 }
 
 // Takes the run up in this page. A question that's waiting was flashed on another, or before a
-// reload, so it's left out.
-pub fn press_on() {
+// reload, so it's left out, whichever kind it is.
+pub fn press_on(kind: Kind) {
+  @kind = kind
   was_waiting = change_run(it => it.interrupt())
   resume()
   if was_waiting { @phase = :spoiled(:interrupted) }
@@ -146,10 +170,10 @@ pub fn carry_on() {
     if @phase is not :marked(_, _, _) { return show_sign() }
     @lesson = lesson.next()
     @phase = :ready
-  } else if @run.is_complete() {
+  } else if not @is_sign_owed {
     resume()
   } else {
-    press_on()
+    press_on(@kind)
     if @screen == :stage and @phase == :ready { show_sign() }
   }
 }
@@ -164,15 +188,21 @@ action show_sign() {
     return show_warm_up_arrow(sign)
   }
 
-  delay = @run.pick_delay(edit rng) else panic("carry_on saw that a trial is owed")
+  is_whole = @kind == :whole
+  delay = if is_whole {
+    whole_delay
+  } else {
+    @run.pick_delay(edit rng) else panic("carry_on saw that a trial is owed")
+  }
+
   frames = await flash(sign, flash_ms, delay)
   if judge(sign, delay, measure(frames, delay)) is :spoiled(fault) { return spoil(fault) }
-  row = show_arrow(delay) else return resume()
+  cue: Cue = if is_whole { show_all_arrows() } else { :row(show_arrow(delay) else return resume()) }
 
   // The arrow itself may be slow to draw, so the sign is judged again once that's known.
   timed = await time_arrow(frames)
   match judge(sign, delay, measure(timed, delay)) {
-    :clean(glimpse) => save_and_ask(Question { glimpse, row })
+    :clean(glimpse) => save_and_ask(glimpse, cue)
     :spoiled(fault) => spoil(fault)
   }
 }
@@ -198,6 +228,14 @@ fn show_arrow(delay: Delay) -> Row? {
   row
 }
 
+fn show_all_arrows() -> Cue {
+  claim never uses Window.next_frame
+  claim never uses Storage
+
+  @phase = :pointing(:whole)
+  :whole
+}
+
 fn time_arrow(frames: Frames) -> Frames {
   claim time_drawing returned result.arrow and next_frame returned result.after_arrow
   claim result == Frames { ..frames, arrow: result.arrow, after_arrow: result.after_arrow }
@@ -207,9 +245,14 @@ fn time_arrow(frames: Frames) -> Frames {
   Frames { ..frames, arrow, after_arrow }
 }
 
-fn save_and_ask(question: Question) {
-  if not change_run(it => it.ask(question)) { return resume() }
-  ask(question.glimpse.sign, :row(question.row))
+fn save_and_ask(glimpse: Glimpse, cue: Cue) {
+  is_saved = change_run(it => match cue {
+    :row(row) => it.ask(Question { glimpse, row })
+    :whole => it.ask_whole(glimpse)
+  })
+
+  if not is_saved { return resume() }
+  ask(glimpse.sign, cue)
 }
 
 // A row gets new random numbers, so the ones that dealt the letters can't foretell it.
@@ -254,7 +297,11 @@ fn ask(sign: Sign, cue: Cue) {
 }
 
 fn spoil(fault: Fault) {
-  if @lesson is none { change_run(it => it.leave_out()) }
+  is_whole = @kind == :whole
+  if @lesson is none {
+    change_run(it => if is_whole { it.leave_out_whole() } else { it.leave_out() })
+  }
+
   @phase = :spoiled(fault)
   if fault != :looked_away { @spoiled_in_a_row += 1 }
 }
@@ -278,9 +325,14 @@ pub fn submit() {
   :asking(sign, cue) = @phase else return
   answers = @draft.answers
   if @lesson is none {
-    question = @own_question else return follow_other_tab()
-    trial = Trial { question, answer: answers[Int(question.row)] }
-    if not change_run(it => it.record(trial)) { return follow_other_tab() }
+    glimpse = @own_glimpse else return follow_other_tab()
+    is_kept = change_run(it => match cue {
+      :row(row) =>
+        it.record(Trial { question: Question { glimpse, row }, answer: answers[Int(row)] })
+      :whole => it.record_whole(WholeTrial { glimpse, answers })
+    })
+
+    if not is_kept { return follow_other_tab() }
   }
 
   @phase = :marked(sign, cue, answers)

@@ -14,6 +14,7 @@ header > :last-child { justify-self: end }
 .count { font-size: 0.875rem; white-space: nowrap }
 
 .lamps { display: grid; grid-template-columns: repeat(24, auto); gap: 4px }
+.lamps.few { display: flex }
 .lamps i { width: 7px; height: 7px; border-radius: 50%; background: var(--line) }
 .lamps .lit { background: var(--amber) }
 
@@ -31,6 +32,10 @@ header > :last-child { justify-self: end }
 .marks li { display: grid; margin: 0; padding: 0.25rem 0; border: 1px solid; border-radius: 10px; background: var(--panel) }
 .marks b { font-size: 1.4rem; line-height: 1.2 }
 .marks small { color: inherit; font-size: 0.75rem }
+.marks.whole { gap: 0.2rem 0.5rem }
+.marks.whole li { padding: 0; border-radius: 8px }
+.marks.whole b { font-size: 1rem; line-height: 1.05 }
+.marks.whole small { line-height: 1.1 }
 .mark-right { color: var(--green) }
 .mark-misplaced { color: var(--amber) }
 .mark-wrong_row { color: var(--ice) }
@@ -44,6 +49,13 @@ header > :last-child { justify-self: end }
 
 @media (hover: none) {
   .keys { display: none }
+}
+
+/* A wide screen has less height for twelve marks, so each goes on one line. */
+@media (min-width: 561px) and (min-height: 481px) {
+  .marks.whole { grid-template-columns: repeat(4, 7rem) }
+  .marks.whole li { grid-template-columns: 2rem auto; align-items: center; padding: 0.25rem 0 }
+  .marks.whole small { text-align: start }
 }
 
 @media (max-width: 560px) {

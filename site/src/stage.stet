@@ -7,6 +7,7 @@ import ./session
 import ./sign { Cue, Sign, column_count }
 import ./timing { Fault, flash_ms }
 import ./warm_up { Lesson }
+import ./whole { whole_count }
 
 pub view Stage() {
   <main class="stage" id="stage" tabindex="-1" autofocus on.keydown={hear_key(event)}>
@@ -28,7 +29,7 @@ fn hear_key(event: KeyEvent) {
   if not is_press and Key.read(event.key) is none { return }
 
   // With only one row to type, Up and Down are left to scroll the page.
-  if event.key is "ArrowUp" | "ArrowDown" { return }
+  if session.kind == :one_row and event.key is "ArrowUp" | "ArrowDown" { return }
   event.prevent_default()
   if event.repeat { return }
 
@@ -59,23 +60,37 @@ view Progress() {
       <button class="ghost small" disabled={session.is_mid_trial} on.click={session.resume()}>
         "Skip warm-up"
       </button>
+    } else if session.kind == :whole {
+      <Lamps done={session.run.wholes.trials.size} length={whole_count}/>
+      <p class="count">{session.run.wholes.progress()}</p>
     } else {
-      <div class="lamps" aria-hidden="true">
-        for lamp in max(length - max_lamps, 0)..length { <i class.lit={lamp < done}></i> }
-      </div>
+      <Lamps done={done} length={length}/>
       <p class="count">"{done} of {length} read"</p>
     }
   </header>
 }
+
+view Lamps(done: Int, length: Int) {
+  <div class="lamps" class.few={length == whole_count} aria-hidden="true">
+    for lamp in max(length - max_lamps, 0)..length { <i class.lit={lamp < done}></i> }
+  </div>
+}
+
+const whole_sign_tip = "All three rows will be asked for. Type straight on, "
+  + "or move with the arrow keys, or by tapping a place."
 
 view Message() {
   match session.phase {
     :ready => {
       <h2>"Rest your eyes on the cross"</h2>
       <p>
-        {
-          session.lesson?.tip
-            else "These signs count. The arrow may come at once, or keep you waiting."
+        if session.kind == :whole {
+          {whole_sign_tip}
+        } else {
+          {
+            session.lesson?.tip
+              else "These signs count. The arrow may come at once, or keep you waiting."
+          }
         }
       </p>
     }
@@ -99,7 +114,7 @@ view Marks(sign: Sign, cue: Cue, answers: Answers) {
   points = cue.rows().sum(row => score(sign, row, answers[Int(row)]))
 
   <h2>"{points} of {cue.rows().size * column_count} in place"</h2>
-  <ol class="marks" aria-label="What you typed">
+  <ol class="marks" class.whole={cue == :whole} aria-label="What you typed">
     for row in cue.rows() {
       answer = answers[Int(row)]
       for column in 0..column_count {
@@ -127,6 +142,9 @@ fn explain(fault: Fault) -> Text {
 view Apology(fault: Fault) {
   <h2>"That one doesn't count"</h2>
   <p>"{explain(fault)} A fresh sign will take its place."</p>
+
+  // Pressing the offer can lead straight here.
+  if session.kind == :whole and fault == :interrupted { <p>{whole_sign_tip}</p> }
   if session.spoiled_in_a_row >= 3 {
     <p class="advice">
       "This keeps happening. Try closing other tabs, or turning off battery saver."
@@ -146,7 +164,7 @@ view Controls() {
 
 fn next_step() -> Text {
   if session.lesson is not none { return "Go on" }
-  if session.run.is_complete() { "See your results" } else { "Next sign" }
+  if session.is_sign_owed { "Next sign" } else { "See your results" }
 }
 
 view CarryOn(label: Str) {

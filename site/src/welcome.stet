@@ -61,7 +61,7 @@ view ComeBack() {
   <p>"Welcome back. You've read {session.run.trials.size} of {session.run.length()} signs."</p>
   <div class="row">
     if not session.run.is_complete() {
-      <button class="primary" on.click={session.press_on()}>"Carry on"</button>
+      <button class="primary" on.click={session.press_on(:one_row)}>"Carry on"</button>
     }
     if session.findings is not none {
       <button class.primary={session.run.is_complete()} on.click={session.see_results()}>

@@ -49,6 +49,8 @@ pub fn WholeSigns.is_complete(self) -> Bool {
   @trials.size == whole_count
 }
 
+pub fn WholeSigns.progress(self) -> Text { "{@trials.size} of {whole_count} whole signs read" }
+
 // Returns false if there's no room for the question, as when another tab got there first.
 pub fn WholeSigns.ask(edit self, glimpse: Glimpse) -> Bool {
   claim result == (old @waiting is none and old @trials.size < 6 and glimpse.delay.ms == 50)

@@ -112,7 +112,7 @@ pub action start_over() {
   // If another tab reads more signs while this is asking, it asks again.
   loop {
     known = copy @run
-    detail = "This forgets the {known.trials.size.with_noun("sign", "signs")} that you've read."
+    detail = "This forgets the {signs_read(known)} that you've read."
     is_sure = await dialog.confirm(
       "Start over?",
       detail: detail,
@@ -123,6 +123,12 @@ pub action start_over() {
     if restart_run(1, known) { return leave() }
     follow_other_tab()
   }
+}
+
+fn signs_read(run: Run) -> Text {
+  signs = run.trials.size.with_noun("sign", "signs")
+  if run.wholes.trials.is_empty() { return signs }
+  "{signs} and {run.wholes.trials.size.with_noun("whole sign", "whole signs")}"
 }
 
 // The slot calls this when it hears of another tab's change, but not when a save here brings one

@@ -2,8 +2,11 @@
 import json
 import random
 import test_tabs { BrowserTab, css, open_tab, wait }
-import ./examples { finished_run, right_answers, trial }
-import ./player { check_in, give, has_arrow, open_results, open_saved, saved_run, type_row, watch }
+import ./examples { finished_run, right_answers, trial, with_wholes }
+import ./player {
+  check_in, give, has_arrow, open_results, open_saved, open_wholes, read_wholes, saved_run,
+  type_row, watch, watch_whole,
+}
 
 with test_tabs
 
@@ -188,4 +191,138 @@ test "so does every other save, when the tab falls behind just before it" {
 
   expect saved_run(tab).trials == elsewhere.trials
   expect tab.screen().contains("15 of 24") or tab.screen().contains("the 15 signs")
+}
+
+fn whole_counts(tab: BrowserTab) -> (Int, Int) {
+  (saved_run(tab).wholes.trials.size, saved_run(tab).wholes.left_out)
+}
+
+fn two_wholes_read() -> Run { with_wholes(finished_run(right_answers), [4, 5]) }
+
+test "sharpening leaves out another tab's whole sign, and starting over counts those that it forgets" {
+  first = open_wholes(two_wholes_read())
+  lost = watch_whole(first)
+  second = open_tab("/")
+  second.click("See your results")
+  expect is_asking(first) and whole_counts(first) == (2, 0)
+  second.click("Sharpen it with 12 more signs")
+  expect says_interrupted(first) and first.is_visible("2 of 6 whole signs read")
+  expect says_interrupted(second) and second.is_visible("12 of 24 read")
+  type_row(first, lost[..3])
+  expect not is_marked(first) and whole_counts(first) == (2, 1) and counts(first) == (12, 0)
+
+  second.click("Take a break")
+  second.click("Start over")
+  expect second.is_visible("This forgets the 12 signs and 2 whole signs that you've read.")
+  read_wholes(first, [3])
+  second.click("Forget them")
+  expect whole_counts(first) == (3, 1) and counts(first) == (12, 0)
+  expect second.is_visible("This forgets the 12 signs and 3 whole signs that you've read.")
+  second.click("Forget them")
+  expect saved_run(first) == Run(1) and first.is_visible("Check in")
+
+  first.click("Check in")
+  first.click("Skip warm-up")
+  expect first.is_visible("0 of 24 read")
+}
+
+test "the offer leaves out another tab's row, and still says how whole signs are answered" {
+  first = open_results(finished_run(right_answers))
+  first.set_frame_rate(20)
+  first.click("Sharpen it with 12 more signs")
+  _ = watch(first)
+  second = open_tab("/")
+  second.click("See your results")
+  second.click("Try the whole sign")
+  expect says_interrupted(first) and says_interrupted(second)
+  expect second.has_text(css(".message"), "All three rows will be asked for.")
+  expect counts(first) == (12, 1) and whole_counts(first) == (0, 0)
+}
+
+test "a whole sign that's hidden before its arrows is left out with its own kind" {
+  tab = open_wholes(finished_run(right_answers))
+  tab.press("enter")
+  tab.hide()
+  tab.show()
+  expect tab.has_text(css(".message"), "The page went out of sight.")
+  expect counts(tab) == (12, 0) and whole_counts(tab) == (0, 1)
+}
+
+// Each tab reads its own kind of sign, or both read whole ones. As above, they're in two browsers.
+test "two tabs take turns with either kind of sign, and each is kept or left out just once" {
+  set_time_limit(120s)
+  (seed, other_kind) = each((1, Kind.one_row), (2, Kind.one_row), (3, Kind.whole))
+  var rng = random.new(seed), sharpened = finished_run(right_answers)
+  sharpened.extend()
+  kinds = [Kind.whole, other_kind]
+  tabs = [open_wholes(sharpened), open_tab("/", browser: "second")]
+  tabs[1].store(:local, "run", json.encode(sharpened))
+  tabs[1].set_frame_rate(20)
+  tabs[1].click("See your results")
+  tabs[1].click(if other_kind == :whole { "Try the whole sign" } else { "Carry on" })
+
+  var signs_read: [Int; 2] = [12, 0], left_out: [Int; 2] = [0, 0], flashed_by: Int? = none, here = 0
+  for _ in 0..24 {
+    if signs_read[1] == 6 { break }
+    here = if rng.chance(0.4) { 1 - here } else { here }
+    tab = tabs[here]
+    if is_asking(tab) {
+      give(tab, "B")
+      expect is_marked(tab) == (flashed_by == here)
+      if flashed_by == here {
+        signs_read[Int(kinds[here])] += 1
+        flashed_by = none
+      }
+    } else if flashed_by is some(other) {
+      tab.press("enter")
+      expect says_interrupted(tab)
+      left_out[Int(kinds[other])] += 1
+      flashed_by = none
+    } else {
+      if kinds[here] == :whole { _ = watch_whole(tab) } else { _ = watch(tab) }
+      flashed_by = here
+    }
+
+    expect counts(tab) == (signs_read[0], left_out[0])
+    expect whole_counts(tab) == (signs_read[1], left_out[1])
+    tabs[1 - here].store(:local, "run", tab.stored(:local, "run"), is_heard: rng.chance(0.5))
+  }
+
+  expect signs_read[1] > 0 and left_out[1] > 0
+}
+
+test "a tab that's fallen behind neither forgets a whole sign nor adds a seventh" {
+  save = each(Save.starting_over, Save.pressing_on, Save.asking, Save.spoiling, Save.answering)
+  tab = if save == :starting_over {
+    open_results(two_wholes_read())
+  } else {
+    open_wholes(two_wholes_read())
+  }
+
+  if save == :starting_over { tab.click("Start over") }
+  if save is :asking | :spoiling { tab.press("enter") }
+  if save == :answering { _ = watch_whole(tab) }
+  elsewhere = with_wholes(two_wholes_read(), [1, 2, 3, 4])
+  tab.store(:local, "run", json.encode(elsewhere), is_heard: false)
+  match save {
+    :checking_in | :starting_over => tab.click("Forget them")
+    :pressing_on => tab.click("Light the sign")
+    :asking => wait(3s)
+    :spoiling => {
+      tab.set_frame_rate(5)
+      wait(4s)
+    }
+    :answering => give(tab, "B")
+  }
+
+  expect saved_run(tab) == elsewhere and tab.count(css(".results")) == 1
+}
+
+test "a tab that missed a fresh start reads no whole sign into the new run" {
+  tab = open_wholes(two_wholes_read())
+  is_flashing = each(false, true)
+  if is_flashing { tab.press("enter") }
+  tab.store(:local, "run", json.encode(Run(2)), is_heard: false)
+  if is_flashing { wait(3s) } else { tab.press("enter") }
+  expect saved_run(tab) == Run(2) and tab.is_visible("Check in")
 }

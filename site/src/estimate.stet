@@ -23,13 +23,16 @@ pub fn estimate(trials: [Trial], delay: Delay) -> Estimate? {
       and found.available == 1200 * found.right / found.asked
   }
 
-  scores =
-    trials.filter(trial => trial.question.glimpse.delay == delay).map(trial => trial.points())
+  scores = scores_at(trials, delay)
   if scores.is_empty() { return none }
   right = scores.sum()
   asked = scores.size * column_count
   error = standard_error(scores) * F64(whole_sign / column_count)
   Estimate { delay, right, asked, available: whole_sign * right / asked, error }
+}
+
+pub fn scores_at(trials: [Trial], delay: Delay) -> List<Int> {
+  trials.filter(trial => trial.question.glimpse.delay == delay).map(trial => trial.points())
 }
 
 fn standard_error(scores: [Int]) -> F64 {
@@ -40,9 +43,11 @@ fn standard_error(scores: [Int]) -> F64 {
   (squares / (count - 1.0) / count).sqrt()
 }
 
+pub fn to_tenth(amount: Amount) -> Amount { (amount + 5) / 10 * 10 }
+
 // Writes an amount as letters, to the nearest tenth.
 pub fn in_letters(amount: Amount) -> Text {
-  tenths = (amount + 5) / 10
+  tenths = to_tenth(amount) / 10
   "{tenths / 10}.{tenths % 10}"
 }
 

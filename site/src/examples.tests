@@ -47,6 +47,13 @@ pub fn finished_run(answers: [Text]) -> Run {
 // The plain sign's rows, for a player who reads all twelve signs rightly.
 pub const right_answers: List<Text> = List.filled_by(12, i => ["BCDF", "GHJK", "LMNP"][i % 3])
 
+// A finished run with these scores at 50 ms, and nothing right at any other delay.
+pub fn run_scoring(scores: [Int]) -> Run {
+  finished_run(List.filled_by(scores.size * 4, i => {
+    right_answers[i % 3].first_bytes(if i % 12 < 3 { scores[i / 12 * 3 + i % 12] } else { 0 })
+  }))
+}
+
 // Reads three rows such as "BC-F LJ-- --NZ".
 pub fn answers(text: Str) -> Answers {
   rows = text.split(' ').list()

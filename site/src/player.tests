@@ -120,3 +120,12 @@ pub fn give(tab: BrowserTab, row: Str) {
   type_row(tab, row)
   tab.press("enter")
 }
+
+pub fn see_nothing(tab: BrowserTab, signs: Int) {
+  tab.set_frame_rate(20)
+  for _ in 0..signs {
+    _ = watch(tab)
+    wait(1s)
+    tab.click("I saw nothing")
+  }
+}

@@ -6,6 +6,7 @@ header { display: grid; grid-template-columns: minmax(0, 1fr) 18rem; gap: 1rem 2
 h1 { font-size: clamp(1.5rem, 2.9vw, 2.1rem); line-height: 1.15; text-wrap: balance }
 .results :global(h2) { font-family: var(--font-heading); font-size: 1.4rem }
 .verdict { color: var(--soft); font-size: 1.1rem }
+.comparison { color: var(--green); font-size: 1.1rem }
 .covers { color: var(--amber) }
 .offer { display: flex; flex-wrap: wrap; gap: 0.5rem 1rem; align-items: center; margin-top: 0.25rem; color: var(--soft) }
 .offer button { height: 2.6rem; border: 1px solid var(--green) }

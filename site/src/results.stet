@@ -1,21 +1,25 @@
 // The screen that ends a run, and that can still be seen while the run is sharpened.
-import ./estimate { in_letters, one_letter }
+import ./estimate { Amount, in_letters, one_letter }
 import ./findings { Findings }
 import ./mixups { Mixups }
 import ./replay { Replay }
 import ./run { round_size }
 import ./session
 import ./sign { place_count }
+import ./span { Comparison, compare }
 import ./tables { DelayTable, SignTable }
 import ./whole { WholeSigns }
 
 pub view Results(findings: Findings) {
+  live comparison = compare(findings, session.run.wholes)
+
   <main class="results" tabindex="-1" autofocus>
     <header>
       <div class="summary">
         <p class="eyebrow">"Before the Neon Fades"</p>
         <h1>{headline("You", findings)}</h1>
         <p class="verdict">{verdict(findings)}</p>
+        if @comparison is some(comparison) { <p class="comparison">{lead_words(comparison)}</p> }
         if not session.run.is_complete() {
           <p class="covers">
             "These results cover your first {findings.trials.size} signs. "
@@ -24,7 +28,7 @@ pub view Results(findings: Findings) {
         }
         if session.run.owes_whole_sign() { <Offer wholes={session.run.wholes}/> }
       </div>
-      <Actions findings={findings}/>
+      <Actions findings={findings} span={@comparison?.span}/>
     </header>
     <Replay findings={findings}/>
     <Mixups trials={findings.trials}/>
@@ -78,6 +82,19 @@ fn verdict(findings: Findings) -> Text {
   }
 }
 
+fn lead_words(comparison: Comparison) -> Text {
+  (span, had) = (in_letters(comparison.span), in_letters(comparison.had))
+  (:possible_lead(lead) | :clear_lead(lead)) =
+    comparison.lead else return "You could name {span} letters, and had {had}. No lead shows."
+
+  words = "You could name {span} letters, but had {had}. That's {in_letters(lead)} more than you could say."
+  if comparison.lead is :clear_lead(_) {
+    words
+  } else {
+    "{words} With this few signs, the lead could be luck."
+  }
+}
+
 fn left_out(count: Int) -> Text {
   if count == 0 { return "Every flash was on time, so no sign was left out." }
   were = if count == 1 { "was" } else { "were" }
@@ -85,22 +102,29 @@ fn left_out(count: Int) -> Text {
 }
 
 // A result to paste to a friend, with a row of lamps for each delay.
-fn postcard(findings: Findings) -> Text {
+fn postcard(findings: Findings, span: Amount?) -> Text {
   rows = findings.estimates.map(found => {
     lit = (found.available + one_letter / 2) / one_letter
     "{"●".repeat(lit)}{"○".repeat(place_count - lit)} {found.delay.ms} ms"
   })
 
-  "Before the Neon Fades\n{rows.join("\n")}\n{headline("I", findings)}"
+  card = "Before the Neon Fades\n{rows.join("\n")}\n{headline("I", findings)}"
+  named = span else return card
+  "{card}\nAsked for the whole sign, I could name {in_letters(named)}."
 }
 
-view Actions(findings: Findings) {
+view Actions(findings: Findings, span: Amount?) {
   var copy_label = "Copy result"
 
   action copy_result() {
     restart if running
 
-    @copy_label = if await Clipboard.write(postcard(findings)) { "Copied" } else { "Couldn't copy" }
+    @copy_label = if await Clipboard.write(postcard(findings, span)) {
+      "Copied"
+    } else {
+      "Couldn't copy"
+    }
+
     await sleep(2s)
     @copy_label = "Copy result"
   }

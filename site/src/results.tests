@@ -1,7 +1,7 @@
 import json
 import test_tabs { BrowserTab, css, open_tab, wait }
 import ./examples { fading_answers, finished_run, right_answers }
-import ./player { give, letters_in, open_results, open_saved, saved_run, watch }
+import ./player { give, letters_in, open_results, open_saved, saved_run, see_nothing, watch }
 import ./run { Run }
 
 with test_tabs
@@ -56,15 +56,6 @@ test "more signs are added to those already read" {
   expect tab.is_visible(
     "Left out and replaced: 1 sign that didn't show on time or was interrupted."
   )
-}
-
-fn see_nothing(tab: BrowserTab, signs: Int) {
-  tab.set_frame_rate(20)
-  for _ in 0..signs {
-    _ = watch(tab)
-    wait(1s)
-    tab.click("I saw nothing")
-  }
 }
 
 test "while a run is sharpened, its results are those from when it was last finished" {

@@ -1,0 +1,60 @@
+// Compares what the player could name of a whole sign with what they had as it went dark.
+import ./estimate { Amount, one_letter, scores_at, to_tenth }
+import ./findings { Findings }
+import ./sign { row_count }
+import ./whole { WholeSigns, whole_count }
+
+// The mean score of the whole signs, to the nearest tenth. It's none until all have been read.
+pub fn span_of(wholes: WholeSigns) -> Amount? {
+  spec total = wholes.trials.sum(trial => trial.points())
+  claim (result is not none) == (wholes.trials.size == 6)
+  claim if result is some(span) { span % 10 == 0 and -30 < 6 * span - 100 * total < 30 }
+
+  if not wholes.is_complete() { return none }
+  to_tenth(one_letter * wholes.trials.sum(trial => trial.points()) / whole_count)
+}
+
+pub type Lead = no_lead | possible_lead(Amount) | clear_lead(Amount)
+
+// Both figures are taken as they're shown, so that the player can do the subtraction.
+pub data Comparison { span: Amount, had: Amount, lead: Lead }
+
+pub fn compare(findings: Findings, wholes: WholeSigns) -> Comparison? {
+  claim (result is none) == (wholes.trials.size != 6)
+  claim if result is some(found) {
+    found.span == span_of(wholes)
+      and found.had % 10 == 0
+      and -5 < found.had - findings.at(:instant).available <= 5
+  }
+
+  // Nobody is told of a lead unless they had at least a letter more than they could name.
+  claim if result is some(found) {
+    match found.lead {
+      :no_lead => found.had - found.span < 100
+      :possible_lead(lead) | :clear_lead(lead) => lead == found.had - found.span and lead >= 100
+    }
+  }
+
+  span = try span_of(wholes)
+  had = to_tenth(findings.at(:instant).available)
+  lead = had - span
+  if lead < one_letter { return Comparison { span, had, lead: :no_lead } }
+  whole_scores = wholes.trials.map(trial => trial.points())
+  is_in_doubt = could_be_luck(lead, scores_at(findings.trials, :instant), whole_scores)
+  Comparison { span, had, lead: if is_in_doubt { :possible_lead(lead) } else { :clear_lead(lead) } }
+}
+
+// Whether the lead is no more than twice the two figures' combined standard error. It's often
+// exactly twice, and a square root could round either way, so this compares squares as fractions.
+fn could_be_luck(lead: Amount, row_scores: [Int], whole_scores: [Int]) -> Bool {
+  (rows_over, rows_under) = squared_error(row_scores.map(score => score * row_count * one_letter))
+  (wholes_over, wholes_under) = squared_error(whole_scores.map(score => score * one_letter))
+  lead * lead * rows_under * wholes_under
+    <= 4 * (rows_over * wholes_under + wholes_over * rows_under)
+}
+
+// The square of the mean's standard error, as a numerator and a denominator.
+fn squared_error(amounts: [Int]) -> (Int, Int) {
+  (count, total) = (amounts.size, amounts.sum())
+  (count * amounts.sum(amount => amount * amount) - total * total, count * count * (count - 1))
+}

@@ -1,0 +1,129 @@
+import json
+import random
+import test_tabs { BrowserTab, css }
+import ./examples { fading_answers, finished_run, right_answers, run_scoring, with_wholes }
+import ./findings { findings_of }
+import ./player { letters_in, open_results, open_saved, read_wholes, see_nothing }
+import ./run { Run }
+
+fn sentence(tab: BrowserTab) -> Text { tab.texts(css(".comparison")).join("") }
+
+fn sentence_for(row_scores: [Int], whole_scores: [Int]) -> Text {
+  tab = open_results(with_wholes(run_scoring(row_scores), whole_scores))
+  words = sentence(tab)
+  tab.close()
+  words
+}
+
+// All that the results say of the signs that asked for one row.
+fn row_results(tab: BrowserTab) -> List<Text> {
+  tab.click("Every sign you read")
+  tab.texts(css("h1, .verdict, .point text, .mixups, .delays tbody tr, .signs tbody tr"))
+    + [letters_in(tab, ".afterimage", 12), tab.attribute(css(".fade"), "d") else ""]
+}
+
+test "six whole signs give a span and a lead, and leave the rest of the results as they were"
+    with test_tabs {
+  set_time_limit(120s)
+  tab = open_results(finished_run(["BCDX", "GHJ-", "LMNK"] + fading_answers[3..]))
+  tab.set_frame_rate(20)
+  before = row_results(tab)
+  tab.click("Copy result")
+  postcard_before = tab.copied() else ""
+  tab.click("Try the whole sign")
+  read_wholes(tab, [4, 5, 4, 5, 4, 5])
+  tab.click("See your results")
+  expect sentence(tab)
+    == "You could name 4.5 letters, but had 9.0. That's 4.5 more than you could say."
+  expect tab.count(css(".offer")) == 0
+  expect row_results(tab) == before and tab.count(css(".signs tbody tr")) == 12
+  tab.click("Copy result")
+  expect tab.copied() == "{postcard_before}\nAsked for the whole sign, I could name 4.5."
+}
+
+test "a lead has to be a whole letter, and a small one could be luck" with test_tabs {
+  expect sentence_for([4, 0, 2], [5, 5, 5, 5, 5, 5])
+    == "You could name 5.0 letters, but had 6.0. That's 1.0 more than you could say. "
+      + "With this few signs, the lead could be luck."
+  expect sentence_for([4, 0, 2], [5, 5, 5, 5, 5, 6])
+    == "You could name 5.2 letters, and had 6.0. No lead shows."
+  expect sentence_for([4, 0, 2], [8, 8, 8, 8, 8, 8])
+    == "You could name 8.0 letters, and had 6.0. No lead shows."
+  expect sentence_for([4, 4, 4], [12, 12, 12, 12, 12, 12])
+    == "You could name 12.0 letters, and had 12.0. No lead shows."
+}
+
+test "the lead is between the two figures as they're shown" with test_tabs {
+  scores = [3, 3, 3, 3, 3, 3, 3, 3, 3, 2, 2, 2]
+  expect sentence_for(scores, [4, 4, 4, 4, 5, 5])
+    == "You could name 4.3 letters, but had 8.3. That's 4.0 more than you could say."
+
+  // These are 8.25 and 7.33, which are less than a letter apart.
+  expect sentence_for(scores, [7, 7, 7, 7, 8, 8]).contains("That's 1.0 more")
+}
+
+fn lead_for(row_scores: [Int], whole_scores: [Int]) -> Lead? {
+  played = with_wholes(run_scoring(row_scores), whole_scores)
+  compare(try findings_of(played), played.wholes)?.lead
+}
+
+test "a lead of exactly twice the combined error could be luck" {
+  // In each of these, one figure has an error of one letter, and the other has none.
+  expect lead_for([4, 3, 3], [8, 8, 8, 8, 8, 8]) == some(:possible_lead(200))
+  expect lead_for([1, 2, 2], [3, 3, 3, 3, 3, 3]) == some(:possible_lead(200))
+  expect lead_for([3, 3, 3], [6, 6, 6, 6, 6, 12]) == some(:possible_lead(200))
+  expect lead_for([4, 3, 3], [8, 8, 8, 8, 8, 7]) == some(:clear_lead(220))
+}
+
+test "luck agrees with the textbook's formula, and with the error that the chart draws" (
+  seed: u32,
+) {
+  var rng = random.new(seed)
+  row_scores = List.filled_by(3 * (1 + rng.below(3)), _ => 1 + rng.below(4))
+  whole_scores = List.filled_by(6, _ => 2 + rng.below(6))
+  drawn = (findings_of(run_scoring(row_scores)) else panic("it's finished")).at(:instant)
+  mean = F64(whole_scores.sum()) / 6.0
+  variance = whole_scores.sum(score => (F64(score) - mean) * (F64(score) - mean)) / 5.0
+  limit = 2.0 * (drawn.error * drawn.error + 10000.0 * variance / 6.0).sqrt()
+  match lead_for(row_scores, whole_scores) else panic("six are read") {
+    :no_lead => expect F64(drawn.available) - 100.0 * mean < 110.0
+    :possible_lead(lead) => expect F64(lead) < limit + 0.001
+    :clear_lead(lead) => expect F64(lead) > limit - 0.001
+  }
+}
+
+test "the longest and most uneven run still gets its lead" {
+  expect lead_for(List.filled_by(60, i => i % 2 * 4), [0, 0, 0, 0, 12, 12])
+    == some(:possible_lead(200))
+  expect lead_for(List.filled(60, 4), [0, 0, 0, 0, 0, 0]) == some(:clear_lead(1200))
+}
+
+test "sharpening keeps the span, and the sentence follows the estimate that's shown"
+    with test_tabs {
+  set_time_limit(120s)
+  tab = open_results(with_wholes(run_scoring([3, 3, 3]), [4, 5, 4, 5, 4, 5]))
+  tab.click("Sharpen it with 12 more signs")
+  see_nothing(tab, 5)
+  tab.click("Take a break")
+  tab.click("See your results")
+  expect sentence(tab)
+    == "You could name 4.5 letters, but had 9.0. That's 4.5 more than you could say."
+  tab.click("Carry on")
+  see_nothing(tab, 7)
+  tab.click("See your results")
+  expect sentence(tab) == "You could name 4.5 letters, and had 4.5. No lead shows."
+}
+
+test "a run that was saved before there were whole signs opens with the offer, once it's finished"
+    with test_tabs {
+  tab = open_saved(Run(1))
+  trials = json.encode(finished_run(right_answers).trials)
+  tab.store(:local, "run", `{"rounds":2,"left_out":0,"trials":` + trials + "}")
+  tab.reload()
+  expect tab.is_visible("Carry on") and not tab.screen().contains("whole sign")
+  tab.store(:local, "run", `{"rounds":1,"left_out":0,"trials":` + trials + "}")
+  tab.reload()
+  tab.click("See your results")
+  expect tab.is_visible("You had 12.0 letters as the sign went dark, and 12.0 a second later.")
+  expect tab.is_visible("Try the whole sign") and sentence(tab) == ""
+}

@@ -1,5 +1,5 @@
 // Letters available against the arrow's delay.
-import ./estimate { Estimate, in_letters, one_letter, whole_sign }
+import ./estimate { Amount, Estimate, in_letters, one_letter, whole_sign }
 import ./fade { Elapsed, Fade, last_ms }
 import ./findings { Findings }
 import ./timing { Delay }
@@ -20,13 +20,15 @@ fn line_of(fade: Fade) -> Text {
   "M{left} {y_of(F64(fade.at(0)))}{corners.join("")}"
 }
 
-fn describe(findings: Findings) -> Text {
+fn describe(findings: Findings, span: Amount?) -> Text {
   points = findings.estimates.map(found => "{in_letters(found.available)} at {found.delay.ms} ms")
-  "Letters available: {points.join(", ")}"
+  available = "Letters available: {points.join(", ")}"
+  named = span else return available
+  "{available}. Span: {in_letters(named)}"
 }
 
-pub view Chart(findings: Findings, playhead: Elapsed) {
-  <svg class="chart" viewBox="0 -24 570 422" role="img" aria-label={describe(findings)}>
+pub view Chart(findings: Findings, span: Amount?, playhead: Elapsed) {
+  <svg class="chart" viewBox="0 -24 570 422" role="img" aria-label={describe(findings, span)}>
     <linearGradient id="afterglow" x1="0" y1="0" x2="0" y2="1">
       <stop offset="0" stop-color="#ff4fa3" stop-opacity="0.3"/>
       <stop offset="1" stop-color="#ff4fa3" stop-opacity="0"/>
@@ -36,6 +38,7 @@ pub view Chart(findings: Findings, playhead: Elapsed) {
     <path class="glow" d={line_of(findings.fade)}/>
     <path class="fade" d={line_of(findings.fade)}/>
     <path class="playhead" d="M{x_of(playhead)} {top}V{bottom}"/>
+    if span is some(named) { <SpanLine span={named} fade={findings.fade}/> }
     for found in findings.estimates key found.delay { <Point found={found} fade={findings.fade}/> }
   </svg>
 }
@@ -55,6 +58,25 @@ view Axes() {
   <text x={(left + right) / 2.0} y={bottom + 50.0} text-anchor="middle">
     "Milliseconds since the sign went dark"
   </text>
+}
+
+// No other label reaches this stretch between the last two dots, whatever their heights.
+const span_label_ms = 750
+
+view SpanLine(span: Amount, fade: Fade) {
+  y = y_of(F64(span))
+  is_below = span < fade.at(span_label_ms) and span > one_letter
+
+  <g class="span">
+    <path d="M{left} {y}H{right}"/>
+    <text
+      x={x_of(span_label_ms)}
+      y={y + (if is_below { 22.0 } else { -10.0 })}
+      text-anchor="middle"
+    >
+      "Span {in_letters(span)}"
+    </text>
+  </g>
 }
 
 view Point(found: Estimate, fade: Fade) {

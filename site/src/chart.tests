@@ -1,5 +1,5 @@
 import test_tabs { BrowserTab, css }
-import ./examples { finished_run, right_answers }
+import ./examples { finished_run, right_answers, run_scoring, with_wholes }
 import ./player { open_results }
 
 with test_tabs
@@ -27,4 +27,26 @@ test "no label on the chart overlaps another, or is cut off" {
   set_time_limit(120s)
   scores = each([4, 4, 4, 4], [0, 0, 0, 0], [1, 4, 1, 4])
   expect_labels_apart(open_results(finished_run(answers_scoring(scores))))
+}
+
+test "nor does the span's, even when it's level with the dots" {
+  set_time_limit(120s)
+  (scores, span) =
+    each(([4, 4, 4, 4], 12), ([0, 0, 0, 0], 0), ([4, 4, 4, 4], 11), ([1, 4, 1, 4], 6))
+  tab = open_results(with_wholes(finished_run(answers_scoring(scores)), List.filled(6, span)))
+  expect tab.texts(css(".span text")) == ["Span {span}.0"]
+  expect_labels_apart(tab)
+}
+
+// A letter is 25 units high, up from 340.
+test "the span is a level line, once all six whole signs are read" {
+  five_read = with_wholes(run_scoring([3, 3, 3]), [4, 5, 4, 5, 4])
+  early = open_results(five_read)
+  expect early.count(css(".span")) == 0
+  early.close()
+
+  tab = open_results(with_wholes(five_read, [5]))
+  expect tab.attribute(css(".span path"), "d") == "M40 227.5H540"
+  expect tab.texts(css(".span text")) == ["Span 4.5"]
+  expect (tab.attribute(css(".chart"), "aria-label") else "").ends_with("Span: 4.5")
 }

@@ -16,7 +16,7 @@ table Speed | label: Str    | slowdown: F64 {
   real      | "Real time"   | 1.0
 }
 
-pub view Replay(findings: Findings) {
+pub view Replay(findings: Findings, span: Amount?) {
   // The clock starts when the sign goes dark, so it's negative during the flash.
   var ms = -flash_ms
   var speed = Speed.slow
@@ -84,10 +84,13 @@ pub view Replay(findings: Findings) {
       </div>
     </div>
     <figure class="plot">
-      <Chart findings={findings} playhead={max(@ms, 0)}/>
+      <Chart findings={findings} span={span} playhead={max(@ms, 0)}/>
       <figcaption>
         "Dots are your estimates, give or take a standard error. The sign follows the pink line, "
         "which averages out any rise. Your weakest spots go dark first."
+        if span is not none {
+          " The green line is your span, which is what you could name of a whole sign."
+        }
       </figcaption>
     </figure>
   </section>

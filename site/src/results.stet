@@ -30,7 +30,7 @@ pub view Results(findings: Findings) {
       </div>
       <Actions findings={findings} span={@comparison?.span}/>
     </header>
-    <Replay findings={findings}/>
+    <Replay findings={findings} span={@comparison?.span}/>
     <Mixups trials={findings.trials}/>
     <section class="method">
       <div>

@@ -14,6 +14,10 @@ h1 { font-size: clamp(1.5rem, 2.9vw, 2.1rem); line-height: 1.15; text-wrap: bala
 .method { display: grid; grid-template-columns: minmax(0, 1fr) minmax(0, 1fr); gap: 1.5rem 3rem; align-items: start }
 .method p { margin-top: 0.75rem; color: var(--soft) }
 
+.whole-signs { display: grid; grid-template-columns: minmax(0, 1fr); gap: 0.75rem }
+.whole-signs p { color: var(--soft) }
+.whole-signs :global(td.spelling) { white-space: nowrap }
+
 .actions { display: grid; grid-template-columns: 1fr 1fr; gap: 0.5rem }
 .actions button { height: 2.6rem }
 .actions .primary { grid-column: span 2 }
@@ -21,9 +25,10 @@ h1 { font-size: clamp(1.5rem, 2.9vw, 2.1rem); line-height: 1.15; text-wrap: bala
 .left-out { margin-top: -1.75rem; color: var(--soft) }
 .results :global(td.spelling) { font-family: ui-monospace, monospace; letter-spacing: 0.15em }
 .results :global(:is(th, td)) { padding-inline: min(1rem, 2.5vw); background: var(--panel) }
-.results :global(:is(.delays, .signs)) { margin-inline: 0; padding-inline: 0; border: 1px solid var(--line); border-radius: 16px }
+.results :global(:is(.delays, .signs, .wholes)) { margin-inline: 0; padding-inline: 0; border: 1px solid var(--line); border-radius: 16px }
 
 @media (max-width: 760px) {
   .results { padding-inline: 1rem }
+  .whole-signs :global(td.spelling) { white-space: pre }
   header, .method { grid-template-columns: minmax(0, 1fr) }
 }

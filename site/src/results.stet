@@ -7,7 +7,7 @@ import ./run { round_size }
 import ./session
 import ./sign { place_count }
 import ./span { Comparison, compare }
-import ./tables { DelayTable, SignTable }
+import ./tables { DelayTable, SignTable, WholeTable }
 import ./whole { WholeSigns }
 
 pub view Results(findings: Findings) {
@@ -44,14 +44,20 @@ pub view Results(findings: Findings) {
           "letters just after the flash, and four or five a second later. What drains away in "
           "between is now called iconic memory."
         </p>
+        <p>
+          "Yet asked for the whole sign, the same people could name only four or five, since the rest "
+          "faded while they were naming those. That number is the span. If one row shows that you "
+          "had more than your span, you saw more than you could say."
+        </p>
       </div>
       <DelayTable estimates={findings.estimates}/>
     </section>
+    if @comparison is not none { <WholeSignList wholes={session.run.wholes}/> }
     <details>
       <summary>"Every sign you read"</summary>
       <SignTable trials={findings.trials}/>
     </details>
-    <p class="left-out">{left_out(findings.left_out)}</p>
+    <p class="left-out">{left_out(findings.left_out, session.run.wholes)}</p>
   </main>
 }
 
@@ -64,6 +70,20 @@ view Offer(wholes: WholeSigns) {
       if wholes.has_begun() { {wholes.progress()} } else { "How many of the twelve can you name?" }
     </p>
   </div>
+}
+
+view WholeSignList(wholes: WholeSigns) {
+  <section class="whole-signs">
+    <h2>"Your whole signs"</h2>
+    <WholeTable trials={wholes.trials}/>
+    <p>
+      if wholes.left_out == 0 {
+        "No whole sign was left out."
+      } else {
+        {replaced(wholes.left_out, "whole sign")}
+      }
+    </p>
+  </section>
 }
 
 fn headline(who: Str, findings: Findings) -> Text {
@@ -95,10 +115,20 @@ fn lead_words(comparison: Comparison) -> Text {
   }
 }
 
-fn left_out(count: Int) -> Text {
-  if count == 0 { return "Every flash was on time, so no sign was left out." }
+fn left_out(count: Int, wholes: WholeSigns) -> Text {
+  if count > 0 { return replaced(count, "sign") }
+
+  // This mustn't deny that a whole sign was left out, nor tell whether one was before all are read.
+  if wholes.left_out > 0 or (wholes.has_begun() and not wholes.is_complete()) {
+    return "Of the signs that asked for one row, none was left out."
+  }
+
+  "Every flash was on time, so no sign was left out."
+}
+
+fn replaced(count: Int, noun: Str) -> Text {
   were = if count == 1 { "was" } else { "were" }
-  "Left out and replaced: {count.with_noun("sign", "signs")} that didn't show on time or {were} interrupted."
+  "Left out and replaced: {count.with_noun(noun, "{noun}s")} that didn't show on time or {were} interrupted."
 }
 
 // A result to paste to a friend, with a row of lamps for each delay.

@@ -1,8 +1,12 @@
 import json
-import test_tabs { BrowserTab, css, open_tab, wait }
-import ./examples { fading_answers, finished_run, right_answers }
-import ./player { give, letters_in, open_results, open_saved, saved_run, see_nothing, watch }
+import test_tabs { becomes_true, css, open_tab, wait }
+import ./examples { answers, fading_answers, finished_run, glimpse, right_answers, with_wholes }
+import ./player {
+  give, is_lit, letters_in, open_results, open_saved, open_wholes, read_wholes, saved_run,
+  see_nothing, watch, watch_whole,
+}
 import ./run { Run }
+import ./whole { WholeTrial }
 
 with test_tabs
 
@@ -232,4 +236,77 @@ test "the signs of a long run come a page at a time" {
   expect tab.count(css(".signs tbody tr")) == 25
   tab.click("Next page")
   expect tab.texts(css(".signs tbody tr")).last() == "36 bottom LMNP L--R 1 1000 100"
+}
+
+test "the six whole signs are listed, and fit a narrow phone" {
+  var run = finished_run(fading_answers)
+  expect run.ask_whole(glimpse(:instant))
+  expect run.record_whole(WholeTrial {
+    glimpse: glimpse(:instant),
+    answers: answers("BC-F LJ-- --NZ"),
+  })
+
+  tab = open_results(with_wholes(run, [0, 12, 5, 9, 1]))
+  expect tab.texts(css(".wholes tbody tr")) == [
+    "1 BCDF GHJK LMNP BC-F LJ-- --NZ 4",
+    "2 BCDF GHJK LMNP ---- ---- ---- 0",
+    "3 BCDF GHJK LMNP BCDF GHJK LMNP 12",
+    "4 BCDF GHJK LMNP BCDF G--- ---- 5",
+    "5 BCDF GHJK LMNP BCDF GHJK L--- 9",
+    "6 BCDF GHJK LMNP B--- ---- ---- 1",
+  ]
+  expect tab.is_visible("No whole sign was left out.")
+  expect tab.is_visible("Every flash was on time, so no sign was left out.")
+  expect tab.has_text(css(".method"), "asked for the whole sign, the same people")
+  tab.resize(320, 640)
+  expect not tab.overflows_horizontally(css("html, .wholes"))
+}
+
+test "whole signs that are mistimed or interrupted are replaced, and have their own count" {
+  set_time_limit(120s)
+  tab = open_wholes(finished_run(fading_answers))
+  read_wholes(tab, [4, 5])
+  tab.press("enter")
+  expect becomes_true(2s, () => is_lit(tab))
+  tab.set_frame_rate(5)
+  always(() => tab.count(css(".arrow, .keypad")) == 0, () => wait(3s))
+  expect tab.has_text(css(".message"), "The flash ran to")
+    and tab.is_visible("2 of 6 whole signs read")
+  tab.set_frame_rate(20)
+  read_wholes(tab, [4])
+  _ = watch_whole(tab)
+  tab.reload()
+  tab.set_frame_rate(20)
+  tab.click("See your results")
+  expect tab.count(css(".comparison, .span, .wholes")) == 0
+    and tab.is_visible("3 of 6 whole signs read")
+  expect not tab.screen().contains("no sign was left out")
+
+  tab.click("Finish the whole signs")
+  expect tab.has_text(css(".message"), "was interrupted")
+    and tab.is_visible("3 of 6 whole signs read")
+  read_wholes(tab, [5, 4, 5])
+  tab.click("See your results")
+  expect tab.count(css(".wholes tbody tr")) == 6 and saved_run(tab).left_out == 0
+  expect tab.texts(css(".whole-signs > p, .left-out")) == [
+    "Left out and replaced: 2 whole signs that didn't show on time or were interrupted.",
+    "Of the signs that asked for one row, none was left out.",
+  ]
+}
+
+// All that the results show and copy, once the replay has ended.
+fn all_results(run: Run) -> (Text, Text?) {
+  tab = open_results(run)
+  wait(10s)
+  tab.click("Copy result")
+  shown = (tab.screen(), tab.copied())
+  tab.close()
+  shown
+}
+
+test "until all six are read, the results show nothing from whole signs but how many there are" {
+  var good = with_wholes(finished_run(fading_answers), [12, 12, 12, 12, 12])
+  good.leave_out_whole()
+  expect all_results(good)
+    == all_results(with_wholes(finished_run(fading_answers), [0, 1, 0, 2, 0]))
 }

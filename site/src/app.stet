@@ -28,7 +28,9 @@ claim before session.show_arrow(due) {
 
 // The question that's saved is that sign, with the row that was drawn for its delay, and only if
 // its arrow too was drawn on time.
-claim before session.time_arrow(_) { session.show_arrow returned some(_) }
+claim before session.time_arrow(_) {
+  session.show_arrow returned some(_) or session.show_all_arrows returned _
+}
 
 claim before Run.ask(_, question) {
   any session.flash(sign, length_ms, delay) returned frames {
@@ -36,6 +38,27 @@ claim before Run.ask(_, question) {
       and session.show_arrow(delay) returned some(question.row)
       and any session.time_arrow(flashed) returned timed {
         flashed == frames and judge(sign, delay, measure(timed, delay)) == :clean(question.glimpse)
+      }
+  }
+}
+
+// So it is with a whole sign, whose three arrows are due after 50 ms.
+claim never uses Run.ask_whole except [session.save_and_ask]
+
+claim before session.show_all_arrows() {
+  any session.flash(sign, length_ms, delay) returned frames {
+    delay == :instant
+      and length_ms == 100
+      and judge(sign, delay, measure(frames, delay)) is :clean(_)
+  }
+}
+
+claim before Run.ask_whole(_, glimpse) {
+  any session.flash(sign, length_ms, delay) returned frames {
+    length_ms == 100
+      and session.show_all_arrows returned _
+      and any session.time_arrow(flashed) returned timed {
+        flashed == frames and judge(sign, delay, measure(timed, delay)) == :clean(glimpse)
       }
   }
 }

@@ -76,6 +76,18 @@ pub fn findings_of(run: Run) -> Findings? {
   }
 }
 
+// Whole signs change nothing in the findings, nor which rows and delays are owed.
+pub proof fn ignores_whole_signs(one: Run, other: Run) {
+  require (one.rounds, one.trials, one.waiting, one.left_out, one.extended_from)
+    == (other.rounds, other.trials, other.waiting, other.left_out, other.extended_from)
+  claim identical(findings_of(one), findings_of(other))
+  claim every delay: Delay {
+    every row: Row { one.owed(delay, row) == other.owed(delay, row) }
+  }
+
+  prove identical(one.last_finished(), other.last_finished())
+}
+
 fn estimate_at(run: Run, delay: Delay) -> Estimate {
   proved require run.is_complete()
   claim is_estimate_of(run, delay, result)

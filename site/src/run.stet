@@ -237,15 +237,12 @@ fn Run.rows_owed(self, delay: Delay) -> List<Row> {
   Row.all.flat_map(row => List.filled(@owed(delay, row), row))
 }
 
-pub fn Run.is_waiting(self) -> Bool {
-  claim result == (@waiting is not none or @wholes.waiting is not none)
-
-  @waiting is not none or @wholes.waiting is not none
-}
+fn Run.is_waiting(self) -> Bool { @waiting is not none or @wholes.waiting is not none }
 
 // Returns false if the run has no room for the question, as when another tab got there first.
 pub fn Run.ask(edit self, question: Question) -> Bool {
-  claim result == (not old @is_waiting() and old @owed(question.glimpse.delay, question.row) > 0)
+  spec is_free = old @waiting is none and old @wholes.waiting is none
+  claim result == (is_free and old @owed(question.glimpse.delay, question.row) > 0)
   claim if result { identical(self, Run { ..old self, waiting: question }) }
   claim if not result { identical(self, old self) }
 
@@ -289,7 +286,8 @@ pub fn Run.owes_whole_sign(self) -> Bool {
 
 // Returns false if the run has no room for the question.
 pub fn Run.ask_whole(edit self, glimpse: Glimpse) -> Bool {
-  claim result == (not old @is_waiting() and old @owes_whole_sign() and glimpse.delay.ms == 50)
+  spec is_free = old @waiting is none and old @wholes.waiting is none
+  claim result == (is_free and old @owes_whole_sign() and glimpse.delay.ms == 50)
   claim identical(self, Run { ..old self, wholes: @wholes })
   claim @wholes.waiting == (if result { some(glimpse) } else { old @wholes.waiting })
   claim @wholes.trials == old @wholes.trials and @wholes.left_out == old @wholes.left_out
@@ -302,7 +300,7 @@ pub fn Run.record_whole(edit self, trial: WholeTrial) -> Bool {
   claim identical(self, Run { ..old self, wholes: @wholes })
   claim if result {
     @wholes.trials == old @wholes.trials + [trial]
-      and not @is_waiting()
+      and @wholes.waiting is none
       and @wholes.left_out == old @wholes.left_out
   } else {
     identical(self, old self)
@@ -323,7 +321,8 @@ pub fn Run.leave_out_whole(edit self) {
 // Leaves out the question that's waiting, and counts it with its own kind. Returns false if there's
 // none, so none is left out twice.
 pub fn Run.interrupt(edit self) -> Bool {
-  claim result == old @is_waiting() and not @is_waiting()
+  claim result == (old @waiting is not none or old @wholes.waiting is not none)
+  claim @waiting is none and @wholes.waiting is none
   claim @wholes.trials == old @wholes.trials
   claim @wholes.left_out == old @wholes.left_out + (if old @wholes.waiting is none { 0 } else { 1 })
   claim if old @waiting is not none {

@@ -30,6 +30,9 @@ pub fn Cue.start(self) -> Place {
 }
 
 pub fn Cue.end(self) -> Int {
+  claim if self is :row(row) { @start() == 4 * Int(row) and result == 4 * Int(row) + 4 }
+  claim if self == :whole { @start() == 0 and result == 12 }
+
   if self is :row(_) { @start() + column_count } else { place_count }
 }
 

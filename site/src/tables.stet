@@ -43,7 +43,10 @@ data SignLine {
 SignLine is fields.Fields
 
 fn shown_text(letters: [Letter]) -> Text { letters.map(letter => letter.capital()).join("") }
-fn typed_text(answer: Answer) -> Text { answer.slots.map(slot => slot?.capital() else "-").join("") }
+
+fn typed_text(answer: Answer) -> Text {
+  answer.slots.map(slot => slot?.capital() else "-").join("")
+}
 
 fn sign_line(number: Int, trial: Trial) -> SignLine {
   (glimpse, row) = (trial.question.glimpse, trial.question.row)

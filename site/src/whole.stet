@@ -9,11 +9,15 @@ pub const whole_delay = Delay.instant
 
 pub data WholeTrial is Json { glimpse: Glimpse, answers: Answers }
 
+spec fn WholeTrial.right_in(self, row: Int) -> Int {
+  range_list(0, 4)
+    .count(column => @answers[row].slots[column] == @glimpse.sign.letters[4 * row + column])
+}
+
 // A letter scores only in its own row and column.
 pub fn WholeTrial.points(self) -> Int {
   claim 0 <= result <= 12
-  claim result == range_list(0, 12)
-    .count(place => @answers[place / 4].slots[place % 4] == @glimpse.sign.letters[place])
+  claim result == @right_in(0) + @right_in(1) + @right_in(2)
 
   Row.all.sum(row => score(@glimpse.sign, row, @answers[Int(row)]))
 }

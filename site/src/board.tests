@@ -102,3 +102,11 @@ test "the sign stays put through a whole sign, and its marks and the next button
       and not box.overlaps(before)
   }
 }
+
+test "nothing that someone does at random during a whole sign breaks the page" {
+  set_time_limit(120s)
+  tab = open_wholes(finished_run(right_answers))
+  _ = watch_whole(tab)
+  wait(1s)
+  tab.run_random_steps(30)
+}

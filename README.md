@@ -2,7 +2,7 @@
 
 For a moment after a sign goes out, you can still read it in your head. This page measures how much is there, and how fast it drains away. It's George Sperling's partial report experiment of 1960, on a motel sign.
 
-Twelve letters flash for 100 ms. After 50, 200, 500 or 1000 ms of dark, an arrow points to one of the three rows, and you type that row, on your keyboard or on the page's keypad. Space leaves a gap, and Enter checks the row and lights the next sign. A run is 12, 24 or 48 signs, after a warm-up of three. At the end, the page estimates the letters that you had at each delay, replays your last sign fading at your rate, and lists the tube shapes that you confused. The run is kept in your browser, so you can take a break, or add more signs later.
+Twelve letters flash for 100 ms. After 50, 200, 500 or 1000 ms of dark, an arrow points to one of the three rows, and you type that row, on your keyboard or on the page's keypad. Space leaves a gap, and Enter checks the row and lights the next sign. A run is 12, 24 or 48 signs, after a warm-up of three. At the end, the page estimates the letters that you had at each delay, replays your last sign fading at your rate, and lists the tube shapes that you confused. You can then try six whole signs, to see how much more you had than you could say. The run is kept in your browser, so you can take a break, or add more signs later.
 
     stet run --watch    # serves it at http://127.0.0.1:8080
     stet test --scripts # runs the tests, some of them in Chromium
@@ -16,7 +16,7 @@ It's written in Stet, whose pages are experimental. It has only been tried in Ch
 - **Counting the arrows narrows down the row.** Each delay tests every row exactly equally often, and a run has a fixed length, so someone who tallies the arrows can narrow down the next, and always knows the last. In simulated runs of 12, 24 and 48 signs, a tally calls the row 51%, 47% and 43% of the time, where chance is 33%. So someone who reads only the row that they expect is credited with 6.1, 5.6 or 5.2 letters, and not 4. They only fool themselves, and the page shows no tally of rows or delays for unfinished signs.
 - **The verdict can be wrong.** In simulation, a player whose letters don't fade at all is told of a clear fade in 3 to 5% of runs. Two in five blind guessers aren't told that they were guessing, in runs of 12 or 24. Stricter limits would miss more real fades.
 - **About one real confusion in eight is dropped.** Of the 16 consonants that aren't in the row that was asked for, 2 are in the same column of another row, and typing one of those counts as reading the wrong row.
-- **A reload can dodge an arrow.** Its sign is left out, and its delay and row are asked again.
+- **A reload can dodge an arrow.** Its sign is left out, and its delay and row are asked again. It can dodge a badly seen whole sign too.
 
 ## The rules
 
@@ -39,26 +39,26 @@ Claims cover calls that return, and those about the whole page rest on Stet's ex
 
 **A flash that ran too long is left out and replaced.**
 
-- *Proved:* A sign is judged clean just when its frames show that the flash lasted from 75 to 125 ms, and that the arrow came within 25 ms of its delay, wherever in those frames the painting fell. Outside the warm-up, a sign gets a row drawn for it only if it's clean so far, and counts only if it's still clean once its arrow has been drawn. Leaving one out uses up no trial.
+- *Proved:* A sign is judged clean just when its frames show that the flash lasted from 75 to 125 ms, and that the arrow came within 25 ms of its delay, wherever in those frames the painting fell. Outside the warm-up, a sign gets a row drawn for it, or all three arrows, only if it's clean so far, and counts only if it's still clean once its arrow has been drawn. Leaving one out uses up no trial.
 - *Assumed by that proof:* Each change to the sign is painted between the real time at which it was made and the time by which the browser had drawn it, or later by as much as the next frame is held up.
 - *Only tested:* A clean sign does get its arrow, and is counted. The changes that are timed are the ones in which the letters come and go and the arrow appears, and their times and the usual length of a frame are read rightly. A sign is also replaced if the tab is hidden before its arrow has been drawn.
 - *Not seen at all:* What happens once the browser has drawn a frame. A monitor holds it until its next refresh, which can add or take away up to one frame, and a slow monitor or compositor can't be seen. No test looks at when pixels really change.
 
-A frame can run well after the time that the browser gives it, and take a while to draw, so each change is timed by the real clock. Page tests can't stage that, or count frames exactly. So two of the scripts play the built site in Chromium, and compare what was in the page with what was saved. test/real_clock.mjs holds it up between frames, and test/slow_drawing.mjs inside them.
+A frame can run well after the time that the browser gives it, and take a while to draw, so each change is timed by the real clock. Page tests can't stage that, or count frames exactly. So three of the scripts play the built site in Chromium, and compare what was in the page with what was saved. test/real_clock.mjs holds it up between frames, test/slow_drawing.mjs inside them, and test/whole_signs.mjs as the three arrows light.
 
-**A question is answered only on the page that flashed its sign.** If you press on after a reload, or in another tab, that sign is left out, and both pages say that it was interrupted. Pressing on is "Carry on", "Sharpen it", or asking for the next sign. Opening another tab costs nothing, and nor does switching away and back while you're being asked. The results have one count of the signs that were left out, whether mistimed or interrupted.
+**A question is answered only on the page that flashed its sign.** If you press on after a reload, or in another tab, that sign is left out, and both pages say that it was interrupted. Pressing on is "Carry on", "Sharpen it", the offer of whole signs, or asking for the next sign. Opening another tab costs nothing, and nor does switching away and back while you're being asked. The results have one count of the one-row signs that were left out, whether mistimed or interrupted.
 
-- *Proved:* The function that puts a question to you is called only after that page's own flash of the same sign. A run takes an answer only to the question that's waiting. Answering that or leaving it out ends its wait, so neither can happen again. Leaving it out adds one to the count, and its delay and row are owed again.
+- *Proved:* The function that puts a question to you is called only after that page's own flash of the same sign. A run takes an answer only to the question that's waiting. Answering that or leaving it out ends its wait, so neither can happen again. Leaving it out adds one to its kind's count, and a one-row sign's delay and row are owed again.
 - *Only tested:* No other code puts a question. An answer is given to the question that its own page asked, and is marked only if it was kept. Pressing on leaves a waiting question out, and opening or hiding a tab doesn't. A run is kept even if its first question is interrupted.
 
 **Sharpening a run doesn't hide its results.** Until the new round is finished, they're those from when the run was last finished, with the signs that had been left out by then, and they say how many signs they cover. They stay on the screen while another tab sharpens the run, and looking at them interrupts nothing. A run that an earlier version saved part way through sharpening has no record of being finished, and so waits for its results.
 
 - *Proved:* A new run has no results until it's finished. Its results are then of all its signs, and nothing changes which signs they cover, or their count of signs left out, while the run is unfinished, apart from starting over.
-- *Only tested:* The first screen offers them, and every part of the results screen shows just those signs.
+- *Only tested:* The first screen offers them, and every part of the results screen shows just those signs, apart from what it says of whole signs.
 
 **No run is forgotten behind your back.** The brief doesn't ask for this, but the page keeps your run.
 
-- *Proved:* Apart from the empty run that stands in while none is saved, one function makes every new run, in the place of an old one. It refuses if that has begun, and its signs aren't just those of the run that it's told you knew of. The page saves in only two places, one for a new run and one for every other change.
+- *Proved:* Apart from the empty run that stands in while none is saved, one function makes every new run, in the place of an old one. It refuses if that has begun, and its signs of both kinds aren't just those of the run that it's told you knew of. The page saves in only two places, one for a new run and one for every other change.
 - *Checked on every call:* Any other change keeps each sign that's been read, or else it's stopped before it's saved.
 - *Only tested:* Both start from the newest saved run, so a tab that's fallen behind wipes nothing. The function that makes a run is told of the one that you were shown. So "Check in" leaves another tab's run alone, and "Start over" asks again if that has changed.
 
@@ -79,11 +79,24 @@ The offer reads "Finish the whole signs" once one has been read, asked about or 
 
 **Your span comes from exactly six whole signs, each flashed on time on the page where you answered it.** One that's mistimed or interrupted is left out and replaced, and whole signs have their own count of those. Pressing either offer, or asking for the next whole sign, is pressing on. Only one question waits at a time, so pressing on leaves out a waiting question of either kind, which is counted with its own kind.
 
-**A whole sign never changes the estimates, the fade's verdict, the replay, the tally, the confusions, or the rows and delays that are owed.** Whole signs belong to the run, so sharpening keeps them, and "Start over" says how many it will forget. Older saved runs open with none.
+- *Proved:* There's a span just when six whole signs have been read, and it's their mean score to the nearest tenth. A run never holds a seventh, and takes none until it's been finished. One is saved as a question only after that page's own flash of it was judged clean, with its arrows at 50 ms, and only the waiting one can be answered. No two questions ever wait at once, and an interrupted one adds to its own kind's count alone.
+- *Checked at run time:* A saved run is refused if it has more than six whole signs, a mistimed one, or two waiting questions.
+- *Only tested:* An answer goes to the question that its own page asked. A mistimed sign is counted with its own kind. All three arrows light together.
+
+**A whole sign never changes the estimates, the fade's verdict, the replay, the tally, the confusions, or the rows and delays that are owed.** Whole signs belong to the run, so sharpening keeps them, and "Start over" says how many it will forget. Older saved runs open with none, and an older version of the page drops them when it saves.
+
+- *Proved:* Asking, answering or leaving out a whole sign changes nothing else in the run. Two runs that differ only in their whole signs give the results screen the same trials, estimates, verdict and fade, and owe the same rows and delays. Only starting over forgets a whole sign.
+- *Only tested:* What the screen makes of those is the same too, and it shows nothing but your progress until the sixth. None of its words deny that a whole sign was left out.
 
 **A letter scores only in its own row and column.** It's marked as if its row had been asked for.
 
+- *Proved:* A whole sign's score is the number of places that hold the very letter that the sign had there. A typed letter lands under the cursor, no key moves one, and Up and Down keep the column and stop at the edges.
+- *Only tested:* Left, Right and a tap go where they should, and the marks and the score on the screen are those of the answer that's saved.
+
 **Your lead** is the estimate at 50 ms less your span, taking both as they're shown. Under 1.0, no lead shows. One that's no more than twice the two figures' combined standard error could be luck.
+
+- *Proved:* A lead is found just when those two rounded figures put the estimate at least a letter above the span, and it's their difference.
+- *Only tested:* Whether it could be luck, the sentence, the table, the copied text, and the chart's line. So is that no label on the chart overlaps another.
 
 ## The code
 
@@ -91,8 +104,8 @@ It's all in site/src, apart from the scripts in test/. The claims about the whol
 
 | Part | Files |
 |-|-|
-| The rules, which have no vars or views | letters, sign, scoring, draft, timing, run, warm_up |
-| The analysis, likewise | estimate, fade, afterimage, confusions, findings |
+| The rules, which have no vars or views | letters, sign, scoring, draft, timing, run, whole, warm_up |
+| The analysis, likewise | estimate, fade, afterimage, confusions, findings, span |
 | The state and the clock | session, frames |
 | The screens | app, welcome, stage, board, keypad, results, replay, chart, mixups, tables |
 | The drawings | neon, motel_sign, scenery |

@@ -61,3 +61,13 @@ test "saved whole signs aren't believed if there are seven, or one was mistimed"
     expect (json.try_decode<WholeSigns>(saved) is not none) == is_believed
   }
 }
+
+test "nor is a saved run in which a question of each kind is waiting" {
+  var run = finished_run(right_answers)
+  run.extend()
+  expect run.ask(trial(:long, :top, "").question)
+  for (waiting, is_believed) in [("null", true), (json.encode(glimpse(:instant))[..], false)] {
+    saved = json.encode(run).cut_text(`"wholes":`).0 + `"wholes":{"waiting":` + waiting + "}}"
+    expect (json.try_decode<Run>(saved) is not none) == is_believed
+  }
+}

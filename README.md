@@ -110,4 +110,4 @@ It's all in site/src, apart from the scripts in test/. The claims about the whol
 | The screens | app, welcome, stage, board, keypad, results, replay, chart, mixups, tables |
 | The drawings | neon, motel_sign, scenery |
 
-The page uses Stet's look, dialog, icons and data table. It leaves out widgets/shortcuts, because its keys are letters being typed and not a list of commands. It leaves out widgets/toasts, because its one notice, "Copied", fits on the button that was pressed.
+The page uses Stet's look, dialog, icons and data table. It leaves out widgets/shortcuts, because its keys are letters being typed and not a list of commands. It leaves out widgets/toasts, because its one notice, "Copied", fits on the button that was pressed. It leaves out widgets/list_keys, because that moves along one axis, and the cursor moves in a grid.

@@ -17,6 +17,7 @@ It's written in Stet, whose pages are experimental. It has only been tried in Ch
 - **The verdict can be wrong.** In simulation, a player whose letters don't fade at all is told of a clear fade in 3 to 5% of runs. Two in five blind guessers aren't told that they were guessing, in runs of 12 or 24. Stricter limits would miss more real fades.
 - **About one real confusion in eight is dropped.** Of the 16 consonants that aren't in the row that was asked for, 2 are in the same column of another row, and typing one of those counts as reading the wrong row.
 - **A reload can dodge an arrow.** Its sign is left out, and its delay and row are asked again. It can dodge a badly seen whole sign too.
+- **When two tabs flash at once, one of the signs may be dropped** without being counted as left out.
 
 ## The rules
 

@@ -11,6 +11,10 @@ Twelve letters flash for 100 ms. After 50, 200, 500 or 1000 ms of dark, an arrow
 
 It's written in Stet, whose pages are experimental. It has only been tried in Chromium, and needs Node 22.15 or later to build.
 
+## Open question for the owner
+
+**Should "By row" on the first screen count unfinished signs?** It was asked for there whenever a sign has been read. But after 11 signs of 12, "top 9 of 16, middle 14 of 16, bottom 4 of 12" says that the next arrow points to the bottom row, and nothing before the arrow may hint at the row. So that rule wins: a run has no line until it's been finished, and while it's sharpened, the line stays as it was.
+
 ## Known limits
 
 - **Counting the arrows narrows down the row.** Each delay tests every row exactly equally often, and a run has a fixed length, so someone who tallies the arrows can narrow down the next, and always knows the last. In simulated runs of 12, 24 and 48 signs, a tally calls the row 51%, 47% and 43% of the time, where chance is 33%. So someone who reads only the row that they expect is credited with 6.1, 5.6 or 5.2 letters, and not 4. They only fool themselves, and the page shows no tally of rows or delays for unfinished signs.
@@ -71,6 +75,18 @@ A frame can run well after the time that the browser gives it, and take a while 
 - **A confusion** is a typed letter that was neither in the row that was asked for, nor in the same column of another. It's proved that the list has every such pair once and no others, with the right count each way, commonest first and then most alike. So is which tubes a pair has in common, by the table of letters. The measure of likeness is only tested.
 
 Page tests play whole runs, and compare the tables, the chart, the replay and the list of confusions with answers that were worked out by hand. test/buttons.mjs checks that each button on the way through a sign can be seen whenever it can be pressed.
+
+## By row
+
+One line says how you do on each row: "By row: top 9 of 16, middle 14 of 16, bottom 5 of 16." Each pair is the letters that you got in place in that row, and the letters that you were asked for there, at all four delays together. Warm-up signs, signs that were left out and whole signs don't count. If one row's share beats each of the others' by 25 percentage points or more, the line goes on: "The middle row is well ahead. Try to take in all three."
+
+The results show it under the table of delays, for the same signs as that table. The first screen shows the very same line under "Welcome back", whenever the run has results. It isn't in the copied text.
+
+**The three rows' letters in place add up to the tally's.**
+
+**The line changes no score, estimate or verdict.**
+
+**The line never tells which rows are still owed.**
 
 ## Whole signs
 

@@ -54,6 +54,15 @@ pub fn run_scoring(scores: [Int]) -> Run {
   }))
 }
 
+// A finished run with this many letters in place in each row, from the top. They're spread evenly
+// over the row's signs, so 9 in one round are scores of 3, 2, 2 and 2.
+pub fn run_with_rows(rounds: Int, in_place: [Int]) -> Run {
+  signs_a_row = rounds * 4
+  finished_run(List.filled_by(rounds * 12, i => {
+    right_answers[i % 3].first_bytes((in_place[i % 3] - i / 3).ceil_div(signs_a_row))
+  }))
+}
+
 // Reads three rows such as "BC-F LJ-- --NZ".
 pub fn answers(text: Str) -> Answers {
   rows = text.split(' ').list()

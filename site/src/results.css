@@ -13,6 +13,7 @@ h1 { font-size: clamp(1.5rem, 2.9vw, 2.1rem); line-height: 1.15; text-wrap: bala
 
 .method { display: grid; grid-template-columns: minmax(0, 1fr) minmax(0, 1fr); gap: 1.5rem 3rem; align-items: start }
 .method p { margin-top: 0.75rem; color: var(--soft) }
+.figures { display: grid; grid-template-columns: minmax(0, 1fr); gap: 0.75rem }
 
 .whole-signs { display: grid; grid-template-columns: minmax(0, 1fr); gap: 0.75rem }
 .whole-signs p { color: var(--soft) }

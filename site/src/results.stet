@@ -3,6 +3,7 @@ import ./estimate { Amount, in_letters, one_letter }
 import ./findings { Findings }
 import ./mixups { Mixups }
 import ./replay { Replay }
+import ./row_line { RowLine }
 import ./run { round_size }
 import ./session
 import ./sign { place_count }
@@ -50,7 +51,10 @@ pub view Results(findings: Findings) {
           "had more than your span, you saw more than you could say."
         </p>
       </div>
-      <DelayTable estimates={findings.estimates}/>
+      <div class="figures">
+        <DelayTable estimates={findings.estimates}/>
+        <RowLine findings={findings}/>
+      </div>
     </section>
     if @comparison is not none { <WholeSignList wholes={session.run.wholes}/> }
     <details>

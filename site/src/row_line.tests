@@ -1,0 +1,99 @@
+import test_tabs { BrowserTab, becomes_true, css, open_tab, wait }
+import ./examples { finished_run, right_answers, run_with_rows }
+import ./player { give, is_lit, open_results, read_wholes, watch }
+
+with test_tabs
+
+const advice = "row is well ahead. Try to take in all three."
+const staring_line = "By row: top 9 of 16, middle 14 of 16, bottom 5 of 16. The middle {advice}"
+
+fn lines(tab: BrowserTab) -> List<Text> { tab.texts(css(".by-row")) }
+
+test "the rows' letters in place add up to the tally's, and aren't copied" {
+  tab = open_results(run_with_rows(1, [9, 14, 5]))
+  expect lines(tab) == [staring_line]
+  expect tab.has_text(css(".tally"), "You got 28 letters in place")
+  tab.click("Copy result")
+  expect tab.copied() == """
+    Before the Neon Fades
+    ●●●●●●●●●○○○ 50 ms
+    ●●●●●●●○○○○○ 200 ms
+    ●●●●●●○○○○○○ 500 ms
+    ●●●●●●○○○○○○ 1000 ms
+    I had 9.0 letters as the sign went dark, and 6.0 a second later.
+    """
+}
+
+test "the line names a row only if it's well ahead of both the others" {
+  (rounds, in_place, words) = each(
+    (1, [12, 8, 8], "top 12 of 16, middle 8 of 16, bottom 8 of 16. The top {advice}"),
+    (1, [12, 9, 0], "top 12 of 16, middle 9 of 16, bottom 0 of 16."),
+    (2, [20, 20, 4], "top 20 of 32, middle 20 of 32, bottom 4 of 32."),
+    (2, [0, 0, 0], "top 0 of 32, middle 0 of 32, bottom 0 of 32."),
+    (2, [1, 0, 9], "top 1 of 32, middle 0 of 32, bottom 9 of 32. The bottom {advice}"),
+  )
+  expect lines(open_results(run_with_rows(rounds, in_place))) == ["By row: {words}"]
+}
+
+test "letters from the wrong row count for neither row" {
+  tab = open_results(finished_run(["GHJK"] + right_answers[1..]))
+  expect lines(tab) == ["By row: top 12 of 16, middle 16 of 16, bottom 16 of 16."]
+}
+
+test "warm-up signs, signs that were left out and whole signs aren't in the line" {
+  set_time_limit(120s)
+  tab = open_tab("/")
+  tab.set_frame_rate(20)
+  tab.click("Pit stop")
+  tab.click("Check in")
+  for _ in 0..3 {
+    give(tab, watch(tab).asked())
+    tab.click("Go on")
+  }
+
+  tab.press("enter")
+  expect becomes_true(2s, () => is_lit(tab))
+  tab.set_frame_rate(5)
+  wait(3s)
+  expect tab.has_text(css(".message"), "The flash ran to")
+  tab.set_frame_rate(20)
+
+  var scores: List<List<Int>> = [[3, 2, 2, 2], [4, 4, 3, 3], [2, 1, 1, 1]]
+  for _ in 0..12 {
+    seen = watch(tab)
+    give(tab, seen.asked().first_bytes(scores[Int(seen.row)].remove(0)))
+  }
+
+  tab.click("See your results")
+  expect lines(tab) == [staring_line]
+  tab.click("Try the whole sign")
+  read_wholes(tab, [4; 6])
+  tab.click("See your results")
+  expect lines(tab) == [staring_line]
+}
+
+test "a new round joins the line once it's finished, as it joins the table of delays" {
+  set_time_limit(120s)
+  tab = open_results(run_with_rows(1, [9, 14, 5]))
+  tab.set_frame_rate(20)
+  tab.click("Sharpen it with 12 more signs")
+  for _ in 0..11 { give(tab, watch(tab).asked()) }
+  tab.click("Take a break")
+  tab.click("See your results")
+  expect lines(tab) == [staring_line]
+  expect tab.has_text(css(".tally"), "You got 28 letters in place")
+
+  tab.click("Carry on")
+  give(tab, watch(tab).asked())
+  tab.click("See your results")
+  expect lines(tab) == ["By row: top 25 of 32, middle 30 of 32, bottom 21 of 32."]
+  expect tab.has_text(css(".tally"), "You got 76 letters in place")
+}
+
+test "the line is under the table of delays, on a desk and on a narrow phone" {
+  tab = open_results(run_with_rows(1, [9, 14, 5]))
+  tab.resize(each(1280, 320), 640)
+  (delays, line) = (tab.bounding_box(css(".delays")), tab.bounding_box(css(".by-row")))
+  expect line.x == delays.x and line.y >= delays.y + delays.height
+  expect not tab.overflows_horizontally(css("html, .by-row"))
+}

@@ -1,6 +1,8 @@
 import test_tabs { BrowserTab, becomes_true, css, open_tab, wait }
-import ./examples { finished_run, right_answers, run_with_rows }
-import ./player { give, is_lit, open_results, read_wholes, watch }
+import ./examples { finished_run, right_answers, run_with_rows, trial }
+import ./player { give, is_lit, open_results, open_saved, read_wholes, saved_run, watch }
+import ./run { Run }
+import ./timing { Delay }
 
 with test_tabs
 
@@ -96,4 +98,65 @@ test "the line is under the table of delays, on a desk and on a narrow phone" {
   (delays, line) = (tab.bounding_box(css(".delays")), tab.bounding_box(css(".by-row")))
   expect line.x == delays.x and line.y >= delays.y + delays.height
   expect not tab.overflows_horizontally(css("html, .by-row"))
+}
+
+test "the first screen has the line under its welcome, until the run is forgotten" {
+  run = run_with_rows(1, [9, 14, 5])
+  tab = open_results(run)
+  tab.resize(320, 640)
+  tab.reload()
+  expect tab.texts(css(".steps ~ p")) == ["Welcome back. You've read 12 of 12 signs.", staring_line]
+  expect not tab.overflows_horizontally(css("html, .by-row"))
+  expect saved_run(tab) == run
+  tab.click("Start over")
+  tab.click("Forget them")
+  expect tab.is_visible("Check in") and lines(tab) == []
+}
+
+test "a run that has begun with no sign read has no line" {
+  var run = Run(1)
+  expect run.ask(trial(:short, :top, "").question)
+  tab = open_saved(run)
+  expect tab.is_visible("Welcome back. You've read 0 of 12 signs.") and lines(tab) == []
+}
+
+// Reads a round rightly, apart from this row at the longest delay.
+fn owing_only(take run: Run, owed: Row) -> Run {
+  for delay in Delay.all {
+    for row in Row.all {
+      if delay == :long and row == owed { continue }
+      played = trial(delay, row, right_answers[Int(row)])
+      expect run.ask(played.question)
+      expect run.record(played)
+    }
+  }
+
+  run
+}
+
+test "the first screen doesn't give away the row that's still owed" {
+  owed = each(Row.top, Row.middle, Row.bottom)
+  first_round = open_saved(owing_only(Run(1), owed))
+  expect first_round.is_visible("Welcome back. You've read 11 of 12 signs.")
+  expect lines(first_round) == []
+  first_round.close()
+
+  var run = run_with_rows(1, [9, 14, 5])
+  run.extend()
+  sharpening = open_saved(owing_only(run, owed))
+  expect sharpening.is_visible("Welcome back. You've read 23 of 24 signs.")
+  expect lines(sharpening) == [staring_line]
+}
+
+test "the first screen's line follows a round that's finished in another tab" {
+  var run = run_with_rows(1, [9, 14, 5])
+  run.extend()
+  first = open_saved(owing_only(run, :top))
+  second = open_tab("/")
+  second.set_frame_rate(20)
+  second.click("Carry on")
+  seen = watch(second)
+  expect lines(first) == [staring_line]
+  give(second, seen.asked())
+  expect lines(first) == ["By row: top 25 of 32, middle 30 of 32, bottom 21 of 32."]
 }

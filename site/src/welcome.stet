@@ -1,6 +1,7 @@
 // The first screen, which says what's about to happen.
 import ./letters { spell }
 import ./motel_sign { Arrow, LitLetter, MotelSign, Socket }
+import ./row_line { RowLine }
 import ./run { Rounds, round_size }
 import ./session
 import ./sign { Row, column_count, place_of, sign_of }
@@ -59,6 +60,7 @@ view CheckIn() {
 
 view ComeBack() {
   <p>"Welcome back. You've read {session.run.trials.size} of {session.run.length()} signs."</p>
+  if session.findings is some(findings) { <RowLine findings={findings}/> }
   <div class="row">
     if not session.run.is_complete() {
       <button class="primary" on.click={session.press_on(:one_row)}>"Carry on"</button>

@@ -47,10 +47,11 @@ async function play({ delays, has, saved, isSpoiled, until, beforePaint, click }
   while (counted.length < 6) await playSign(0);
   await click("See your results");
   await until(() => has(".comparison"));
-  return { counted, spoiled, run: saved(), sentence: document.querySelector(".comparison").textContent };
+  const text = (selector) => document.querySelector(selector).textContent;
+  return { counted, spoiled, run: saved(), sentence: text(".comparison"), byRow: text(".by-row") };
 }
 
-const { counted, spoiled, run, sentence } = await runInPage(process.env.SITE, play, 180_000);
+const { counted, spoiled, run, sentence, byRow } = await runInPage(process.env.SITE, play, 180_000);
 console.table(counted);
 
 // The page rounds each of two times, so these allow 2 ms.
@@ -64,3 +65,4 @@ for (const { flash, gap, arrows, isAlone } of counted) {
 assert.deepEqual([run.trials.length, run.left_out], [240, 0], "whole signs changed the run's own counts");
 assert.deepEqual([run.wholes.trials.length, run.wholes.left_out], [6, spoiled]);
 assert.equal(sentence, "You could name 0.0 letters, but had 3.0. That's 3.0 more than you could say.");
+assert.equal(byRow, "By row: top 80 of 320, middle 80 of 320, bottom 80 of 320.");

@@ -85,6 +85,7 @@ pub proof fn ignores_whole_signs(one: Run, other: Run) {
     every row: Row { one.owed(delay, row) == other.owed(delay, row) }
   }
 
+  // The findings come from the finished run alone, and that has no whole signs.
   prove identical(one.last_finished(), other.last_finished())
 }
 

@@ -2,7 +2,7 @@
 
 For a moment after a sign goes out, you can still read it in your head. This page measures how much is there, and how fast it drains away. It's George Sperling's partial report experiment of 1960, on a motel sign.
 
-Twelve letters flash for 100 ms. After 50, 200, 500 or 1000 ms of dark, an arrow points to one of the three rows, and you type that row, on your keyboard or on the page's keypad. Space leaves a gap, and Enter checks the row and lights the next sign. A run is 12, 24 or 48 signs, after a warm-up of three. At the end, the page estimates the letters that you had at each delay, replays your last sign fading at your rate, and lists the tube shapes that you confused. You can then try six whole signs, to see how much more you had than you could say. The run is kept in your browser, so you can take a break, or add more signs later.
+Twelve letters flash for 100 ms. After 50, 200, 500 or 1000 ms of dark, an arrow points to one of the three rows, and you type that row, on your keyboard or on the page's keypad. Space leaves a gap, and Enter checks the row and lights the next sign. A run is 12, 24 or 48 signs, after a warm-up of three. At the end, the page estimates the letters that you had at each delay, replays your last sign fading at your rate, lists the tube shapes that you confused, and says how you did on each row. You can then try six whole signs, to see how much more you had than you could say. The run is kept in your browser, so you can take a break, or add more signs later.
 
     stet run --watch    # serves it at http://127.0.0.1:8080
     stet test --scripts # runs the tests, some of them in Chromium
@@ -84,9 +84,15 @@ The results show it under the table of delays, for the same signs as that table.
 
 **The three rows' letters in place add up to the tally's.**
 
-**The line changes no score, estimate or verdict.**
+- *Proved:* For any signs, a row's pair is the sum of the scores of those that asked for it, and four letters for each of them. The three rows' letters in place add up to the tally's count for the same signs. In any results, a row is found to be well ahead just when it beats each of the others by 25 points or more, with no rounding.
+- *Only tested:* The line's words and order, and that it's given the same signs as the tally and the table.
+
+**The line changes no score, estimate or verdict.** It's worked out in a view, which Stet lets change nothing, and none of those is worked out from it. That has no claim of its own.
 
 **The line never tells which rows are still owed.**
+
+- *Proved:* In any results, each row has exactly a third of the letters that were asked for.
+- *Only tested:* The first screen has no line until the run has been finished, and neither screen's line changes while it's sharpened.
 
 ## Whole signs
 
@@ -122,9 +128,9 @@ It's all in site/src, apart from the scripts in test/. The claims about the whol
 | Part | Files |
 |-|-|
 | The rules, which have no vars or views | letters, sign, scoring, draft, timing, run, whole, warm_up |
-| The analysis, likewise | estimate, fade, afterimage, confusions, findings, span |
+| The analysis, likewise | estimate, fade, afterimage, confusions, findings, span, by_row |
 | The state and the clock | session, frames |
-| The screens | app, welcome, stage, board, keypad, results, replay, chart, mixups, tables |
+| The screens | app, welcome, stage, board, keypad, results, replay, chart, mixups, tables, row_line |
 | The drawings | neon, motel_sign, scenery |
 
 The page uses Stet's look, dialog, icons and data table. It leaves out widgets/shortcuts, because its keys are letters being typed and not a list of commands. It leaves out widgets/toasts, because its one notice, "Copied", fits on the button that was pressed. It leaves out widgets/list_keys, because that moves along one axis, and the cursor moves in a grid.

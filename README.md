@@ -25,26 +25,26 @@ It's written in Stet, whose pages are experimental. It has only been tried in Ch
 
 ## The rules
 
-Claims cover calls that return, and those about the whole page rest on Stet's experimental model of one. None says what's drawn.
+The proofs are about what the page works out and saves. That the screen shows it rightly, in letters, figures, words or pictures, is only tested. The page as a whole isn't proved never to crash or hang, and proofs about the order of its steps rest on Stet's experimental model of a browser.
 
-**Nothing before the arrow hints at the row.**
+**Nothing before the arrow hints at the row,** apart from the earlier arrows (see the known limits).
 
-- *Proved:* Nowhere in the page is a row drawn for a sign until the call that flashes it and waits out its delay has returned, and the code that draws it waits for no frame before showing its arrow. The row is one draw, with new random numbers, from a deck that has a card for each trial that's owed at that delay. That deck depends only on earlier delays and rows, and not on any letter or answer. The row that's drawn is the one that's saved.
-- *Only tested:* Stet's generator draws evenly. Nothing on the screen but the letters changes between the cross and the arrow, and the screen is the same whichever row is still owed. The arrow points to the row that was drawn.
+- *Proved:* No row is picked for a sign until its flash and its delay are over, and the code that picks it lights the arrow without waiting for a frame. Outside the warm-up, the row is picked with new random numbers, from a deck that has a card for each trial that's still owed at that delay. That deck depends only on earlier delays and rows, and not on any letter or answer. The row that's picked is the one that's saved.
+- *Only tested:* Each card is as likely as another. Nothing on the screen but the letters changes between the cross and the arrow, and the screen is the same whichever row is still owed. The arrow points to the row that was picked.
 
 **Each delay tests every row equally often.**
 
-- *Proved:* No row is asked more than its share at any delay. A run is finished just when each has had exactly its share, which is just when it has reached its stated length. Results come only from signs in which each delay tested every row equally often. The next delay and row are always ones that are still owed.
+- *Proved:* Among the signs that count, no row is asked more than its share at any delay. A run is finished just when each has had exactly its share, which is just when it has reached its stated length. Results come only from signs in which each delay tested every row equally often. The next delay and row are always ones that are still owed.
 - *Checked at run time:* A saved run is refused if it asks a row too often, holds a mistimed trial, or says that it was once finished at signs that aren't balanced.
 
 **A letter scores only in its own position.**
 
 - *Proved:* A trial's score is the number of slots that hold the very letter that its own sign had there, in the row that was asked for. A typed letter lands under the cursor, and no key moves one to another slot. A sign has twelve different consonants, so repeating one letter scores at most once.
-- *Only tested:* The keys and the keypad type what they say, and the answer that's typed is the one that's saved. Signs are dealt evenly, and afresh each time.
+- *Only tested:* The letters that flash are the ones that you're scored against. The keys and the keypad type what they say, and the answer that's typed is the one that's saved. Signs are dealt evenly, and afresh each time.
 
 **A flash that ran too long is left out and replaced.**
 
-- *Proved:* A sign is judged clean just when its frames show that the flash lasted from 75 to 125 ms, and that the arrow came within 25 ms of its delay, wherever in those frames the painting fell. Outside the warm-up, a sign gets a row drawn for it, or all three arrows, only if it's clean so far, and counts only if it's still clean once its arrow has been drawn. Leaving one out uses up no trial.
+- *Proved:* A sign is judged clean just when its frames show that the flash lasted from 75 to 125 ms, and that the arrow came within 25 ms of its delay, wherever in those frames the painting fell. Outside the warm-up, a sign gets its arrow, or all three, only if it's clean so far, and counts only if it's still clean once the arrow has been drawn. Leaving one out uses up no trial.
 - *Assumed by that proof:* Each change to the sign is painted between the real time at which it was made and the time by which the browser had drawn it, or later by as much as the next frame is held up.
 - *Only tested:* A clean sign does get its arrow, and is counted. The changes that are timed are the ones in which the letters come and go and the arrow appears, and their times and the usual length of a frame are read rightly. A sign is also replaced if the tab is hidden before its arrow has been drawn.
 - *Not seen at all:* What happens once the browser has drawn a frame. A monitor holds it until its next refresh, which can add or take away up to one frame, and a slow monitor or compositor can't be seen. No test looks at when pixels really change.
@@ -53,25 +53,25 @@ A frame can run well after the time that the browser gives it, and take a while 
 
 **A question is answered only on the page that flashed its sign.** If you press on after a reload, or in another tab, that sign is left out, and both pages say that it was interrupted. Pressing on is "Carry on", "Sharpen it", the offer of whole signs, or asking for the next sign. Opening another tab costs nothing, and nor does switching away and back while you're being asked. The results have one count of the one-row signs that were left out, whether mistimed or interrupted.
 
-- *Proved:* The function that puts a question to you is called only after that page's own flash of the same sign. A run takes an answer only to the question that's waiting. Answering that or leaving it out ends its wait, so neither can happen again. Leaving it out adds one to its kind's count, and a one-row sign's delay and row are owed again.
-- *Only tested:* No other code puts a question. An answer is given to the question that its own page asked, and is marked only if it was kept. Pressing on leaves a waiting question out, and opening or hiding a tab doesn't. A run is kept even if its first question is interrupted.
+- *Proved:* The code that asks you about a sign runs only after that page has flashed it. A run takes an answer only to the question that's waiting, and a question is answered or left out just once. Leaving it out adds one to the count of one-row signs left out, or of whole signs, and a one-row sign's delay and row are owed again.
+- *Only tested:* No other code asks you about a sign. An answer is given to the question that its own page asked, and is marked only if it was kept. Pressing on leaves a waiting question out, and opening or hiding a tab doesn't. A run is kept even if its first question is interrupted.
 
 **Sharpening a run doesn't hide its results.** Until the new round is finished, they're those from when the run was last finished, with the signs that had been left out by then, and they say how many signs they cover. They stay on the screen while another tab sharpens the run, and looking at them interrupts nothing. A run that an earlier version saved part way through sharpening has no record of being finished, and so waits for its results.
 
 - *Proved:* A new run has no results until it's finished. Its results are then of all its signs, and nothing changes which signs they cover, or their count of signs left out, while the run is unfinished, apart from starting over.
 - *Only tested:* The first screen offers them, and every part of the results screen shows just those signs, apart from what it says of whole signs.
 
-**No run is forgotten behind your back.** The brief doesn't ask for this, but the page keeps your run.
+**No run is forgotten behind your back.** The brief doesn't ask for this, but the page keeps your run. The exception is a saved run that's refused or can't be read: the page then opens as if there were none, and doesn't say so.
 
-- *Proved:* Apart from the empty run that stands in while none is saved, one function makes every new run, in the place of an old one. It refuses if that has begun, and its signs of both kinds aren't just those of the run that it's told you knew of. The page saves in only two places, one for a new run and one for every other change.
+- *Proved:* Starting a new run compares the saved run with a copy, and refuses if the saved one has begun and its signs are different. The page saves in only two places, one for a new run and one for every other change.
 - *Checked on every call:* Any other change keeps each sign that's been read, or else it's stopped before it's saved.
-- *Only tested:* Both start from the newest saved run, so a tab that's fallen behind wipes nothing. The function that makes a run is told of the one that you were shown. So "Check in" leaves another tab's run alone, and "Start over" asks again if that has changed.
+- *Only tested:* Both start from the newest saved run, so a tab that's fallen behind wipes nothing. The copy is the run that you were shown. So "Check in" leaves another tab's run alone, and "Start over" asks again if that has changed.
 
 ## The results
 
-- **Letters available** are twelve times the share that you got in place at that delay. That's proved, from the run's trials to the estimates that the results screen is given. Nothing is taken off for lucky guesses, which are worth up to about 0.6 of a letter. It's proved that the verdict is a fade just when some estimate reaches 1.5 letters and the last is at least a letter below the first. The rounding to tenths, the error bars, and whether a fade could be luck are only tested, and with so few signs the last two are rough.
-- **The replay** follows straight lines between your four estimates, after averaging any that rise. That's proved, to a hundredth of a letter, and so is that the line never rises, and the time at which it's halfway down. It's proved too that places are ranked by how often you read them, that the last in rank goes out first, and that the twelve brightnesses add up to the line. Breaking ties, giving each letter its brightness, and the replay's clock are only tested.
-- **The tally** counts the letters that were in place, in the wrong spot of their row, from the wrong row, blank or wrong. A letter is from the wrong row if the sign had it in the same column of another row, and it scores nothing. It's proved that each letter that was asked for gets the mark that fits it, and is in just one of those five counts. That the page shows all five is only tested.
+- **Letters available** are twelve times the share that you got in place at that delay. That's proved, to a hundredth of a letter. Nothing is taken off for lucky guesses, which are worth up to about 0.6 of a letter. It's proved that the verdict is a fade just when some estimate reaches 1.5 letters and the last is at least a letter below the first, before they're rounded to the tenths that you see. That rounding, the error bars, and whether a fade could be luck are only tested, and with so few signs the last two are rough.
+- **The replay** follows a line through your four estimates. It's proved that the line averages any that rise, runs straight between them to a hundredth of a letter, and never rises, and that the time given for half the fade is when it's halfway down. It's proved too that places are ranked by how often you read them, that the last in rank goes out first, and that the twelve brightnesses add up to the line. Breaking ties, and that the sign on the screen follows the line as the replay's clock runs, are only tested.
+- **The tally** counts the letters that were in place, in the wrong spot of their row, from the wrong row, blank or wrong. A letter is from the wrong row if the sign had it in the same column of another row, and it scores nothing. It's proved that each letter that was asked for gets the mark that fits it, and is in just one of those five counts.
 - **A confusion** is a typed letter that was neither in the row that was asked for, nor in the same column of another. It's proved that the list has every such pair once and no others, with the right count each way, commonest first and then most alike. So is which tubes a pair has in common, by the table of letters. The measure of likeness is only tested.
 
 Page tests play whole runs, and compare the tables, the chart, the replay and the list of confusions with answers that were worked out by hand. test/buttons.mjs checks that each button on the way through a sign can be seen whenever it can be pressed.
@@ -114,7 +114,7 @@ The offer reads "Finish the whole signs" once one has been read, asked about or 
 **A letter scores only in its own row and column.** It's marked as if its row had been asked for.
 
 - *Proved:* A whole sign's score is the number of places that hold the very letter that the sign had there. A typed letter lands under the cursor, no key moves one, and Up and Down keep the column and stop at the edges.
-- *Only tested:* Left, Right and a tap go where they should, and the marks and the score on the screen are those of the answer that's saved.
+- *Only tested:* Left, Right and a tap go where they should, and so do Up and Down once the last place is filled. The marks and the score on the screen are those of the answer that's saved.
 
 **Your lead** is the estimate at 50 ms less your span, taking both as they're shown. Under 1.0, no lead shows. One that's no more than twice the two figures' combined standard error could be luck.
 

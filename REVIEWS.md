@@ -33,3 +33,36 @@ README.md already named the first five. Each was tried, since it could hurt a pl
 - Storage that's blocked, or that fills up during a run and is then freed. The page warns, plays on, and saves every sign once it can.
 
 Not tried: other browsers, a real phone or monitor, and the simulated rates under "Known limits" in README.md.
+
+## 2027-01-09, at f279a74
+
+This review looked where the one above didn't, and found one more bug. The code hasn't changed in between, so that review's bug still stands. The site was played in Chromium on the real clock, with emulated screens and touch.
+
+### Bug: a sign that flashes off the screen is scored
+
+**Input.** Use a window of 360 by 330, like a phone's split screen. Choose "Pit stop", skip the warm-up, and answer on the keypad. Scroll only as far as it takes to reach each button, and type every letter that was on the screen, with a gap for any that wasn't. "Check" is below the fold, and once it's been pressed, "Next sign" is in view.
+
+**The right answer.** All three rows are on the screen when a sign flashes, or else the sign doesn't count. SPEC.md says that the player sees three rows, and the estimates and "By row" rest on that. This player misses nothing that they're shown, so they should get 12.0 letters, and 16 of 16 in each row.
+
+**What the page did.** Every sign after the first flashed with its top row above the window, while the cross was still in view. All twelve counted. The results said "You had 8.0 letters as the sign went dark, and 8.0 a second later", "By row: top 4 of 16, middle 16 of 16, bottom 16 of 16" and "Every flash was on time, so no sign was left out."
+
+At 320 by 256, which is 1280 by 1024 zoomed to 400%, eleven signs flashed with no letter on the screen at all. They counted too, and the page said "The top row is well ahead. Try to take in all three." Rows were also lost at 427 by 240, 512 by 288 and 546 by 260. None was at 412 by 380, 320 by 454, 568 by 270 or 640 by 300. A player can avoid it by scrolling back up for each sign, but nothing tells them to.
+
+### For the owner to decide
+
+1. **Backspace after a correction erases the wrong letter.** Type BCDF, press Left three times, type X and press Backspace. That leaves B, X, a gap and F: the X that was just typed stays, and the D is lost.
+2. **A player can be told both that they were guessing and that they have a clear lead.** Take a run of 48 with one letter in place in each of four signs at 50 ms, none in any other, and six blank whole signs. "That's close to blind guessing" is followed by "That's 1.0 more than you could say", with no word of luck.
+3. **The replay can show a fade under "No fade shows".** With estimates of 6, 12, 9 and 6, the headline gives 6.0 as the sign went dark and 6.0 a second later. The replay reads "9.0 letters at 50 ms", and falls to 6.0. That follows from averaging out a rise, as README.md says.
+4. **A run that was saved part way through sharpening, by d9825e8 or 6e69ca0, has no results** until the round is finished. README.md names this gap. No sign is lost.
+
+### Tried, and found right
+
+- When the pixels change, which no test looks at. In Chromium's own pictures of 72 signs, 48 of them on a busy machine, each flash lasted from 79 to 105 ms. One arrow came 29 ms late and counted, which is within the extra frame that README.md allows.
+- Stopping the compositor's process during a flash, twelve times. Each stop that ran past the flash's end left the sign out. Minimizing the window leaves out a flash, and keeps a question. With frames faked at 30, 50 and 144 Hz, no sign was left out.
+- The rates under "Known limits", from 20,000 simulated runs each. They agree, except that a false clear fade reached about 5.5% in runs of 12, where README.md says 3 to 5%.
+- Runs that were played in three earlier versions, then opened and finished in this one.
+- Fast and repeated taps on the keypad, by touch and by mouse, against a model. Capitals, and typing after the focus has been on a button.
+- A double tap or a held Enter on "Start over". On some phones "Forget them" opens under the finger, but it ignores a tap for about half a second.
+- The copied text, the replay's controls, all ten pages of the table of 240 signs, plain HTTP, forced colors, and clearing storage from another tab.
+
+Not tried: other browsers, a screen reader, and a real phone or monitor.

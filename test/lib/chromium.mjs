@@ -36,8 +36,9 @@ function connect(chromium) {
   });
 }
 
-// Runs an async function inside the site's page, gives it the helpers, and returns its result.
-export async function runInPage(site, play, limitMs) {
+// Runs an async function inside the site's page, gives it the helpers, and returns its result. The
+// window may be given a `size`, as a width and a height.
+export async function runInPage(site, play, limitMs, { size } = {}) {
   const server = await serve(site);
   const profile = await mkdtemp(join(tmpdir(), "neon-"));
   const flags = ["--headless", "--remote-debugging-pipe", `--user-data-dir=${profile}`];
@@ -52,6 +53,11 @@ export async function runInPage(site, play, limitMs) {
   async function visit() {
     const { targetId } = await send("Target.createTarget", { url: "about:blank" });
     const { sessionId } = await send("Target.attachToTarget", { targetId, flatten: true });
+    if (size) {
+      const [width, height] = size;
+      await send("Emulation.setDeviceMetricsOverride", { width, height, deviceScaleFactor: 1, mobile: false }, sessionId);
+    }
+
     await send("Page.navigate", { url: `http://127.0.0.1:${server.address().port}/` }, sessionId);
     const script = { expression: `(${play})((${helpers})())`, awaitPromise: true, returnByValue: true };
     const { result, exceptionDetails } = await send("Runtime.evaluate", script, sessionId);

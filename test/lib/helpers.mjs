@@ -36,5 +36,11 @@ export function helpers() {
     await sleep(0);
   }
 
-  return { delays, sleep, has, saved, isSpoiled, until, beforePaint, click };
+  function isOnScreen(element) {
+    const { left, top, right, bottom } = element.getBoundingClientRect();
+    const { offsetLeft, offsetTop, width, height } = visualViewport;
+    return left >= offsetLeft && top >= offsetTop && right <= offsetLeft + width && bottom <= offsetTop + height;
+  }
+
+  return { delays, sleep, has, saved, isSpoiled, until, beforePaint, click, isOnScreen };
 }

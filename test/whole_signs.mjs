@@ -5,17 +5,11 @@ import assert from "node:assert/strict";
 import { runInPage } from "./lib/chromium.mjs";
 
 // This runs inside the page, so it can't use anything else in this file.
-async function play({ delays, has, saved, isSpoiled, until, beforePaint, click }) {
+async function play({ has, saved, isSpoiled, until, beforePaint, click, saveFinishedRun }) {
   const untilPainting = (condition) => until(condition).then(beforePaint);
 
-  // This is a finished run of 240 signs, as it was saved before there were whole signs.
-  const sign = { letters: [..."bcdfghjklmnp"] }, answer = { slots: ["b", "h", "n", null] };
-  const round = Object.entries(delays).flatMap(([delay, gap_ms]) => {
-    const glimpse = { sign, delay, timing: { least_flash_ms: 90, most_flash_ms: 100, gap_ms } };
-    return ["top", "middle", "bottom"].map((row) => ({ question: { glimpse, row }, answer }));
-  });
   await until(() => has("button"));
-  localStorage.setItem("run", JSON.stringify({ rounds: 20, trials: Array(20).fill(round).flat(), left_out: 0 }));
+  saveFinishedRun(20);
   await click("Check in");
   await click("See your results");
   await click("Try the whole sign");

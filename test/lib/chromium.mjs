@@ -37,8 +37,8 @@ function connect(chromium) {
 }
 
 // Runs an async function inside the site's page, gives it the helpers, and returns its result. The
-// window may be given a `size`, as a width and a height.
-export async function runInPage(site, play, limitMs, { size } = {}) {
+// window may be given a `size`, as a width and a height, and a `pinch`, which is how far it's zoomed in.
+export async function runInPage(site, play, limitMs, { size, pinch } = {}) {
   const server = await serve(site);
   const profile = await mkdtemp(join(tmpdir(), "neon-"));
   const flags = ["--headless", "--remote-debugging-pipe", `--user-data-dir=${profile}`];
@@ -59,6 +59,7 @@ export async function runInPage(site, play, limitMs, { size } = {}) {
     }
 
     await send("Page.navigate", { url: `http://127.0.0.1:${server.address().port}/` }, sessionId);
+    if (pinch) await send("Emulation.setPageScaleFactor", { pageScaleFactor: pinch }, sessionId);
     const script = { expression: `(${play})((${helpers})())`, awaitPromise: true, returnByValue: true };
     const { result, exceptionDetails } = await send("Runtime.evaluate", script, sessionId);
     if (exceptionDetails) throw new Error(result.description);

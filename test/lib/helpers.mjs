@@ -42,5 +42,15 @@ export function helpers() {
     return left >= offsetLeft && top >= offsetTop && right <= offsetLeft + width && bottom <= offsetTop + height;
   }
 
-  return { delays, sleep, has, saved, isSpoiled, until, beforePaint, click, isOnScreen };
+  // Saves a finished run, as it was saved before there were whole signs. Each of its signs scores 1.
+  function saveFinishedRun(rounds) {
+    const sign = { letters: [..."bcdfghjklmnp"] }, answer = { slots: ["b", "h", "n", null] };
+    const round = Object.entries(delays).flatMap(([delay, gap_ms]) => {
+      const glimpse = { sign, delay, timing: { least_flash_ms: 90, most_flash_ms: 100, gap_ms } };
+      return ["top", "middle", "bottom"].map((row) => ({ question: { glimpse, row }, answer }));
+    });
+    localStorage.setItem("run", JSON.stringify({ rounds, trials: Array(rounds).fill(round).flat(), left_out: 0 }));
+  }
+
+  return { delays, sleep, has, saved, isSpoiled, until, beforePaint, click, isOnScreen, saveFinishedRun };
 }

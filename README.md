@@ -51,7 +51,15 @@ The proofs are about what the page works out and saves. That the screen shows it
 
 A frame can run well after the time that the browser gives it, and take a while to draw, so each change is timed by the real clock. Page tests can't stage that, or count frames exactly. So three of the scripts play the built site in Chromium, and compare what was in the page with what was saved. test/real_clock.mjs holds it up between frames, test/slow_drawing.mjs inside them, and test/whole_signs.mjs as the three arrows light.
 
-**A question is answered only on the page that flashed its sign.** If you press on after a reload, or in another tab, that sign is left out, and both pages say that it was interrupted. Pressing on is "Carry on", "Sharpen it", the offer of whole signs, or asking for the next sign. Opening another tab costs nothing, and nor does switching away and back while you're being asked. The results have one count of the one-row signs that were left out, whether mistimed or interrupted.
+**A sign counts only if all three rows were on the screen when it flashed.** Lighting any sign first scrolls its three rows and their arrows' places into view, as the cross appears. If any of those is outside the visible part of the page between the flash and the arrow, the sign is left out and replaced at once, whichever row would have been asked for. The page says "Part of the sign was off the screen.", and counts it with its own kind, or not at all in the warm-up. Scrolling costs nothing once the arrow has been drawn, or if it's undone before the flash.
+
+- *Proved:* The page looks at where the rows are in each frame that it waits for, from the one that lights the letters to the one that the arrow belongs in. A flash is broken off just when one of those looks finds them out of view. You're asked about a sign, even in the warm-up, only after a flash that wasn't broken off.
+- *Only tested:* The rows are scrolled into view, and the look measures the right box against the right edges, allowing for scroll bars and a pinch zoom. A sign that's broken off gets those words and that count. test/off_screen.mjs scrolls each kind of sign past each edge in Chromium, and slow/small_windows.mjs, which is run by hand after `stet build`, plays whole runs in four small windows.
+- *Not seen at all:* The page knows only what the browser says is its visible part. It can't tell that something covers the sign, such as another window, a floating keyboard or a notice, or that the window hangs off the monitor, or that a screen magnifier or a page that frames this one shows only part of it. A browser may also move the page before telling it. So it can miss a scroll in the last frame before the arrow, or one that's undone between two of its looks.
+
+If the window is too small for the rows, or zoomed in too far, every sign is left out until that changes.
+
+**A question is answered only on the page that flashed its sign.** If you press on after a reload, or in another tab, that sign is left out, and both pages say that it was interrupted. Pressing on is "Carry on", "Sharpen it", the offer of whole signs, or asking for the next sign. Opening another tab costs nothing, and nor does switching away and back while you're being asked. The results have one count of the one-row signs that were left out, whether mistimed, off the screen or interrupted.
 
 - *Proved:* The code that asks you about a sign runs only after that page has flashed it. A run takes an answer only to the question that's waiting, and a question is answered or left out just once. Leaving it out adds one to the count of one-row signs left out, or of whole signs, and a one-row sign's delay and row are owed again.
 - *Only tested:* No other code asks you about a sign. An answer is given to the question that its own page asked, and is marked only if it was kept. Pressing on leaves a waiting question out, and opening or hiding a tab doesn't. A run is kept even if its first question is interrupted.
@@ -100,7 +108,7 @@ Whenever results are shown, they offer six whole signs, once in a run. Each is d
 
 The offer reads "Finish the whole signs" once one has been read, asked about or left out. Until all six are read, the results show only your progress. Then they show your span, which is the six signs' mean score to the nearest tenth, in a sentence, on the chart and in the copied text, and they list the six.
 
-**Your span comes from exactly six whole signs, each flashed on time on the page where you answered it.** One that's mistimed or interrupted is left out and replaced, and whole signs have their own count of those. Pressing either offer, or asking for the next whole sign, is pressing on. Only one question waits at a time, so pressing on leaves out a waiting question of either kind, which is counted with its own kind.
+**Your span comes from exactly six whole signs, each flashed on time on the page where you answered it.** One that's mistimed, off the screen or interrupted is left out and replaced, and whole signs have their own count of those. Pressing either offer, or asking for the next whole sign, is pressing on. Only one question waits at a time, so pressing on leaves out a waiting question of either kind, which is counted with its own kind.
 
 - *Proved:* There's a span just when six whole signs have been read, and it's their mean score to the nearest tenth. A run never holds a seventh, and takes none until it's been finished. One is saved as a question only after that page's own flash of it was judged clean, with its arrows at 50 ms, and only the waiting one can be answered. No two questions ever wait at once, and an interrupted one adds to its own kind's count alone.
 - *Checked at run time:* A saved run is refused if it has more than six whole signs, a mistimed one, or two waiting questions.
@@ -123,13 +131,13 @@ The offer reads "Finish the whole signs" once one has been read, asked about or 
 
 ## The code
 
-It's all in site/src, apart from the scripts in test/. The claims about the whole page are in app.stet.
+It's all in site/src, apart from the scripts in test/ and slow/. The claims about the whole page are in app.stet.
 
 | Part | Files |
 |-|-|
 | The rules, which have no vars or views | letters, sign, scoring, draft, timing, run, whole, warm_up |
 | The analysis, likewise | estimate, fade, afterimage, confusions, findings, span, by_row |
-| The state and the clock | session, frames |
+| The state, the clock and the window | session, frames, viewport |
 | The screens | app, welcome, stage, board, keypad, results, replay, chart, mixups, tables, row_line |
 | The drawings | neon, motel_sign, scenery |
 

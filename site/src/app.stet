@@ -5,7 +5,10 @@ import ./scenery { Scenery }
 import ./session
 import ./stage { Stage }
 import ./timing { judge, measure }
+import ./viewport { BrowserViewport, Viewport }
 import ./welcome { Welcome }
+
+with Viewport = BrowserViewport {}
 
 // Nothing before the arrow hints at the row, because there's no row until the flash and the dark
 // are both over. These claims cover every handler, action and task, including any that's added
@@ -14,7 +17,8 @@ claim never uses Run.pick_row except [session.draw_row]
 claim never uses session.draw_row except [session.show_arrow]
 claim never uses Run.ask except [session.save_and_ask]
 
-// A page asks only about a sign that it has just flashed itself.
+// A page asks only about a sign that it has just flashed itself. A flash returns only if the
+// sign stayed in view.
 claim never uses session.ask except [session.save_and_ask, session.show_warm_up_arrow]
 claim before session.ask(sign, _) { session.flash(sign) returned _ }
 claim before session.show_warm_up_arrow(sign) { session.flash(sign) returned _ }

@@ -3,9 +3,9 @@ import test_tabs { BrowserTab, css, open_tab, wait }
 import ./examples { fading_answers, finished_run, trial }
 import ./sign { Row }
 import ./timing { Delay }
-import ./player { check_in, give, has_arrow, saved_run, watch }
+import ./player { LargeWindow, check_in, give, has_arrow, saved_run, watch }
 
-with test_tabs
+with test_tabs, Viewport = LargeWindow {}
 
 test "the first screen says what the page is" {
   tab = open_tab("/")

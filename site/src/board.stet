@@ -1,13 +1,14 @@
 // What's lit on the sign in each phase of a trial.
 import ./draft { Draft }
 import ./keypad { tap }
-import ./motel_sign { Arrow, Cross, LitLetter, MotelSign, Socket }
+import ./motel_sign { Arrow, Cross, LitLetter, MotelSign, RowsBox, Socket }
 import ./scoring { Answers, mark }
 import ./session
 import ./sign { Cue, Row, Sign, column_count, place_of }
 
 pub view Board() {
   <MotelSign label="The motel sign" is_dimmed={session.is_mid_trial}>
+    <RowsBox/>
     match session.phase {
       :ready | :settling | :dark | :spoiled(_) => <Cross/>
       :lit(sign) => { <Cross/><Flash sign={sign}/> }

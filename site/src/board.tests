@@ -2,10 +2,12 @@
 import test_tabs { BrowserTab, css, role, wait }
 import ./examples { answers, finished_run, right_answers }
 import ./player {
-  give, letters_in, open_results, open_wholes, read_wholes, saved_run, type_row, watch_whole,
+  LargeWindow, give, letters_in, open_results, open_wholes, read_wholes, saved_run, type_row,
+  watch_whole,
 }
+import ./viewport { Viewport }
 
-with test_tabs
+with test_tabs, Viewport = LargeWindow {}
 
 test "the results offer six whole signs, once, and say beforehand how they're answered" {
   set_time_limit(120s)

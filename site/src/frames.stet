@@ -1,12 +1,18 @@
 // Waiting by the screen's own frames, since a timer knows nothing of when things are painted.
 import browser
 import ./timing { Change, Frame, is_due, usual_length }
+import ./viewport { Viewport }
 
 // How long the player has to settle their eyes on the cross.
 const settling_ms = 900
 
-// Waits while the player settles, and meanwhile finds out how long this screen's frames are.
+pub data OffScreen {}
+
+// Brings the sign into view and waits while the player settles, and meanwhile finds out how long
+// this screen's frames are.
 pub fn settle() -> Int {
+  await next_draw()
+  Viewport.bring_rows_into_view()
   began = (await next_frame()).began
   var last = began, lengths = List<Int>()
   while last - began < settling_ms {
@@ -18,11 +24,38 @@ pub fn settle() -> Int {
   usual_length(lengths)
 }
 
-// Waits for the frame that's nearest to the target time, which may be the current one.
+// Waits for the frame that's nearest to the target time, which may be the current one. It fails if
+// the sign is out of view on the way.
 pub fn frame_nearest(target: Int, current: Frame, frame_length: Int) -> Frame {
+  claim succeeds == every Viewport.shows_rows returned is_in_view { is_in_view }
+
   var frame = current
-  while not is_due(frame.began, target, frame_length) { frame = await next_frame() }
+  while not is_due(frame.began, target, frame_length) {
+    invariant every Viewport.shows_rows returned is_in_view { is_in_view }
+
+    frame = await watch_frame()
+  }
+
   frame
+}
+
+// These two are like `next_frame` and `time_drawing`, but fail if the sign isn't then in view.
+pub fn watch_frame() -> Frame {
+  claim if succeeds { next_frame returned result }
+  claim after next_frame returned _ { succeeds == (Viewport.shows_rows returned true) }
+
+  frame = await next_frame()
+  if not Viewport.shows_rows() { fail OffScreen {} }
+  frame
+}
+
+pub fn watch_drawing() -> Change {
+  claim if succeeds { time_drawing returned result }
+  claim after time_drawing returned _ { succeeds == (Viewport.shows_rows returned true) }
+
+  change = await time_drawing()
+  if not Viewport.shows_rows() { fail OffScreen {} }
+  change
 }
 
 pub fn next_frame() -> Frame {

@@ -74,6 +74,13 @@ pub view LitLetter(letter: Letter, gas: Gas = :ice) {
   <g class="letter" data-letter={letter.name}><Neon path={outline(letter.tubes)} gas={gas}/></g>
 }
 
+// This never shows. It's the box around the glass of the letters and the arrows, for measuring.
+pub view RowsBox() {
+  (top, bottom) = (row_middle(:top) - 41, row_middle(:bottom) + 42)
+
+  <rect class="rows" x="61" y={top} width="518" height={bottom - top} fill="none"/>
+}
+
 // This is where the eyes should rest.
 pub view Cross() {
   <path class="cross" d="M{middle_x - 8} {middle_y}h16M{middle_x} {middle_y - 8}v16"/>

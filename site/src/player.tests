@@ -3,6 +3,16 @@ import json
 import test_tabs { BrowserTab, css, open_blank_tab, open_tab, wait }
 import ./run { Run }
 import ./sign { Row }
+import ./viewport { Viewport }
+
+// A window that the whole sign fits in. Without this, a test that lights a sign has to run in
+// Chromium, which takes a hundred times as long.
+pub data LargeWindow {}
+
+pub LargeWindow is Viewport {
+  fn shows_rows(self) -> Bool { true }
+  fn bring_rows_into_view(self) {}
+}
 
 // The letters that flashed, in reading order, and the row that the arrow then pointed to.
 pub data Sighting { letters: Text, row: Row, flash_ms: Int, delay_ms: Int }

@@ -132,7 +132,7 @@ fn left_out(count: Int, wholes: WholeSigns) -> Text {
 
 fn replaced(count: Int, noun: Str) -> Text {
   were = if count == 1 { "was" } else { "were" }
-  "Left out and replaced: {count.with_noun(noun, "{noun}s")} that didn't show on time or {were} interrupted."
+  "Left out and replaced: {count.with_noun(noun, "{noun}s")} that didn't show on time, {were} partly off the screen or {were} interrupted."
 }
 
 // A result to paste to a friend, with a row of lamps for each delay.

@@ -2,13 +2,14 @@ import json
 import test_tabs { becomes_true, css, open_tab, wait }
 import ./examples { answers, fading_answers, finished_run, glimpse, right_answers, with_wholes }
 import ./player {
-  give, is_lit, letters_in, open_results, open_saved, open_wholes, read_wholes, saved_run,
-  see_nothing, watch, watch_whole,
+  LargeWindow, give, is_lit, letters_in, open_results, open_saved, open_wholes, read_wholes,
+  saved_run, see_nothing, watch, watch_whole,
 }
 import ./run { Run }
+import ./viewport { Viewport }
 import ./whole { WholeTrial }
 
-with test_tabs
+with test_tabs, Viewport = LargeWindow {}
 
 test "each delay's estimate is three times the letters in place per row" {
   tab = open_results(finished_run(fading_answers))
@@ -58,7 +59,7 @@ test "more signs are added to those already read" {
   ]
   expect letters_in(tab, ".afterimage", 12) == last_sign
   expect tab.is_visible(
-    "Left out and replaced: 1 sign that didn't show on time or was interrupted."
+    "Left out and replaced: 1 sign that didn't show on time, was partly off the screen or was interrupted."
   )
 }
 
@@ -195,7 +196,7 @@ test "every sign is listed, with the number that were left out" {
   expect lines[1] == "2 middle GHJK GHJX 3 50 100"
   expect lines[11] == "12 bottom LMNP L--R 1 1000 100"
   expect tab.is_visible(
-    "Left out and replaced: 2 signs that didn't show on time or were interrupted."
+    "Left out and replaced: 2 signs that didn't show on time, were partly off the screen or were interrupted."
   )
 }
 
@@ -289,7 +290,7 @@ test "whole signs that are mistimed or interrupted are replaced, and have their 
   tab.click("See your results")
   expect tab.count(css(".wholes tbody tr")) == 6 and saved_run(tab).left_out == 0
   expect tab.texts(css(".whole-signs > p, .left-out")) == [
-    "Left out and replaced: 2 whole signs that didn't show on time or were interrupted.",
+    "Left out and replaced: 2 whole signs that didn't show on time, were partly off the screen or were interrupted.",
     "Of the signs that asked for one row, none was left out.",
   ]
 }

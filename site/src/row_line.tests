@@ -1,10 +1,13 @@
 import test_tabs { BrowserTab, becomes_true, css, open_tab, wait }
 import ./examples { finished_run, right_answers, run_with_rows, trial }
-import ./player { give, is_lit, open_results, open_saved, read_wholes, saved_run, watch }
+import ./player {
+  LargeWindow, give, is_lit, open_results, open_saved, read_wholes, saved_run, watch,
+}
 import ./run { Run }
 import ./timing { Delay }
+import ./viewport { Viewport }
 
-with test_tabs
+with test_tabs, Viewport = LargeWindow {}
 
 const advice = "row is well ahead. Try to take in all three."
 const staring_line = "By row: top 9 of 16, middle 14 of 16, bottom 5 of 16. The middle {advice}"

@@ -4,11 +4,14 @@ import storage
 import widgets/dialog
 import ./draft { Draft, Key }
 import ./findings { findings_of }
-import ./frames { frame_nearest, next_frame, settle, time_drawing }
+import ./frames {
+  OffScreen, frame_nearest, next_frame, settle, time_drawing, watch_drawing, watch_frame,
+}
 import ./run { Question, Rounds, Run, Trial }
 import ./scoring { Answers }
 import ./sign { Cue, Row, Sign, deal, row_count }
 import ./timing { Change, Delay, Fault, Frames, Glimpse, flash_ms, judge, measure }
+import ./viewport { Viewport }
 import ./warm_up { Lesson }
 import ./whole { WholeTrial, whole_delay }
 
@@ -36,7 +39,7 @@ pub var draft = Draft(:whole)
 // This is none once the signs count.
 pub var lesson: Lesson? = none
 
-// A screen that spoils several showings in a row needs some advice.
+// A screen that mistimes several showings in a row needs some advice.
 pub var spoiled_in_a_row = 0
 
 live saved = storage.slot("run", Run(1), on.outside_change: follow_other_tab())
@@ -190,7 +193,10 @@ action show_sign() {
   var rng = fresh_rng()
   sign = deal(edit rng)
   if @lesson is some(lesson) {
-    _ = await flash(sign, lesson.flash_ms, :instant)
+    _ = await flash(sign, lesson.flash_ms, :instant) catch OffScreen(_) {
+      return spoil(:off_screen)
+    }
+
     return show_warm_up_arrow(sign)
   }
 
@@ -201,7 +207,7 @@ action show_sign() {
     @run.pick_delay(edit rng) else panic("carry_on saw that a trial is owed")
   }
 
-  frames = await flash(sign, flash_ms, delay)
+  frames = await flash(sign, flash_ms, delay) catch OffScreen(_) { return spoil(:off_screen) }
   if judge(sign, delay, measure(frames, delay)) is :spoiled(fault) { return spoil(fault) }
   cue: Cue = if is_whole { show_all_arrows() } else { :row(show_arrow(delay) else return resume()) }
 
@@ -273,23 +279,29 @@ fn draw_row(run: Run, delay: Delay) -> Row? {
 }
 
 // Lights the sign, puts it out, and returns in the frame that the arrow belongs in. The arrow's
-// times are those of one that took no time to draw.
+// times are those of one that took no time to draw. It fails as soon as part of the sign is off the
+// screen.
 fn flash(sign: Sign, length_ms: Int, delay: Delay) -> Frames {
   claim never uses Random
   claim never uses Storage
 
+  // Once the player has settled, each wait ends in a look at where the sign is.
+  claim never uses next_frame except [settle, watch_frame]
+  claim never uses time_drawing except [watch_drawing]
+  claim succeeds == every Viewport.shows_rows returned is_in_view { is_in_view }
+
   @phase = :settling
   frame_length = await settle()
 
-  first = await next_frame()
+  first = await watch_frame()
   @phase = :lit(sign)
-  lit = await time_drawing()
-  after_lit = await next_frame()
+  lit = await watch_drawing()
+  after_lit = await watch_frame()
 
   last = await frame_nearest(first.began + length_ms, after_lit, frame_length)
   @phase = :dark
-  dark = await time_drawing()
-  after_dark = await next_frame()
+  dark = await watch_drawing()
+  after_dark = await watch_frame()
 
   due = await frame_nearest(last.began + delay.ms, after_dark, frame_length)
   arrow = Change { made: due.ran, drawn: due.ran }
@@ -309,7 +321,7 @@ fn spoil(fault: Fault) {
   }
 
   @phase = :spoiled(fault)
-  if fault != :looked_away { @spoiled_in_a_row += 1 }
+  if fault is not (:looked_away | :off_screen) { @spoiled_in_a_row += 1 }
 }
 
 // A hidden tab gets no frames, and would otherwise flash its sign the moment that it came back.

@@ -4,11 +4,11 @@ import random
 import test_tabs { BrowserTab, css, open_tab, wait }
 import ./examples { finished_run, right_answers, trial, with_wholes }
 import ./player {
-  check_in, give, has_arrow, open_results, open_saved, open_wholes, read_wholes, saved_run,
-  type_row, watch, watch_whole,
+  LargeWindow, check_in, give, has_arrow, open_results, open_saved, open_wholes, read_wholes,
+  saved_run, type_row, watch, watch_whole,
 }
 
-with test_tabs
+with test_tabs, Viewport = LargeWindow {}
 
 fn is_asking(tab: BrowserTab) -> Bool { tab.count(css(".keypad")) == 1 }
 fn is_marked(tab: BrowserTab) -> Bool { tab.count(css(".marks")) == 1 }
@@ -44,8 +44,9 @@ test "a question that a reload interrupts is left out once, and its delay and ro
   give(tab, fresh.asked())
   tab.click("See your results")
   expect tab.texts(css(".point text")) == ["12.0", "12.0", "12.0", "12.0"]
-  expect tab.texts(css(".left-out"))
-    == ["Left out and replaced: 1 sign that didn't show on time or was interrupted."]
+  expect tab.texts(css(".left-out")) == [
+    "Left out and replaced: 1 sign that didn't show on time, was partly off the screen or was interrupted.",
+  ]
 }
 
 test "another tab costs nothing until it presses on, and then the first can't answer" {

@@ -3,8 +3,9 @@ import random
 import test_tabs { BrowserTab, css }
 import ./examples { fading_answers, finished_run, right_answers, run_scoring, with_wholes }
 import ./findings { findings_of }
-import ./player { letters_in, open_results, open_saved, read_wholes, see_nothing }
+import ./player { LargeWindow, letters_in, open_results, open_saved, read_wholes, see_nothing }
 import ./run { Run }
+import ./viewport { Viewport }
 
 fn sentence(tab: BrowserTab) -> Text { tab.texts(css(".comparison")).join("") }
 
@@ -23,7 +24,7 @@ fn row_results(tab: BrowserTab) -> List<Text> {
 }
 
 test "six whole signs give a span and a lead, and leave the rest of the results as they were"
-    with test_tabs {
+    with test_tabs, Viewport = LargeWindow {} {
   set_time_limit(120s)
   tab = open_results(finished_run(["BCDX", "GHJ-", "LMNK"] + fading_answers[3..]))
   tab.set_frame_rate(20)
@@ -99,7 +100,7 @@ test "the longest and most uneven run still gets its lead" {
 }
 
 test "sharpening keeps the span, and the sentence follows the estimate that's shown"
-    with test_tabs {
+    with test_tabs, Viewport = LargeWindow {} {
   set_time_limit(120s)
   tab = open_results(with_wholes(run_scoring([3, 3, 3]), [4, 5, 4, 5, 4, 5]))
   tab.click("Sharpen it with 12 more signs")

@@ -135,6 +135,7 @@ fn explain(fault: Fault) -> Text {
     :flash_too_short => "Your screen was slow to light the sign."
     :arrow_mistimed => "Your screen couldn't show the arrow on time."
     :looked_away => "The page went out of sight."
+    :off_screen => "Part of the sign was off the screen."
     :interrupted => "The sign was interrupted before you answered."
   }
 }

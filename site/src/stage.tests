@@ -1,13 +1,15 @@
 import test_tabs { BrowserTab, becomes_true, css, role, wait }
 import ./examples { finished_run, trial }
 import ./player {
-  check_in, give, has_arrow, is_lit, letters_in, open_saved, saved_run, type_row, watch,
+  LargeWindow, check_in, give, has_arrow, is_lit, letters_in, open_saved, saved_run, type_row,
+  watch,
 }
 import ./run { Run, max_rounds }
 import ./sign { Row }
 import ./timing { Delay }
+import ./viewport { Viewport }
 
-with test_tabs
+with test_tabs, Viewport = LargeWindow {}
 
 test "a run flashes for 100 ms, and points to every row twice at every delay" {
   set_time_limit(120s)
@@ -112,6 +114,26 @@ test "a screen that's too slow gets advice at the third try" {
     wait(4s)
     expect tab.is_visible(css(".advice")) == (tries == 3)
   }
+}
+
+data TinyWindow {}
+
+TinyWindow is Viewport {
+  fn shows_rows(self) -> Bool { false }
+  fn bring_rows_into_view(self) {}
+}
+
+test "signs that can't be brought into view are counted as left out, and the screen's speed isn't blamed"
+    with Viewport = TinyWindow {} {
+  tab = check_in()
+  for _ in 0..3 {
+    tab.press("enter")
+    always(() => not is_lit(tab) and not has_arrow(tab), () => wait(3s))
+    expect tab.has_text(css(".message"), "Part of the sign was off the screen.")
+  }
+
+  expect not tab.is_visible(css(".advice"))
+  expect tab.is_visible("0 of 24 read") and saved_run(tab).left_out == 3
 }
 
 test "common screens all keep good enough time" {

@@ -116,6 +116,7 @@ pub type Fault =
   | flash_too_short
   | arrow_mistimed
   | looked_away
+  | off_screen
   | interrupted
 
 pub type Verdict = clean(Glimpse) | spoiled(Fault)
@@ -135,7 +136,7 @@ pub fn judge(sign: Sign, delay: Delay, timing: Timing) -> Verdict {
       :flash_too_long(ms) => ms == timing.most_flash_ms and ms > 125
       :flash_too_short => timing.least_flash_ms < 75
       :arrow_mistimed => distance(timing.gap_ms, delay.ms) > 25
-      :looked_away | :interrupted => false
+      :looked_away | :off_screen | :interrupted => false
     }
   }
 

@@ -106,3 +106,14 @@ test "a warm-up sign that's scrolled away is replaced too" {
   reach(tab, "Light a fresh sign", 330)
   _ = see_in_full(tab, 330)
 }
+
+test "lighting a sign that's already in view doesn't scroll the page" {
+  set_time_limit(120s)
+  tab = check_in()
+  shrink(tab, 360, 400)
+  tab.scroll_by(css(".stage"), 0.0, 60.0)
+  before = tab.bounding_box(css(".face"))
+  tab.click("Light the sign")
+  _ = see_in_full(tab, 400)
+  expect tab.bounding_box(css(".face")) == before
+}

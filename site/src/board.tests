@@ -70,6 +70,15 @@ test "each letter of a whole sign is marked as if its row had been asked for" {
   expect_four_in_place(tab, dealt)
 }
 
+test "Backspace takes back a correction at the end of a row, and leaves the next row alone" {
+  tab = open_wholes(finished_run(right_answers))
+  _ = watch_whole(tab)
+  type_row(tab, "BCDFGHJK")
+  for key in ["up", "left", "x", "backspace"] { tab.press(key) }
+  expect letters_in(tab, ".typed", 12) == "BCD-GHJK----"
+  expect tab.count(css(".typed > g:nth-of-type(4) .current")) == 1
+}
+
 test "the same answer can be tapped in on a narrow phone, and all twelve marks can be read" {
   set_time_limit(120s)
   tab = open_wholes(finished_run(right_answers))

@@ -28,6 +28,19 @@ test "the arrow keys go back to mend one letter" {
   expect typed(["b", "x", "d", "ArrowLeft", "ArrowLeft", "Backspace"]) == answer("B-D-")
 }
 
+test "Backspace straight after a correction empties the place that was just typed in" {
+  back_at_c = ["b", "c", "d", "f", "ArrowLeft", "ArrowLeft", "ArrowLeft"]
+  correction = each("x", " ")
+  expect typed(back_at_c + [correction, "Backspace"]) == answer("B-DF")
+  expect typed(back_at_c + [correction, "Backspace", "c"]) == answer("BCDF")
+  expect typed(back_at_c + [correction, "z", "Backspace", "Backspace"]) == answer("B--F")
+}
+
+test "once the cursor has been moved, Backspace clears the letter that's under it" {
+  keys = ["b", "c", "d", "f", "ArrowLeft", "ArrowLeft", "ArrowLeft", "x", "ArrowRight", "ArrowLeft"]
+  expect typed(keys + ["Backspace"]) == answer("BX-F")
+}
+
 test "when one row is asked for, no key leaves it" (keys: List<Key>) {
   var draft = Draft(:row(:middle))
   for key in keys {

@@ -209,6 +209,19 @@ test "the keypad types, leaves gaps and erases, and Enter then checks the row" {
   expect tab.is_visible("2 of 4 in place")
 }
 
+test "Backspace and the keypad's Erase both take back a correction" {
+  tab = check_in()
+  _ = watch(tab)
+  wait(1s)
+  type_row(tab, "BCDF")
+  for _ in 0..3 { tab.press("left") }
+  type_row(tab, each("X", "-"))
+  if each(false, true) { tab.click("Erase") } else { tab.press("backspace") }
+  expect letters_in(tab, ".typed", 4) == "B-DF"
+  type_row(tab, "C")
+  expect letters_in(tab, ".typed", 4) == "BCDF"
+}
+
 test "the sign stays put through a trial, and the keypad fits on the screen" {
   set_time_limit(120s)
   (width, height) = each((1280, 720), (360, 640), (740, 360))

@@ -103,3 +103,21 @@ fn Draft.erase(edit self) {
 fn Draft.write(edit self, letter: Letter?) {
   @answers[@cursor / column_count].slots[@cursor % column_count] = letter
 }
+
+spec fn Draft.after(self, key: Key) -> Draft {
+  var next = self
+  next.press(key)
+  next
+}
+
+// Straight after typing, erasing empties the place that was typed in and puts the cursor there. No
+// other letter is lost.
+pub proof fn erase_takes_back_typing(draft: Draft, key: Key) {
+  require key is :letter(_) | :gap and draft.cursor < draft.cue.end()
+
+  spec erased = draft.after(key).after(:erase)
+  claim erased.cursor == draft.cursor
+  claim every place in 0..place_count {
+    erased.at(place) == (if place == draft.cursor { none } else { draft.at(place) })
+  }
+}

@@ -42,6 +42,11 @@ The proofs are about what the page works out and saves. That the screen shows it
 - *Proved:* A trial's score is the number of slots that hold the very letter that its own sign had there, in the row that was asked for. A typed letter lands under the cursor, and no key moves one to another slot. A sign has twelve different consonants, so repeating one letter scores at most once.
 - *Only tested:* The letters that flash are the ones that you're scored against. The keys and the keypad type what they say, and the answer that's typed is the one that's saved. Signs are dealt evenly, and afresh each time.
 
+**Straight after you've typed a letter or a gap, Backspace and Erase empty that place,** and put the cursor there. They don't bring back what you typed over. Pressed again, or once you've moved the cursor, they clear the letter under the cursor, or if there's none, the place before it. An arrow key that's stopped by an edge hasn't moved the cursor, but tapping any place has.
+
+- *Proved:* Erasing straight after typing empties that place and no other, and leaves the cursor on it.
+- *Only tested:* What erasing does at other times.
+
 **A flash that ran too long is left out and replaced.**
 
 - *Proved:* A sign is judged clean just when its frames show that the flash lasted from 75 to 125 ms, and that the arrow came within 25 ms of its delay, wherever in those frames the painting fell. Outside the warm-up, a sign gets its arrow, or all three, only if it's clean so far, and counts only if it's still clean once the arrow has been drawn. Leaving one out uses up no trial.

@@ -12,6 +12,9 @@ pub type Draft {
   pub readonly cue: Cue,
   pub readonly cursor: Cursor,
   pub readonly answers: Answers = [Answer {}; row_count],
+
+  // Whether typing is what last moved the cursor.
+  has_just_typed: Bool = false,
 }
   claim @cue.start() <= @cursor <= @cue.end()
 
@@ -75,7 +78,7 @@ pub fn Draft.press(edit self, key: Key) {
     :gap => @put(none)
     :erase => @erase()
     :left => @move_to(@cursor - 1)
-    :right => @cursor = min(@cursor + 1, @cue.end())
+    :right => (@cursor, @has_just_typed) = (min(@cursor + 1, @cue.end()), false)
     :up => @move_to(min(@cursor, @cue.end() - 1) - column_count)
     :down => @move_to(@cursor + column_count)
     :place(place) => @move_to(place)
@@ -84,19 +87,20 @@ pub fn Draft.press(edit self, key: Key) {
 
 // The cursor stays where it is if the place isn't one that's asked for.
 fn Draft.move_to(edit self, place: Int) {
-  if @cue.start() <= place < @cue.end() { @cursor = place }
+  if @cue.start() <= place < @cue.end() { (@cursor, @has_just_typed) = (place, false) }
 }
 
 fn Draft.put(edit self, letter: Letter?) {
   if @cursor == @cue.end() { return }
   @write(letter)
-  @cursor += 1
+  (@cursor, @has_just_typed) = (@cursor + 1, true)
 }
 
-// Clears the letter under the cursor, or if there's none, the one before it.
+// Clears the place that was just typed in. Otherwise it clears the letter under the cursor, or if
+// there's none, the one before it.
 fn Draft.erase(edit self) {
   is_on_letter = @cursor < @cue.end() and @at(@cursor) is not none
-  if not is_on_letter { @move_to(@cursor - 1) }
+  if @has_just_typed or not is_on_letter { @move_to(@cursor - 1) }
   @write(none)
 }
 

@@ -41,6 +41,15 @@ test "once the cursor has been moved, Backspace clears the letter that's under i
   expect typed(keys + ["Backspace"]) == answer("BX-F")
 }
 
+test "an arrow key that's stopped by the edge doesn't count as moving the cursor" {
+  keys = ["b", "c", "d", "ArrowLeft", "ArrowLeft", "x", "ArrowUp", "Backspace"]
+  expect draft_after(:whole, keys).answers == answers("B-D- ---- ----")
+}
+
+test "a draft is untouched again once its only gap is erased or stepped back over" {
+  expect draft_after(:whole, [" ", each("Backspace", "ArrowLeft")]).is_untouched()
+}
+
 test "when one row is asked for, no key leaves it" (keys: List<Key>) {
   var draft = Draft(:row(:middle))
   for key in keys {

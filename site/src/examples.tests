@@ -54,6 +54,14 @@ pub fn run_scoring(scores: [Int]) -> Run {
   }))
 }
 
+// A finished run with these scores at 50 ms and at 1000 ms, and 2 on every sign in between.
+pub fn run_fading(first: [Int], last: [Int]) -> Run {
+  finished_run(List.filled_by(first.size * 4, i => {
+    nth = i / 12 * 3 + i % 3
+    right_answers[i % 3].first_bytes([first[nth], 2, 2, last[nth]][i / 3 % 4])
+  }))
+}
+
 // A finished run with this many letters in place in each row, from the top. They're spread evenly
 // over the row's signs, so 9 in one round are scores of 3, 2, 2 and 2.
 pub fn run_with_rows(rounds: Int, in_place: [Int]) -> Run {

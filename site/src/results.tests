@@ -1,6 +1,8 @@
 import json
 import test_tabs { becomes_true, css, open_tab, wait }
-import ./examples { answers, fading_answers, finished_run, glimpse, right_answers, with_wholes }
+import ./examples {
+  answers, fading_answers, finished_run, glimpse, right_answers, run_fading, with_wholes,
+}
 import ./player {
   LargeWindow, give, is_lit, letters_in, open_results, open_saved, open_wholes, read_wholes,
   saved_run, see_nothing, watch, watch_whole,
@@ -183,6 +185,35 @@ test "the verdict says when the line is halfway down, and whether that could be 
   // The line goes from 10 to 2, and so passes 6 midway between 200 and 500 ms.
   steep = open_results(finished_run(fading_answers[..9] + ["B", "G", ""]))
   expect steep.texts(css(".verdict")) == ["Half of what faded was gone in about 350 ms."]
+}
+
+fn summary_of(run: Run) -> Text { open_results(run).texts(css("h1, .verdict")).join(" ") }
+
+const luck_warning = "With this few signs, though, the drop could be luck."
+
+test "a drop of exactly twice the combined error could be luck, in whatever order it was scored" {
+  last = each([2, 0, 0, 3, 3, 2], [3, 2, 0, 0, 2, 3], [0, 0, 2, 2, 3, 3])
+  expect summary_of(run_fading([3, 2, 4, 2, 4, 3], last))
+    == "You had 9.0 letters as the sign went dark, and 5.0 a second later. "
+      + "Half of what faded was gone in about 150 ms. {luck_warning}"
+}
+
+test "a drop that's one letter in place past that has no warning" {
+  summary = summary_of(run_fading([3, 2, 4, 2, 4, 3], [2, 0, 0, 3, 2, 2]))
+  expect summary.starts_with("You had 9.0 letters as the sign went dark, and 4.5 a second later.")
+  expect summary.ends_with(" ms.")
+}
+
+test "a tie gets the warning when the errors aren't round numbers" {
+  summary = summary_of(run_fading([3, 3, 4, 4, 4, 4], [2, 3, 3, 3, 3, 4]))
+  expect summary.starts_with("You had 11.0 letters as the sign went dark, and 9.0 a second later.")
+  expect summary.ends_with(luck_warning)
+}
+
+test "and when the drop isn't a whole number of hundredths" {
+  summary = summary_of(run_fading([3, 3, 3, 4, 4, 4, 4, 4, 4], [3, 3, 3, 3, 3, 3, 3, 4, 4]))
+  expect summary.starts_with("You had 11.0 letters as the sign went dark, and 9.7 a second later.")
+  expect summary.ends_with(luck_warning)
 }
 
 test "every sign is listed, with the number that were left out" {

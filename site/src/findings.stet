@@ -89,6 +89,15 @@ pub proof fn ignores_whole_signs(one: Run, other: Run) {
   prove identical(one.last_finished(), other.last_finished())
 }
 
+// The order in which the signs were read changes no estimate, nor the verdict, nor the fade.
+pub proof fn ignores_order(one: Run, other: Run) {
+  claim if findings_of(one) is some(first)
+      and findings_of(other) is some(second)
+      and is_permutation(first.trials, second.trials) {
+    first.estimates == second.estimates and first.trend == second.trend and first.fade == second.fade
+  }
+}
+
 fn estimate_at(run: Run, delay: Delay) -> Estimate {
   proved require run.is_complete()
   claim is_estimate_of(run, delay, result)

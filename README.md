@@ -82,7 +82,9 @@ If the window is too small for the rows, or zoomed in too far, every sign is lef
 
 ## The results
 
-- **Letters available** are twelve times the share that you got in place at that delay. That's proved, to a hundredth of a letter. Nothing is taken off for lucky guesses, which are worth up to about 0.6 of a letter. It's proved that the verdict is a fade just when some estimate reaches 1.5 letters and the last is at least a letter below the first, before they're rounded to the tenths that you see. That rounding, the error bars, and whether a fade could be luck are only tested, and with so few signs the last two are rough.
+- **Letters available** are twelve times the share that you got in place at that delay. That's proved, to a hundredth of a letter. Nothing is taken off for lucky guesses, which are worth up to about 0.6 of a letter. It's proved that the verdict is a fade just when some estimate reaches 1.5 letters and the last is at least a letter below the first, before they're rounded to the tenths that you see. That rounding and the error bars are only tested.
+- **A fade could be luck** just when its drop is no more than twice the two estimates' combined standard error, with neither rounded. That's only tested, for every pair of scorings in runs of 12, 24 and 36. With so few signs, standard errors are rough.
+- **The order in which you read your signs never changes the verdict.** It's proved that two runs whose results cover the same signs, in any order, get the same estimates, verdict and fade.
 - **The replay** follows a line through your four estimates. It's proved that the line averages any that rise, runs straight between them to a hundredth of a letter, and never rises, and that the time given for half the fade is when it's halfway down. It's proved too that places are ranked by how often you read them, that the last in rank goes out first, and that the twelve brightnesses add up to the line. Breaking ties, and that the sign on the screen follows the line as the replay's clock runs, are only tested.
 - **The tally** counts the letters that were in place, in the wrong spot of their row, from the wrong row, blank or wrong. A letter is from the wrong row if the sign had it in the same column of another row, and it scores nothing. It's proved that each letter that was asked for gets the mark that fits it, and is in just one of those five counts.
 - **A confusion** is a typed letter that was neither in the row that was asked for, nor in the same column of another. It's proved that the list has every such pair once and no others, with the right count each way, commonest first and then most alike. So is which tubes a pair has in common, by the table of letters. The measure of likeness is only tested.

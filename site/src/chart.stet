@@ -92,7 +92,7 @@ view Point(found: Estimate, fade: Fade) {
     })
 
   <g class="point">
-    <path d="M{x} {y_of(amount + found.error)}V{y_of(amount - found.error)}"/>
+    <path d="M{x} {y_of(amount + found.error())}V{y_of(amount - found.error())}"/>
     <circle cx={x} cy={y_of(amount)} r="6"/>
     <text
       x={if is_last { x - 10.0 } else { x + 10.0 }}

@@ -9,8 +9,10 @@ pub const one_letter = 100
 pub const whole_sign = place_count * one_letter
 pub type Amount = Int where 0 <= it <= whole_sign
 
-// The error is one standard error, in the same units.
-pub data Estimate { delay: Delay, right: Int, asked: Int, available: Amount, error: F64 }
+// `right` is the sum of the scores, and `squares` the sum of their squares. They're whole numbers,
+// so they're the same in whatever order the signs were read.
+pub data Estimate { delay: Delay, right: Int, squares: Int, asked: Int, available: Amount }
+  where 0 <= right <= asked and 0 <= squares <= column_count * asked
 
 // Returns none if no trial had this delay.
 pub fn estimate(trials: [Trial], delay: Delay) -> Estimate? {
@@ -19,6 +21,7 @@ pub fn estimate(trials: [Trial], delay: Delay) -> Estimate? {
   claim if result is some(found) {
     found.delay == delay
       and found.right == own.sum(trial => trial.points())
+      and found.squares == own.sum(trial => trial.points() * trial.points())
       and found.asked == 4 * own.size
       and found.available == 1200 * found.right / found.asked
   }
@@ -27,20 +30,26 @@ pub fn estimate(trials: [Trial], delay: Delay) -> Estimate? {
   if scores.is_empty() { return none }
   right = scores.sum()
   asked = scores.size * column_count
-  error = standard_error(scores) * F64(whole_sign / column_count)
-  Estimate { delay, right, asked, available: whole_sign * right / asked, error }
+  squares = scores.sum(score => score * score)
+  Estimate { delay, right, squares, asked, available: whole_sign * right / asked }
 }
 
 pub fn scores_at(trials: [Trial], delay: Delay) -> List<Int> {
+  claim every score in result { 0 <= score <= 4 and score * score <= 16 }
+
   trials.filter(trial => trial.question.glimpse.delay == delay).map(trial => trial.points())
 }
 
-fn standard_error(scores: [Int]) -> F64 {
-  if scores.size < 2 { return 0.0 }
-  count = F64(scores.size)
-  mean = F64(scores.sum()) / count
-  squares = scores.sum(score => (F64(score) - mean) * (F64(score) - mean))
-  (squares / (count - 1.0) / count).sqrt()
+fn Estimate.signs(self) -> Int { @asked / column_count }
+
+// With n signs, the square of the mean score's standard error is this over n * n * (n - 1).
+fn Estimate.spread(self) -> Int { @signs() * @squares - @right * @right }
+
+// One standard error, in hundredths of a letter. It's for drawing, and too rough to settle a tie.
+pub fn Estimate.error(self) -> F64 {
+  signs = @signs()
+  if signs < 2 { return 0.0 }
+  F64(whole_sign / column_count) * (F64(@spread()) / F64(signs * signs * (signs - 1))).sqrt()
 }
 
 pub fn to_tenth(amount: Amount) -> Amount { (amount + 5) / 10 * 10 }
@@ -68,8 +77,15 @@ pub fn trend(estimates: [Estimate]) -> Trend {
 
   if estimates.all(found => found.available < least_reading) { return :nothing_read }
   (first, last) = (estimates[0], estimates[estimates.size - 1])
-  drop = first.available - last.available
-  if drop < one_letter { return :no_fade }
-  luck = (first.error * first.error + last.error * last.error).sqrt()
-  if F64(drop) > 2.0 * luck { :clear_fade } else { :possible_fade }
+  if first.available - last.available < one_letter { return :no_fade }
+  if could_be_luck(first, last) { :possible_fade } else { :clear_fade }
+}
+
+// Whether the drop is no more than twice the combined standard error. It's often exactly twice, so
+// both sides are squared and multiplied out, which leaves nothing to round.
+fn could_be_luck(first: Estimate, last: Estimate) -> Bool {
+  require first.asked == last.asked
+
+  drop = first.right - last.right
+  drop * drop * (first.signs() - 1) <= 4 * (first.spread() + last.spread())
 }

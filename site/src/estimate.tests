@@ -12,7 +12,7 @@ test "three letters of a row of four stand for nine of the twelve" {
   expect (found.right, found.asked, found.available) == (9, 12, 900)
 
   // The scores 4, 3 and 2 stand for 12, 9 and 6 letters, whose standard error is the root of 3.
-  expect found.error.to_fixed(1) == "173.2"
+  expect found.error().to_fixed(1) == "173.2"
   expect estimate(trials, :medium) is none
 }
 
@@ -21,16 +21,23 @@ expect in_letters(874) == "8.7"
 expect in_letters(875) == "8.8"
 expect in_letters(995) == "10.0"
 
-fn trend_of(amounts: [Amount], error: F64) -> Trend {
-  trend(amounts.map(available => Estimate { delay: :short, right: 0, asked: 0, available, error }))
+fn estimate_from(scores: [Int]) -> Estimate {
+  trials = scores.map(score => trial(:short, :top, "BCDF".first_bytes(score)))
+  estimate(trials, :short) else panic("there are scores")
+}
+
+// Each word has a digit for each sign's score at one delay.
+fn trend_of(scores: Str) -> Trend {
+  trend(scores.words().list().map(word => estimate_from(word.bytes.map(digit => Int(digit - '0')))))
 }
 
 test "a fade is only called clear when it's more than luck would explain" {
-  expect trend_of([900, 700, 500, 400], 170.0) == :clear_fade
-  expect trend_of([900, 700, 500, 400], 180.0) == :possible_fade
-  expect trend_of([500, 900, 500, 450], 0.0) == :no_fade
-  expect trend_of([300, 400, 500, 600], 0.0) == :no_fade
-  expect trend_of([100, 0, 100, 0], 0.0) == :nothing_read
+  // Both go from 9 letters to 4, with combined errors of 2.0 and 2.6.
+  expect trend_of("432 322 221 211") == :clear_fade
+  expect trend_of("432 322 221 220") == :possible_fade
+  expect trend_of("222211 333333 222211 222111") == :no_fade
+  expect trend_of("111 211 221 222") == :no_fade
+  expect trend_of("100 000 100 000") == :nothing_read
 }
 
 // Every way to score on this many signs, apart from their order.
@@ -42,11 +49,6 @@ fn all_scores(signs: Int, most: Int = 4) -> List<List<Int>> {
   }
 
   all
-}
-
-fn estimate_from(scores: [Int]) -> Estimate {
-  trials = scores.map(score => trial(:short, :top, "BCDF".first_bytes(score)))
-  estimate(trials, :short) else panic("there are scores")
 }
 
 // Of n scores, the square of the mean's standard error is this over 2 * n * n * (n - 1).

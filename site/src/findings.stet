@@ -21,6 +21,7 @@ spec fn is_estimate_of(run: Run, delay: Delay, found: Estimate) -> Bool {
   own = run.trials.filter(trial => trial.question.glimpse.delay == delay)
   found.delay == delay
     and found.right == own.sum(trial => trial.points())
+    and found.squares == own.sum(trial => trial.points() * trial.points())
     and found.asked == 12 * run.rounds
     and found.available == 1200 * found.right / found.asked
 }
@@ -94,7 +95,9 @@ pub proof fn ignores_order(one: Run, other: Run) {
   claim if findings_of(one) is some(first)
       and findings_of(other) is some(second)
       and is_permutation(first.trials, second.trials) {
-    first.estimates == second.estimates and first.trend == second.trend and first.fade == second.fade
+    first.estimates == second.estimates
+      and first.trend == second.trend
+      and first.fade == second.fade
   }
 }
 

@@ -85,7 +85,7 @@ test "luck agrees with the textbook's formula, and with the error that the chart
   drawn = (findings_of(run_scoring(row_scores)) else panic("it's finished")).at(:instant)
   mean = F64(whole_scores.sum()) / 6.0
   variance = whole_scores.sum(score => (F64(score) - mean) * (F64(score) - mean)) / 5.0
-  limit = 2.0 * (drawn.error * drawn.error + 10000.0 * variance / 6.0).sqrt()
+  limit = 2.0 * (drawn.error() * drawn.error() + 10000.0 * variance / 6.0).sqrt()
   match lead_for(row_scores, whole_scores) else panic("six are read") {
     :no_lead => expect F64(drawn.available) - 100.0 * mean < 110.0
     :possible_lead(lead) => expect F64(lead) < limit + 0.001

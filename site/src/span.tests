@@ -63,6 +63,26 @@ test "the lead is between the two figures as they're shown" with test_tabs {
   expect sentence_for(scores, [7, 7, 7, 7, 8, 8]).contains("That's 1.0 more")
 }
 
+// The verdict and the lead, after a run of 48 in which this many signs at 50 ms score 1, and all
+// else is blank.
+fn words_after_scoring(signs: Int) -> List<Text> {
+  played = run_scoring(List.filled_by(12, i => if i < signs { 1 } else { 0 }))
+  open_results(with_wholes(played, List.filled(6, 0))).texts(css(".verdict, .comparison"))
+}
+
+test "someone who's told that they were guessing has no lead" with test_tabs {
+  expect words_after_scoring(4) == [
+    "That's close to blind guessing, so there's no fade to measure.",
+    "You could name 0.0 letters, and had 1.0. No lead shows.",
+  ]
+}
+
+test "someone who's just past guessing keeps theirs" with test_tabs {
+  words = words_after_scoring(6)
+  expect not words[0].contains("guessing")
+  expect words[1] == "You could name 0.0 letters, but had 1.5. That's 1.5 more than you could say."
+}
+
 fn lead_for(row_scores: [Int], whole_scores: [Int]) -> Lead? {
   played = with_wholes(run_scoring(row_scores), whole_scores)
   compare(try findings_of(played), played.wholes)?.lead

@@ -35,6 +35,9 @@ pub fn compare(findings: Findings, wholes: WholeSigns) -> Comparison? {
     }
   }
 
+  // Nor is anybody told both that they were guessing and that they have a lead.
+  claim if result is some(found) and findings.trend == :nothing_read { found.lead == :no_lead }
+
   span = try span_of(wholes)
   had = to_tenth(findings.at(:instant).available)
   lead = had - span

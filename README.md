@@ -131,9 +131,9 @@ The offer reads "Finish the whole signs" once one has been read, asked about or 
 - *Proved:* A whole sign's score is the number of places that hold the very letter that the sign had there. A typed letter lands under the cursor, no key moves one, and Up and Down keep the column and stop at the edges.
 - *Only tested:* Left, Right and a tap go where they should, and so do Up and Down once the last place is filled. The marks and the score on the screen are those of the answer that's saved.
 
-**Your lead** is the estimate at 50 ms less your span, taking both as they're shown. Under 1.0, no lead shows. One that's no more than twice the two figures' combined standard error could be luck.
+**Your lead** is the estimate at 50 ms less your span, taking both as they're shown. Under 1.0, no lead shows, and nor does one whenever the verdict is that you were close to blind guessing. One that's no more than twice the two figures' combined standard error could be luck.
 
-- *Proved:* A lead is found just when those two rounded figures put the estimate at least a letter above the span, and it's their difference.
+- *Proved:* A lead is found just when those two rounded figures put the estimate at least a letter above the span and the verdict isn't guessing, and it's their difference.
 - *Only tested:* Whether it could be luck, the sentence, the table, the copied text, and the chart's line. So is that no label on the chart overlaps another.
 
 ## The code

@@ -30,7 +30,7 @@ pub fn compare(findings: Findings, wholes: WholeSigns) -> Comparison? {
   // Nobody is told of a lead unless they had at least a letter more than they could name.
   claim if result is some(found) {
     match found.lead {
-      :no_lead => found.had - found.span < 100
+      :no_lead => found.had - found.span < 100 or findings.trend == :nothing_read
       :possible_lead(lead) | :clear_lead(lead) => lead == found.had - found.span and lead >= 100
     }
   }
@@ -41,7 +41,10 @@ pub fn compare(findings: Findings, wholes: WholeSigns) -> Comparison? {
   span = try span_of(wholes)
   had = to_tenth(findings.at(:instant).available)
   lead = had - span
-  if lead < one_letter { return Comparison { span, had, lead: :no_lead } }
+  if lead < one_letter or findings.trend == :nothing_read {
+    return Comparison { span, had, lead: :no_lead }
+  }
+
   whole_scores = wholes.trials.map(trial => trial.points())
   is_in_doubt = could_be_luck(lead, scores_at(findings.trials, :instant), whole_scores)
   Comparison { span, had, lead: if is_in_doubt { :possible_lead(lead) } else { :clear_lead(lead) } }

@@ -1,9 +1,9 @@
 import json
-import test_tabs { BrowserTab, css, open_tab, wait }
+import test_tabs { BrowserTab, css, open_blank_tab, open_tab, wait }
 import ./examples { fading_answers, finished_run, trial }
 import ./sign { Row }
 import ./timing { Delay }
-import ./player { LargeWindow, check_in, give, has_arrow, saved_run, watch }
+import ./player { LargeWindow, check_in, give, has_arrow, open_saved, saved_run, watch }
 
 with test_tabs, Viewport = LargeWindow {}
 
@@ -96,6 +96,51 @@ test "a saved run that asks one row too often isn't believed" {
     tab.store(:local, "run", `{"rounds":2,"left_out":0,"trials":[` + trials + "]}")
     tab.reload()
     expect tab.is_visible("Carry on") == is_believed
+  }
+}
+
+const unreadable_notice = "Your saved run couldn't be read. Checking in will replace it."
+
+fn open_text(saved: Str) -> BrowserTab {
+  tab = open_blank_tab()
+  tab.store(:local, "run", saved)
+  tab.visit("/")
+  tab
+}
+
+test "a saved run that's cut short or refused is spoken of, and kept until checking in" {
+  good = json.encode(finished_run(fading_answers))
+  damaged = each(
+    good.first_bytes(good.size / 2),
+    good.replace(`"most_flash_ms":100`, `"most_flash_ms":200`),
+  )
+  tab = open_text(damaged)
+  for _ in 0..2 {
+    expect tab.texts(css(".unreadable, button")) == [unreadable_notice, "Check in"]
+    expect tab.stored(:local, "run") == damaged
+    tab.reload()
+  }
+
+  // The shortest stay is the run that the page falls back on, and it has to be saved all the same.
+  tab.click(each("Pit stop", "One night"))
+  tab.click("Check in")
+  tab.click("Take a break")
+  for _ in 0..2 {
+    expect tab.texts(css(".unreadable, button")) == ["Check in"]
+    tab.reload()
+  }
+}
+
+test "neither a newcomer nor someone who has started over hears of an unreadable run" {
+  tab = if each(false, true) { open_tab("/") } else { open_saved(finished_run(fading_answers)) }
+  if tab.is_visible("Start over") {
+    tab.click("Start over")
+    tab.click("Forget them")
+  }
+
+  for _ in 0..2 {
+    expect tab.texts(css(".unreadable, button")) == ["Check in"]
+    tab.reload()
   }
 }
 

@@ -194,6 +194,50 @@ test "so does every other save, when the tab falls behind just before it" {
   expect tab.screen().contains("15 of 24") or tab.screen().contains("the 15 signs")
 }
 
+// A cut leaves text that isn't JSON, and each other change leaves a run that's refused.
+fn damage(saved: Str, edit rng: random.Rng) -> Text {
+  match rng.below(5) {
+    0 => ""
+    1 => saved.first_bytes(rng.below(saved.size))
+    2 => saved.replace(`"most_flash_ms":100`, `"most_flash_ms":200`)
+    3 => saved.replace(`"row":"middle"`, `"row":"top"`)
+    else => saved.replace(`"rounds"`, `"laps"`)
+  }
+}
+
+// The tab opens before the damage or after it, and may hold a run of any length with no signs yet.
+test "a page that has no signs says that the saved run is damaged before it replaces it" (
+  seed: u32,
+) {
+  var rng = random.new(seed)
+  stays = [("Pit stop", 1), ("One night", 2), ("Long weekend", 4)]
+  tab = if rng.chance(0.5) { open_tab("/") } else { open_saved(Run(stays[rng.below(3)].1)) }
+  damaged = damage(json.encode(two_wholes_read()), edit rng)
+  is_heard = rng.chance(0.5)
+  tab.store(:local, "run", damaged, is_heard: is_heard)
+  if rng.chance(0.3) { tab.reload() } else if not is_heard { tab.click("Check in") }
+  expect tab.is_visible("Your saved run couldn't be read. Checking in will replace it.")
+  expect tab.stored(:local, "run") == damaged
+
+  (stay, rounds) = stays[rng.below(3)]
+  tab.click(stay)
+  tab.click("Check in")
+  expect tab.is_visible("Warm-up 1 of 3") and saved_run(tab) == Run(rounds)
+}
+
+test "a page that still has the run loses none of it when the saved text is damaged" {
+  var rng = random.new(each(0..5))
+  tab = open_wholes(two_wholes_read())
+  tab.store(
+    :local,
+    "run",
+    damage(json.encode(two_wholes_read()), edit rng),
+    is_heard: each(false, true),
+  )
+  read_wholes(tab, [3])
+  expect counts(tab) == (12, 0) and whole_counts(tab) == (3, 0)
+}
+
 fn whole_counts(tab: BrowserTab) -> (Int, Int) {
   (saved_run(tab).wholes.trials.size, saved_run(tab).wholes.left_out)
 }

@@ -74,11 +74,11 @@ If the window is too small for the rows, or zoomed in too far, every sign is lef
 - *Proved:* A new run has no results until it's finished. Its results are then of all its signs, and nothing changes which signs they cover, or their count of signs left out, while the run is unfinished, apart from starting over.
 - *Only tested:* The first screen offers them, and every part of the results screen shows just those signs, apart from what it says of whole signs.
 
-**No run is forgotten behind your back.** The brief doesn't ask for this, but the page keeps your run. The exception is a saved run that's refused or can't be read: the page then opens as if there were none, and doesn't say so.
+**No run is forgotten behind your back.** The brief doesn't ask for this, but the page keeps your run. If a saved run can't be read or is refused, the first screen says, above "Check in": "Your saved run couldn't be read. Checking in will replace it." Opening the page replaces nothing, and a tab that hasn't yet heard of the damage says so at the first press of "Check in". A tab that was already open goes on with its own copy of the run, and its next save replaces the damaged text.
 
 - *Proved:* Starting a new run compares the saved run with a copy, and refuses if the saved one has begun and its signs are different. The page saves in only two places, one for a new run and one for every other change.
 - *Checked on every call:* Any other change keeps each sign that's been read, or else it's stopped before it's saved.
-- *Only tested:* Both start from the newest saved run, so a tab that's fallen behind wipes nothing. The copy is the run that you were shown. So "Check in" leaves another tab's run alone, and "Start over" asks again if that has changed.
+- *Only tested:* Both start from the newest saved run, so a tab that's fallen behind wipes nothing. The copy is the run that you were shown. So "Check in" leaves another tab's run alone, and "Start over" asks again if that has changed. All that's said here of an unreadable run is only tested too.
 
 ## The results
 

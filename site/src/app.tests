@@ -131,6 +131,19 @@ test "a saved run that's cut short or refused is spoken of, and kept until check
   }
 }
 
+test "a run goes on when it can't be saved in place of an unreadable one" {
+  tab = open_text("\{")
+  tab.set_storage_full(true)
+  tab.set_frame_rate(20)
+  (stay, signs) = each(("Pit stop", 12), ("One night", 24))
+  for button in [stay, "Check in", "Skip warm-up"] { tab.click(button) }
+  give(tab, watch(tab).asked())
+  expect tab.is_visible("1 of {signs} read") and tab.stored(:local, "run") == "\{"
+  tab.set_storage_full(false)
+  give(tab, watch(tab).asked())
+  expect saved_run(tab).trials.size == 2
+}
+
 test "neither a newcomer nor someone who has started over hears of an unreadable run" {
   tab = if each(false, true) { open_tab("/") } else { open_saved(finished_run(fading_answers)) }
   if tab.is_visible("Start over") {

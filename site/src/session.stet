@@ -7,7 +7,7 @@ import ./findings { findings_of }
 import ./frames {
   OffScreen, frame_nearest, next_frame, settle, time_drawing, watch_drawing, watch_frame,
 }
-import ./run { Question, Rounds, Run, Trial }
+import ./run { Question, Rounds, Run, Trial, max_rounds }
 import ./scoring { Answers }
 import ./sign { Cue, Row, Sign, deal, row_count }
 import ./timing { Change, Delay, Fault, Frames, Glimpse, flash_ms, judge, measure }
@@ -44,6 +44,7 @@ pub var spoiled_in_a_row = 0
 
 live saved = storage.slot("run", Run(1), on.outside_change: follow_other_tab())
 pub live run = @saved.value
+pub live is_run_unreadable = @saved.is_unreadable
 pub live findings = findings_of(@run)
 
 pub live is_watching = @phase is :settling | :lit(_) | :dark | :pointing(_)
@@ -85,6 +86,12 @@ fn change_run<R: Owned>(make_change: pure fn(edit Run) -> R) -> R {
 }
 
 fn restart_run(rounds: Rounds, known: Run) -> Bool {
+  // The slot saves only what differs from the run that it holds, which may be just this one. So to
+  // be sure of replacing unreadable text, this goes by way of another length.
+  if @is_run_unreadable {
+    _ = @saved.change(it => it.restart(rounds % max_rounds + 1, known))
+  }
+
   @saved.change(it => it.restart(rounds, known))
 }
 
@@ -97,7 +104,11 @@ fn fresh_rng() -> Rng {
 }
 
 pub fn start(rounds: Rounds) {
-  known = @run
+  (known, was_warned) = (@run, @is_run_unreadable)
+
+  // A tab that's fallen behind hasn't yet said that checking in would replace a run.
+  @saved.read_again()
+  if @is_run_unreadable and not was_warned { return }
   if not restart_run(rounds, known) { return }
   @kind = :one_row
   resume()

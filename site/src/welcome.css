@@ -39,6 +39,8 @@ h1 em { color: #ffe6f3; text-shadow: 0 0 4px var(--pink), 0 0 18px var(--pink), 
 .stays input { position: absolute; inset: 0; width: 100%; height: 100%; margin: 0; opacity: 0; cursor: pointer }
 .stays strong, .stays small { display: block; margin: 0; white-space: nowrap }
 
+.unreadable { color: var(--amber) }
+
 small { color: var(--soft) }
 button { height: 3rem; padding: 0 1.5rem; font-size: 1.05rem }
 button.primary { min-width: 11rem; box-shadow: 0 0 28px #ff4fa366 }

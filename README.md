@@ -11,10 +11,6 @@ Twelve letters flash for 100 ms. After 50, 200, 500 or 1000 ms of dark, an arrow
 
 It's written in Stet, whose pages are experimental. It has only been tried in Chromium, and needs Node 22.15 or later to build.
 
-## Open question for the owner
-
-**Should "By row" on the first screen count unfinished signs?** It was asked for there whenever a sign has been read. But after 11 signs of 12, "top 9 of 16, middle 14 of 16, bottom 4 of 12" says that the next arrow points to the bottom row, and nothing before the arrow may hint at the row. So that rule wins: a run has no line until it's been finished, and while it's sharpened, the line stays as it was.
-
 ## Known limits
 
 - **Counting the arrows narrows down the row.** Each delay tests every row exactly equally often, and a run has a fixed length, so someone who tallies the arrows can narrow down the next, and always knows the last. In simulated runs of 12, 24 and 48 signs, a tally calls the row 51%, 47% and 43% of the time, where chance is 33%. So someone who reads only the row that they expect is credited with 6.1, 5.6 or 5.2 letters, and not 4. They only fool themselves, and the page shows no tally of rows or delays for unfinished signs.
@@ -104,7 +100,7 @@ The results show it under the table of delays, for the same signs as that table.
 
 **The line changes no score, estimate or verdict.** It's worked out in a view, which Stet lets change nothing, and none of those is worked out from it. That has no claim of its own.
 
-**The line never tells which rows are still owed.**
+**The line never tells which rows are still owed.** So it covers only finished signs: a run has no line until it's been finished, and while it's sharpened, the line stays as it was.
 
 - *Proved:* In any results, each row has exactly a third of the letters that were asked for.
 - *Only tested:* The first screen has no line until the run has been finished, and neither screen's line changes while it's sharpened.

@@ -47,15 +47,15 @@ The proofs are about what the page works out and saves. That the screen shows it
 
 - *Proved:* A sign is judged clean just when its frames show that the flash lasted from 75 to 125 ms, and that the arrow came within 25 ms of its delay, wherever in those frames the painting fell. Outside the warm-up, a sign gets its arrow, or all three, only if it's clean so far, and counts only if it's still clean once the arrow has been drawn. Leaving one out uses up no trial.
 - *Assumed by that proof:* Each change to the sign is painted between the real time at which it was made and the time by which the browser had drawn it, or later by as much as the next frame is held up.
-- *Only tested:* A clean sign does get its arrow, and is counted. The changes that are timed are the ones in which the letters come and go and the arrow appears, and their times and the usual length of a frame are read rightly. A sign is also replaced if the tab is hidden before its arrow has been drawn.
+- *Only tested:* A clean sign that stays on the screen does get its arrow, and is counted. The changes that are timed are the ones in which the letters come and go and the arrow appears, and their times and the usual length of a frame are read rightly. A sign is also replaced if the tab is hidden before its arrow has been drawn.
 - *Not seen at all:* What happens once the browser has drawn a frame. A monitor holds it until its next refresh, which can add or take away up to one frame, and a slow monitor or compositor can't be seen. No test looks at when pixels really change.
 
 A frame can run well after the time that the browser gives it, and take a while to draw, so each change is timed by the real clock. Page tests can't stage that, or count frames exactly. So three of the scripts play the built site in Chromium, and compare what was in the page with what was saved. test/real_clock.mjs holds it up between frames, test/slow_drawing.mjs inside them, and test/whole_signs.mjs as the three arrows light.
 
 **A sign counts only if all three rows were on the screen when it flashed.** Lighting any sign first scrolls its three rows and their arrows' places into view, as the cross appears. If any of those is outside the visible part of the page between the flash and the arrow, the sign is left out and replaced at once, whichever row would have been asked for. The page says "Part of the sign was off the screen.", and counts it with its own kind, or not at all in the warm-up. Scrolling costs nothing once the arrow has been drawn, or if it's undone before the flash.
 
-- *Proved:* The page looks at where the rows are in each frame that it waits for, from the one that lights the letters to the one that the arrow belongs in. A flash is broken off just when one of those looks finds them out of view. You're asked about a sign, even in the warm-up, only after a flash that wasn't broken off.
-- *Only tested:* The rows are scrolled into view, and the look measures the right box against the right edges, allowing for scroll bars and a pinch zoom. A sign that's broken off gets those words and that count. test/off_screen.mjs scrolls each kind of sign past each edge in Chromium, and slow/small_windows.mjs, which is run by hand after `stet build`, plays whole runs in four small windows.
+- *Proved:* You're asked about a sign, even in the warm-up, only after a flash in which every look at the rows found them in view.
+- *Only tested:* The rows are scrolled into view. The page looks in each frame from the flash to the arrow, and measures the right box against the right edges, allowing for scroll bars and a pinch zoom. A sign gets those words and that count just when it was off the screen. test/off_screen.mjs scrolls each kind of sign past each edge in Chromium, and slow/small_windows.mjs, which is run by hand after `stet build`, plays whole runs in four small windows. Most page tests fake a window that the sign fits in.
 - *Not seen at all:* The page knows only what the browser says is its visible part. It can't tell that something covers the sign, such as another window, a floating keyboard or a notice, or that the window hangs off the monitor, or that a screen magnifier or a page that frames this one shows only part of it. A browser may also move the page before telling it. So it can miss a scroll in the last frame before the arrow, or one that's undone between two of its looks.
 
 If the window is too small for the rows, or zoomed in too far, every sign is left out until that changes.

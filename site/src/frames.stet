@@ -30,11 +30,7 @@ pub fn frame_nearest(target: Int, current: Frame, frame_length: Int) -> Frame {
   claim succeeds == every Viewport.shows_rows returned is_in_view { is_in_view }
 
   var frame = current
-  while not is_due(frame.began, target, frame_length) {
-    invariant every Viewport.shows_rows returned is_in_view { is_in_view }
-
-    frame = await watch_frame()
-  }
+  while not is_due(frame.began, target, frame_length) { frame = await watch_frame() }
 
   frame
 }

@@ -54,7 +54,9 @@ view CheckIn() {
     }
   </fieldset>
   if session.is_run_unreadable {
-    <p class="unreadable" role="alert">"Your saved run couldn't be read. Checking in will replace it."</p>
+    <p class="unreadable" role="alert">
+      "Your saved run couldn't be read. Checking in will replace it."
+    </p>
   }
   <div class="row">
     <button class="primary" on.click={session.start(@chosen.rounds)}>"Check in"</button>

@@ -173,6 +173,28 @@ test "the warm-up speeds up to the real flash, and doesn't count" {
   expect tab.is_visible("0 of 24 read")
 }
 
+test "a break in the warm-up begins no run, and checking in again starts the warm-up afresh" {
+  tab = open_tab("/")
+  tab.set_frame_rate(20)
+  for button in ["Long weekend", "Check in"] { tab.click(button) }
+  give(tab, watch(tab).asked())
+  for button in ["Go on", "Take a break"] { tab.click(button) }
+  expect tab.is_visible("Check in") and not tab.screen().contains("Welcome back")
+  for button in ["Pit stop", "Check in"] { tab.click(button) }
+  expect tab.is_visible("Warm-up 1 of 3")
+  tab.click("Skip warm-up")
+  expect tab.is_visible("0 of 12 read")
+}
+
+test "the warm-up gives way, with no apology, to a run that begins in another tab" {
+  tab = open_tab("/")
+  tab.set_frame_rate(20)
+  tab.click("Check in")
+  _ = watch(tab)
+  tab.store(:local, "run", json.encode(run_up_to(3, 3)))
+  expect tab.is_visible("3 of 12 read") and tab.is_visible("Light the sign")
+}
+
 test "a warm-up sign that's lost isn't counted as left out" {
   tab = open_tab("/")
   tab.click("Check in")

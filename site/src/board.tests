@@ -16,6 +16,7 @@ test "the results offer six whole signs, once, and say beforehand how they're an
   tab.click("Try the whole sign")
   expect tab.has_text(css(".message"), "All three rows will be asked for.")
   expect tab.has_text(css(".message"), "with the arrow keys, or by tapping a place")
+  expect tab.count(css(".lamps.few i")) == 6
   for done, score in [4, 0, 12, 5, 9, 1] {
     expect tab.is_visible("{done} of 6 whole signs read") and tab.count(css(".lamps .lit")) == done
     read_wholes(tab, [score])

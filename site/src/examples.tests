@@ -47,11 +47,23 @@ pub fn finished_run(answers: [Text]) -> Run {
 // The plain sign's rows, for a player who reads all twelve signs rightly.
 pub const right_answers: List<Text> = List.filled_by(12, i => ["BCDF", "GHJK", "LMNP"][i % 3])
 
-// A finished run with these scores at 50 ms, and nothing right at any other delay.
-pub fn run_scoring(scores: [Int]) -> Run {
-  finished_run(List.filled_by(scores.size * 4, i => {
-    right_answers[i % 3].first_bytes(if i % 12 < 3 { scores[i / 12 * 3 + i % 12] } else { 0 })
+// A finished run with these scores at each delay, where the signs ask for the rows in turn from the
+// top. The first list sets the run's length, and any that's too short is repeated.
+pub fn run_scoring(
+  instant: [Int],
+  short: [Int] = [0],
+  medium: [Int] = [0],
+  long: [Int] = [0],
+) -> Run {
+  finished_run(List.filled_by(max(instant.size, 3) * 4, i => {
+    scores = [instant, short, medium, long][i / 3 % 4]
+    right_answers[i % 3].first_bytes(scores[(i / 12 * 3 + i % 3) % scores.size])
   }))
+}
+
+// Shares a total out among some signs, so 9 among four are scores of 3, 2, 2 and 2.
+pub fn spread_evenly(total: Int, signs: Int) -> List<Int> {
+  List.filled_by(signs, i => (total - i).ceil_div(signs))
 }
 
 // A finished run with these scores at 50 ms and at 1000 ms, and 2 on every sign in between.

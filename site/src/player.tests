@@ -1,6 +1,6 @@
 // A player for page tests, who knows only what the page shows.
 import json
-import test_tabs { BrowserTab, css, open_blank_tab, open_tab, wait }
+import test_tabs { BrowserTab, becomes_true, css, open_blank_tab, open_tab, wait }
 import ./run { Run }
 import ./sign { Row }
 import ./viewport { Viewport }
@@ -117,6 +117,16 @@ pub fn read_wholes(tab: BrowserTab, scores: [Int]) {
     give(tab, watch_whole(tab).first_bytes(score) + "-")
     expect tab.is_visible("{score} of 12 in place")
   }
+}
+
+// Asks for the next sign, and slows the screen while it's lit. No arrow may come.
+pub fn flash_too_long(tab: BrowserTab) {
+  tab.press("enter")
+  expect becomes_true(2s, () => is_lit(tab))
+  tab.set_frame_rate(5)
+  always(() => tab.count(css(".arrow, .keypad")) == 0, () => wait(3s))
+  expect tab.has_text(css(".message"), "The flash ran to")
+  tab.set_frame_rate(20)
 }
 
 // Types a row, in which a dash is a gap.

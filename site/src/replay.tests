@@ -1,6 +1,6 @@
 import test_tabs { BrowserTab, css, wait }
-import ./examples { fading_answers, finished_run }
-import ./player { letters_in, open_results }
+import ./examples { fading_answers, finished_run, run_scoring }
+import ./player { letters_in, open_results, open_saved }
 
 with test_tabs
 
@@ -59,4 +59,15 @@ test "a paused replay stays put, and then goes on from there" {
   tab.click("Replay")
   wait(4800ms)
   expect readout(tab) == "4.5 letters at 1000 ms"
+}
+
+test "the replay waits to be pressed if the browser asks for reduced motion" {
+  tab = open_saved(run_scoring([3], short: [2], medium: [2], long: [1]))
+  tab.set_reduced_motion(true)
+  tab.click("See your results")
+  wait(3s)
+  expect readout(tab) == "9.0 letters at 0 ms"
+  tab.click("Replay")
+  wait(7s)
+  expect readout(tab) == "3.0 letters at 1000 ms"
 }

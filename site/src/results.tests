@@ -1,7 +1,8 @@
 import json
 import test_tabs { becomes_true, css, open_tab, wait }
 import ./examples {
-  answers, fading_answers, finished_run, glimpse, right_answers, run_fading, with_wholes,
+  answers, fading_answers, finished_run, glimpse, right_answers, run_fading, run_scoring,
+  spread_evenly, with_wholes,
 }
 import ./player {
   LargeWindow, give, is_lit, letters_in, open_results, open_saved, open_wholes, read_wholes,
@@ -63,6 +64,16 @@ test "more signs are added to those already read" {
   expect tab.is_visible(
     "Left out and replaced: 1 sign that didn't show on time, was partly off the screen or was interrupted."
   )
+}
+
+test "a run of 228 can be sharpened, and one of 240 can't" {
+  shorter = open_results(run_scoring(List.filled(57, 2)))
+  shorter.click("Sharpen it with 12 more signs")
+  expect shorter.is_visible("228 of 240 read")
+  shorter.close()
+
+  longest = open_results(run_scoring(List.filled(60, 2)))
+  expect longest.texts(css("header button")) == ["Try the whole sign", "Copy result", "Start over"]
 }
 
 test "while a run is sharpened, its results are those from when it was last finished" {
@@ -214,6 +225,17 @@ test "and when the drop isn't a whole number of hundredths" {
   summary = summary_of(run_fading([3, 3, 3, 4, 4, 4, 4, 4, 4], [3, 3, 3, 3, 3, 3, 3, 4, 4]))
   expect summary.starts_with("You had 11.0 letters as the sign went dark, and 9.7 a second later.")
   expect summary.ends_with(luck_warning)
+}
+
+// The two drops are 0.91 and 1.00 letters, though both are shown as 6.5 less 5.5.
+test "the verdict goes by the estimates before they're rounded to tenths" {
+  (in_place, words) = each(
+    (71, "No fade shows between those two. More signs may bring one out."),
+    (72, "Half of what faded was gone in about 190 ms."),
+  )
+  scores = [in_place, 66, 64, 61].map(total => spread_evenly(total, 33))
+  expect summary_of(run_scoring(scores[0], short: scores[1], medium: scores[2], long: scores[3]))
+    == "You had 6.5 letters as the sign went dark, and 5.5 a second later. {words}"
 }
 
 test "every sign is listed, with the number that were left out" {

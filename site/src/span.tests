@@ -77,6 +77,19 @@ test "someone who's told that they were guessing has no lead" with test_tabs {
   ]
 }
 
+test "someone who's told that they were guessing can still have a row that's well ahead"
+    with test_tabs {
+  top_only = [1, 0, 0]
+  played = run_scoring(top_only, short: top_only, medium: top_only, long: top_only)
+  tab = open_results(with_wholes(played, List.filled(6, 0)))
+  expect tab.texts(css(".verdict, .comparison, .by-row")) == [
+    "That's close to blind guessing, so there's no fade to measure.",
+    "You could name 0.0 letters, and had 1.0. No lead shows.",
+    "By row: top 4 of 16, middle 0 of 16, bottom 0 of 16. "
+      + "The top row is well ahead. Try to take in all three.",
+  ]
+}
+
 test "someone who's just past guessing keeps theirs" with test_tabs {
   words = words_after_scoring(6)
   expect not words[0].contains("guessing")

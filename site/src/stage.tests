@@ -1,8 +1,8 @@
 import test_tabs { BrowserTab, becomes_true, css, role, wait }
 import ./examples { finished_run, trial }
 import ./player {
-  LargeWindow, check_in, give, has_arrow, is_lit, letters_in, open_saved, saved_run, type_row,
-  watch,
+  LargeWindow, check_in, flash_too_long, give, has_arrow, is_lit, letters_in, open_saved, saved_run,
+  type_row, watch,
 }
 import ./run { Run, max_rounds }
 import ./sign { Row }
@@ -14,6 +14,7 @@ with test_tabs, Viewport = LargeWindow {}
 test "a run flashes for 100 ms, and points to every row twice at every delay" {
   set_time_limit(120s)
   tab = check_in()
+  expect tab.count(css(".lamps:not(.few) i")) == 24
   var tally = Map<(Int, Row), Int>(), signs = Set<Text>()
   for done in 0..24 {
     expect tab.is_visible("{done} of 24 read") and tab.count(css(".lamps .lit")) == done
@@ -116,6 +117,21 @@ test "a screen that's too slow gets advice at the third try" {
   }
 }
 
+test "a hidden tab neither brings the advice nearer nor puts it off, and reading a sign does" {
+  tab = check_in()
+  for _ in 0..2 { flash_too_long(tab) }
+  tab.press("enter")
+  tab.hide()
+  tab.show()
+  expect tab.is_visible("That one doesn't count") and not tab.is_visible(css(".advice"))
+
+  flash_too_long(tab)
+  expect tab.has_text(css(".advice"), "This keeps happening.") and saved_run(tab).left_out == 4
+  give(tab, watch(tab).asked())
+  flash_too_long(tab)
+  expect not tab.is_visible(css(".advice"))
+}
+
 data TinyWindow {}
 
 TinyWindow is Viewport {
@@ -188,6 +204,17 @@ test "keys that come early or twice neither answer nor skip a sign" {
   tab.key_repeat("enter")
   tab.key_up("enter")
   expect tab.is_visible("0 of 4 in place") and tab.is_visible("1 of 24 read")
+}
+
+test "Space lights a sign, shortcuts type nothing, and a hyphen or a question mark is a gap" {
+  tab = check_in()
+  tab.press("space")
+  expect becomes_true(2s, () => is_lit(tab))
+  wait(2s)
+  for key in ["ctrl+m", "alt+m", "meta+m"] { tab.press(key) }
+  expect letters_in(tab, ".typed", 4) == "----"
+  for key in ["b", "-", "7", "?", "f"] { tab.press(key) }
+  expect letters_in(tab, ".typed", 4) == "B--F"
 }
 
 test "the keys still work after a button is clicked" {

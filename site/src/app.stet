@@ -1,6 +1,7 @@
 import widgets/dialog
 import ./results { Results }
 import ./run { Run }
+import ./saving
 import ./scenery { Scenery }
 import ./session
 import ./stage { Stage }
@@ -68,10 +69,10 @@ claim before Run.ask_whole(_, glimpse) {
 }
 
 // Only `restart` can put a new run in the place of the saved one, and it looks at that first.
-claim never uses Run.new except [Run.restart, session.saved]
+claim never uses Run.new except [Run.restart, saving.saved]
 
 // Nor can a tab that's fallen behind save its own copy over a newer one.
-claim never uses Storage.set except [session.change_run, session.restart_run]
+claim never uses Storage.set except [saving.change_run, saving.restart_run]
 
 view Page() {
   // Screens share one address, so the browser wouldn't go back to the top by itself.
@@ -86,7 +87,7 @@ view Page() {
     match session.screen {
       :welcome => <Welcome/>
       :stage => <Stage/>
-      :results => if session.findings is some(findings) { <Results findings={findings}/> }
+      :results => if saving.findings is some(findings) { <Results findings={findings}/> }
     }
     <dialog.ConfirmDialog/>
   </div>

@@ -5,6 +5,7 @@ import ./mixups { Mixups }
 import ./replay { Replay }
 import ./row_line { RowLine }
 import ./run { round_size }
+import ./saving
 import ./session
 import ./sign { place_count }
 import ./span { Comparison, compare }
@@ -12,7 +13,7 @@ import ./tables { DelayTable, SignTable, WholeTable }
 import ./whole { WholeSigns }
 
 pub view Results(findings: Findings) {
-  live comparison = compare(findings, session.run.wholes)
+  live comparison = compare(findings, saving.run.wholes)
 
   <main class="results" tabindex="-1" autofocus>
     <header>
@@ -21,13 +22,13 @@ pub view Results(findings: Findings) {
         <h1>{headline("You", findings)}</h1>
         <p class="verdict">{verdict(findings)}</p>
         if @comparison is some(comparison) { <p class="comparison">{lead_words(comparison)}</p> }
-        if not session.run.is_complete() {
+        if not saving.run.is_complete() {
           <p class="covers">
             "These results cover your first {findings.trials.size} signs. "
-            "Finish all {session.run.length()} to sharpen them."
+            "Finish all {saving.run.length()} to sharpen them."
           </p>
         }
-        if session.run.owes_whole_sign() { <Offer wholes={session.run.wholes}/> }
+        if saving.run.owes_whole_sign() { <Offer wholes={saving.run.wholes}/> }
       </div>
       <Actions findings={findings} span={@comparison?.span}/>
     </header>
@@ -56,12 +57,12 @@ pub view Results(findings: Findings) {
         <RowLine findings={findings}/>
       </div>
     </section>
-    if @comparison is not none { <WholeSignList wholes={session.run.wholes}/> }
+    if @comparison is not none { <WholeSignList wholes={saving.run.wholes}/> }
     <details>
       <summary>"Every sign you read"</summary>
       <SignTable trials={findings.trials}/>
     </details>
-    <p class="left-out">{left_out(findings.left_out, session.run.wholes)}</p>
+    <p class="left-out">{left_out(findings.left_out, saving.run.wholes)}</p>
   </main>
 }
 
@@ -164,9 +165,9 @@ view Actions(findings: Findings, span: Amount?) {
   }
 
   <div class="actions">
-    if not session.run.is_complete() {
+    if not saving.run.is_complete() {
       <button class="primary" on.click={session.press_on(:one_row)}>"Carry on"</button>
-    } else if session.run.can_extend() {
+    } else if saving.run.can_extend() {
       <button class="primary" on.click={session.extend()}>
         "Sharpen it with {round_size} more signs"
       </button>

@@ -1,13 +1,12 @@
 // What the player is in the middle of, and everything that moves it on.
 import random { Rng }
-import storage
 import widgets/dialog
 import ./draft { Draft, Key }
-import ./findings { findings_of }
 import ./frames {
   OffScreen, frame_nearest, next_frame, settle, time_drawing, watch_drawing, watch_frame,
 }
-import ./run { Question, Rounds, Run, Trial, max_rounds }
+import ./run { Question, Rounds, Run, Trial }
+import ./saving { change_run, restart_run }
 import ./scoring { Answers }
 import ./sign { Cue, Row, Sign, deal, row_count }
 import ./timing { Change, Delay, Fault, Frames, Glimpse, flash_ms, judge, measure }
@@ -42,24 +41,19 @@ pub var lesson: Lesson? = none
 // A screen that mistimes several showings in a row needs some advice.
 pub var spoiled_in_a_row = 0
 
-live saved = storage.slot("run", Run(1), on.outside_change: follow_other_tab())
-pub live run = @saved.value
-pub live is_run_unreadable = @saved.is_unreadable
-pub live findings = findings_of(@run)
-
 pub live is_watching = @phase is :settling | :lit(_) | :dark | :pointing(_)
 pub live is_mid_trial = @is_watching or @phase is :asking(_, _)
 
 // Whether the run has room for another sign of this page's kind.
 pub live is_sign_owed = if @kind == :whole {
-  @run.owes_whole_sign()
+  saving.run.owes_whole_sign()
 } else {
-  not @run.is_complete()
+  not saving.run.is_complete()
 }
 
 // The run's waiting question, if it's about the sign that this page flashed and is asking about.
 live own_glimpse = if @phase is :asking(sign, cue)
-    and waiting_for(@run, cue) is some(glimpse)
+    and waiting_for(saving.run, cue) is some(glimpse)
     and glimpse.sign == sign {
   some(glimpse)
 } else {
@@ -72,29 +66,6 @@ fn waiting_for(run: Run, cue: Cue) -> Glimpse? {
   if question.row == row { question.glimpse } else { none }
 }
 
-// This and `restart_run` are the only ways to save. Both start from the newest saved run, since
-// `@run` may be missing signs that were read in another tab.
-fn change_run<R: Owned>(make_change: pure fn(edit Run) -> R) -> R {
-  @saved.change(it => {
-    before = copy it
-    outcome = make_change(edit it)
-    keeps_all =
-      it.trials.starts_with(before.trials) and it.wholes.trials.starts_with(before.wholes.trials)
-    if not keeps_all { panic("only a restart may forget signs") }
-    outcome
-  })
-}
-
-fn restart_run(rounds: Rounds, known: Run) -> Bool {
-  // The slot saves only what differs from the run that it holds, which may be just this one. So to
-  // be sure of replacing unreadable text, this goes by way of another length.
-  if @is_run_unreadable {
-    _ = @saved.change(it => it.restart(rounds % max_rounds + 1, known))
-  }
-
-  @saved.change(it => it.restart(rounds, known))
-}
-
 fn fresh_rng() -> Rng {
   claim any Random.bytes(count) returned seed {
     count == 8 and identical(result, random.new(seed.load_le64(0)))
@@ -104,11 +75,11 @@ fn fresh_rng() -> Rng {
 }
 
 pub fn start(rounds: Rounds) {
-  (known, was_warned) = (@run, @is_run_unreadable)
+  (known, was_warned) = (saving.run, saving.is_run_unreadable)
 
   // A tab that's fallen behind hasn't yet said that checking in would replace a run.
-  @saved.read_again()
-  if @is_run_unreadable and not was_warned { return }
+  saving.catch_up()
+  if saving.is_run_unreadable and not was_warned { return }
   if not restart_run(rounds, known) { return }
   @kind = :one_row
   resume()
@@ -125,7 +96,7 @@ pub action start_over() {
 
   // If another tab reads more signs while this is asking, it asks again.
   loop {
-    known = copy @run
+    known = copy saving.run
     detail = "This forgets the {signs_read(known)} that you've read."
     is_sure = await dialog.confirm(
       "Start over?",
@@ -145,12 +116,10 @@ fn signs_read(run: Run) -> Text {
   "{signs} and {run.wholes.trials.size.with_noun("whole sign", "whole signs")}"
 }
 
-// The slot calls this when it hears of another tab's change, but not when a save here brings one
-// in.
-fn follow_other_tab() {
+pub fn follow_other_tab() {
   if @screen == :welcome or @own_glimpse is not none { return }
-  if @screen == :results and @findings is not none { return }
-  if not @run.has_begun() { return leave() }
+  if @screen == :results and saving.findings is not none { return }
+  if not saving.run.has_begun() { return leave() }
   has_lost_question = @lesson is none and @phase is :asking(_, _) | :spoiled(:interrupted)
   resume()
   if has_lost_question { @phase = :spoiled(:interrupted) }
@@ -161,7 +130,14 @@ pub fn resume() {
   show_sign.stop()
 
   // With neither, this page was reading the whole signs of a run that's since been forgotten.
-  @screen = if @is_sign_owed { :stage } else if @findings is not none { :results } else { :welcome }
+  @screen = if @is_sign_owed {
+    :stage
+  } else if saving.findings is not none {
+    :results
+  } else {
+    :welcome
+  }
+
   @phase = :ready
   @lesson = none
 }
@@ -215,7 +191,7 @@ action show_sign() {
   delay = if is_whole {
     whole_delay
   } else {
-    @run.pick_delay(edit rng) else panic("carry_on saw that a trial is owed")
+    saving.run.pick_delay(edit rng) else panic("carry_on saw that a trial is owed")
   }
 
   frames = await flash(sign, flash_ms, delay) catch OffScreen(_) { return spoil(:off_screen) }
@@ -246,7 +222,7 @@ fn show_arrow(delay: Delay) -> Row? {
   claim never uses Storage
   claim draw_row.calls.size == 1 and draw_row(delay: delay) returned result
 
-  row = try draw_row(@run, delay)
+  row = try draw_row(saving.run, delay)
   @phase = :pointing(:row(row))
   row
 }

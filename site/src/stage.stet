@@ -2,6 +2,7 @@
 import ./board { Board }
 import ./draft { Key }
 import ./keypad { Keypad }
+import ./saving
 import ./scoring { Answers, Mark, mark, score }
 import ./session
 import ./sign { Cue, Sign, column_count }
@@ -48,8 +49,8 @@ const max_lamps = 48
 
 // This shows how far along the run is, but no tally of rows or delays that could be counted down.
 view Progress() {
-  done = session.run.trials.size
-  length = session.run.length()
+  done = saving.run.trials.size
+  length = saving.run.length()
 
   <header>
     <button class="ghost small" disabled={session.is_mid_trial} on.click={session.leave()}>
@@ -61,8 +62,8 @@ view Progress() {
         "Skip warm-up"
       </button>
     } else if session.kind == :whole {
-      <Lamps done={session.run.wholes.trials.size} length={whole_count}/>
-      <p class="count">{session.run.wholes.progress()}</p>
+      <Lamps done={saving.run.wholes.trials.size} length={whole_count}/>
+      <p class="count">{saving.run.wholes.progress()}</p>
     } else {
       <Lamps done={done} length={length}/>
       <p class="count">"{done} of {length} read"</p>

@@ -3,6 +3,7 @@ import ./letters { spell }
 import ./motel_sign { Arrow, LitLetter, MotelSign, Socket }
 import ./row_line { RowLine }
 import ./run { Rounds, round_size }
+import ./saving
 import ./session
 import ./sign { Row, column_count, place_of, sign_of }
 
@@ -21,7 +22,7 @@ pub view Welcome() {
         <li><strong>"An arrow picks a row,"</strong> " but only once the sign is dark."</li>
         <li><strong>"Type that row"</strong> " from what lingers."</li>
       </ol>
-      if session.run.has_begun() { <ComeBack/> } else { <CheckIn/> }
+      if saving.run.has_begun() { <ComeBack/> } else { <CheckIn/> }
       <small>"Each sign is one bright flash. Your answers stay in this browser."</small>
     </section>
     <div class="roadside"><Invitation/></div>
@@ -53,7 +54,7 @@ view CheckIn() {
       </label>
     }
   </fieldset>
-  if session.is_run_unreadable {
+  if saving.is_run_unreadable {
     <p class="unreadable" role="alert">
       "Your saved run couldn't be read. Checking in will replace it."
     </p>
@@ -64,14 +65,14 @@ view CheckIn() {
 }
 
 view ComeBack() {
-  <p>"Welcome back. You've read {session.run.trials.size} of {session.run.length()} signs."</p>
-  if session.findings is some(findings) { <RowLine findings={findings}/> }
+  <p>"Welcome back. You've read {saving.run.trials.size} of {saving.run.length()} signs."</p>
+  if saving.findings is some(findings) { <RowLine findings={findings}/> }
   <div class="row">
-    if not session.run.is_complete() {
+    if not saving.run.is_complete() {
       <button class="primary" on.click={session.press_on(:one_row)}>"Carry on"</button>
     }
-    if session.findings is not none {
-      <button class.primary={session.run.is_complete()} on.click={session.see_results()}>
+    if saving.findings is not none {
+      <button class.primary={saving.run.is_complete()} on.click={session.see_results()}>
         "See your results"
       </button>
     }

@@ -1,12 +1,10 @@
 // Waiting by the screen's own frames, since a timer knows nothing of when things are painted.
 import browser
-import ./timing { Change, Frame, is_due, usual_length }
+import ./timing { Change, Fault, Frame, is_due, usual_length }
 import ./viewport { Viewport }
 
 // How long the player has to settle their eyes on the cross.
 const settling_ms = 900
-
-pub data OffScreen {}
 
 // Brings the sign into view and waits while the player settles, and meanwhile finds out how long
 // this screen's frames are.
@@ -41,7 +39,7 @@ pub fn watch_frame() -> Frame {
   claim after next_frame returned _ { succeeds == (Viewport.shows_rows returned true) }
 
   frame = await next_frame()
-  if not Viewport.shows_rows() { fail OffScreen {} }
+  if not Viewport.shows_rows() { fail Fault.off_screen }
   frame
 }
 
@@ -50,7 +48,7 @@ pub fn watch_drawing() -> Change {
   claim after time_drawing returned _ { succeeds == (Viewport.shows_rows returned true) }
 
   change = await time_drawing()
-  if not Viewport.shows_rows() { fail OffScreen {} }
+  if not Viewport.shows_rows() { fail Fault.off_screen }
   change
 }
 

@@ -2,9 +2,7 @@
 import random { Rng }
 import widgets/dialog
 import ./draft { Draft, Key }
-import ./frames {
-  OffScreen, frame_nearest, next_frame, settle, time_drawing, watch_drawing, watch_frame,
-}
+import ./frames { frame_nearest, next_frame, settle, time_drawing, watch_drawing, watch_frame }
 import ./run { Question, Rounds, Run, Trial }
 import ./saving { change_run, restart_run }
 import ./scoring { Answers }
@@ -16,8 +14,8 @@ import ./whole { WholeTrial, whole_delay }
 
 pub type Screen = welcome | stage | results
 
-// The kind of sign that this page is reading. Another tab may be reading the other kind.
-pub type Kind = one_row | whole
+// The kind of sign that this page is reading. Another tab may be reading another kind.
+pub type Kind = warm_up(Lesson) | one_row | whole
 
 // No phase before `pointing` has a row in it, so there's nothing for a view to give away.
 pub type Phase =
@@ -35,20 +33,17 @@ pub var kind = Kind.one_row
 pub var phase = Phase.ready
 pub var draft = Draft(:whole)
 
-// This is none once the signs count.
-pub var lesson: Lesson? = none
-
 // A screen that mistimes several showings in a row needs some advice.
 pub var spoiled_in_a_row = 0
 
 pub live is_watching = @phase is :settling | :lit(_) | :dark | :pointing(_)
 pub live is_mid_trial = @is_watching or @phase is :asking(_, _)
 
-// Whether the run has room for another sign of this page's kind.
-pub live is_sign_owed = if @kind == :whole {
-  saving.run.owes_whole_sign()
-} else {
-  not saving.run.is_complete()
+// Whether there's another sign of this page's kind to read.
+pub live is_sign_owed = match @kind {
+  :warm_up(_) => true
+  :one_row => not saving.run.is_complete()
+  :whole => saving.run.owes_whole_sign()
 }
 
 // The run's waiting question, if it's about the sign that this page flashed and is asking about.
@@ -80,11 +75,10 @@ pub fn start(rounds: Rounds) {
   // A tab that's fallen behind hasn't yet said that checking in would replace a run.
   saving.catch_up()
   if saving.is_run_unreadable and not was_warned { return }
-  if not restart_run(rounds, known) { return }
-  @kind = :one_row
-  resume()
-  @lesson = :slow
+  if restart_run(rounds, known) { switch_to(:warm_up(:slow)) }
 }
+
+pub fn end_warm_up() { switch_to(:one_row) }
 
 pub fn extend() {
   change_run(it => it.extend())
@@ -120,13 +114,19 @@ pub fn follow_other_tab() {
   if @screen == :welcome or @own_glimpse is not none { return }
   if @screen == :results and saving.findings is not none { return }
   if not saving.run.has_begun() { return leave() }
-  has_lost_question = @lesson is none and @phase is :asking(_, _) | :spoiled(:interrupted)
+  if @kind is :warm_up(_) { return end_warm_up() }
+  has_lost_question = @phase is :asking(_, _) | :spoiled(:interrupted)
   resume()
   if has_lost_question { @phase = :spoiled(:interrupted) }
 }
 
-// Goes to wherever the run has got to.
-pub fn resume() {
+fn switch_to(kind: Kind) {
+  @kind = kind
+  resume()
+}
+
+// Goes to wherever this page's kind of sign has got to.
+fn resume() {
   show_sign.stop()
 
   // With neither, this page was reading the whole signs of a run that's since been forgotten.
@@ -139,15 +139,13 @@ pub fn resume() {
   }
 
   @phase = :ready
-  @lesson = none
 }
 
 // Takes the run up in this page. A question that's waiting was flashed on another, or before a
 // reload, so it's left out, whichever kind it is.
 pub fn press_on(kind: Kind) {
-  @kind = kind
   was_waiting = change_run(it => it.interrupt())
-  resume()
+  switch_to(kind)
   if was_waiting { @phase = :spoiled(:interrupted) }
 }
 
@@ -162,10 +160,9 @@ pub fn leave() {
 // Moves on from a phase that's waiting for the player to be ready.
 pub fn carry_on() {
   if @is_mid_trial { return }
-  if @lesson is some(lesson) {
+  if @kind is :warm_up(lesson) {
     if @phase is not :marked(_, _, _) { return show_sign() }
-    @lesson = lesson.next()
-    @phase = :ready
+    if lesson.next() is some(next) { switch_to(:warm_up(next)) } else { end_warm_up() }
   } else if not @is_sign_owed {
     resume()
   } else {
@@ -179,30 +176,50 @@ action show_sign() {
 
   var rng = fresh_rng()
   sign = deal(edit rng)
-  if @lesson is some(lesson) {
-    _ = await flash(sign, lesson.flash_ms, :instant) catch OffScreen(_) {
-      return spoil(:off_screen)
+  {
+    match @kind {
+      :warm_up(lesson) => await show_warm_up(sign, lesson)
+      :one_row => {
+        delay = saving.run.pick_delay(edit rng) else panic("carry_on saw that a trial is owed")
+        await show_one_row(sign, delay)
+      }
+      :whole => await show_whole(sign)
     }
-
-    return show_warm_up_arrow(sign)
+  } catch fault {
+    spoil(fault)
   }
+}
 
-  is_whole = @kind == :whole
-  delay = if is_whole {
-    whole_delay
-  } else {
-    saving.run.pick_delay(edit rng) else panic("carry_on saw that a trial is owed")
-  }
+// Each of these three fails with the `Fault` that spoils its sign, as soon as there is one.
+fn show_warm_up(sign: Sign, lesson: Lesson) {
+  _ = await flash(sign, lesson.flash_ms, :instant)
+  show_warm_up_arrow(sign)
+}
 
-  frames = await flash(sign, flash_ms, delay) catch OffScreen(_) { return spoil(:off_screen) }
-  if judge(sign, delay, measure(frames, delay)) is :spoiled(fault) { return spoil(fault) }
-  cue: Cue = if is_whole { show_all_arrows() } else { :row(show_arrow(delay) else return resume()) }
+fn show_one_row(sign: Sign, delay: Delay) {
+  frames = await flash_on_time(sign, delay)
+  row = show_arrow(delay) else return resume()
+  save_and_ask(await judge_with_arrow(sign, delay, frames), :row(row))
+}
 
-  // The arrow itself may be slow to draw, so the sign is judged again once that's known.
+fn show_whole(sign: Sign) {
+  frames = await flash_on_time(sign, whole_delay)
+  show_all_arrows()
+  save_and_ask(await judge_with_arrow(sign, whole_delay, frames), :whole)
+}
+
+fn flash_on_time(sign: Sign, delay: Delay) -> Frames {
+  frames = await flash(sign, flash_ms, delay)
+  if judge(sign, delay, measure(frames, delay)) is :spoiled(fault) { fail fault }
+  frames
+}
+
+// The arrow itself may be slow to draw, so the sign is judged again once that's known.
+fn judge_with_arrow(sign: Sign, delay: Delay, frames: Frames) -> Glimpse {
   timed = await time_arrow(frames)
   match judge(sign, delay, measure(timed, delay)) {
-    :clean(glimpse) => save_and_ask(glimpse, cue)
-    :spoiled(fault) => spoil(fault)
+    :clean(glimpse) => glimpse
+    :spoiled(fault) => fail fault
   }
 }
 
@@ -227,12 +244,11 @@ fn show_arrow(delay: Delay) -> Row? {
   row
 }
 
-fn show_all_arrows() -> Cue {
+fn show_all_arrows() {
   claim never uses Window.next_frame
   claim never uses Storage
 
   @phase = :pointing(:whole)
-  :whole
 }
 
 fn time_arrow(frames: Frames) -> Frames {
@@ -302,9 +318,10 @@ fn ask(sign: Sign, cue: Cue) {
 }
 
 fn spoil(fault: Fault) {
-  is_whole = @kind == :whole
-  if @lesson is none {
-    change_run(it => if is_whole { it.leave_out_whole() } else { it.leave_out() })
+  match @kind {
+    :warm_up(_) => {}
+    :one_row => change_run(it => it.leave_out())
+    :whole => change_run(it => it.leave_out_whole())
   }
 
   @phase = :spoiled(fault)
@@ -329,7 +346,7 @@ pub fn press(key: Key) {
 pub fn submit() {
   :asking(sign, cue) = @phase else return
   answers = @draft.answers
-  if @lesson is none {
+  if @kind is not :warm_up(_) {
     glimpse = @own_glimpse else return follow_other_tab()
     is_kept = change_run(it => match cue {
       :row(row) =>

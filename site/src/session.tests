@@ -300,6 +300,7 @@ test "two tabs take turns with either kind of sign, and each is kept or left out
   var rng = random.new(seed), sharpened = finished_run(right_answers)
   sharpened.extend()
   kinds = [Kind.whole, other_kind]
+  count_of = kinds.map(kind => if kind == :whole { 1 } else { 0 })
   tabs = [open_wholes(sharpened), open_tab("/", browser: "second")]
   tabs[1].store(:local, "run", json.encode(sharpened))
   tabs[1].set_frame_rate(20)
@@ -315,13 +316,13 @@ test "two tabs take turns with either kind of sign, and each is kept or left out
       give(tab, "B")
       expect is_marked(tab) == (flashed_by == here)
       if flashed_by == here {
-        signs_read[Int(kinds[here])] += 1
+        signs_read[count_of[here]] += 1
         flashed_by = none
       }
     } else if flashed_by is some(other) {
       tab.press("enter")
       expect says_interrupted(tab)
-      left_out[Int(kinds[other])] += 1
+      left_out[count_of[other]] += 1
       flashed_by = none
     } else {
       if kinds[here] == :whole { _ = watch_whole(tab) } else { _ = watch(tab) }

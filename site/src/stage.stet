@@ -4,7 +4,7 @@ import ./draft { Key }
 import ./keypad { Keypad }
 import ./saving
 import ./scoring { Answers, Mark, mark, score }
-import ./session
+import ./session { Kind }
 import ./sign { Cue, Sign, column_count }
 import ./timing { Fault, flash_ms }
 import ./warm_up { Lesson }
@@ -30,7 +30,7 @@ fn hear_key(event: KeyEvent) {
   if not is_press and Key.read(event.key) is none { return }
 
   // With only one row to type, Up and Down are left to scroll the page.
-  if session.kind == :one_row and event.key is "ArrowUp" | "ArrowDown" { return }
+  if session.kind != :whole and event.key is "ArrowUp" | "ArrowDown" { return }
   event.prevent_default()
   if event.repeat { return }
 
@@ -56,44 +56,50 @@ view Progress() {
     <button class="ghost small" disabled={session.is_mid_trial} on.click={session.leave()}>
       "Take a break"
     </button>
-    if session.lesson is some(lesson) {
-      <p class="count">"Warm-up {Int(lesson) + 1} of {Lesson.all.size}"</p>
-      <button class="ghost small" disabled={session.is_mid_trial} on.click={session.resume()}>
-        "Skip warm-up"
-      </button>
-    } else if session.kind == :whole {
-      <Lamps done={saving.run.wholes.trials.size} length={whole_count}/>
-      <p class="count">{saving.run.wholes.progress()}</p>
-    } else {
-      <Lamps done={done} length={length}/>
-      <p class="count">"{done} of {length} read"</p>
+    match session.kind {
+      :warm_up(lesson) => {
+        <p class="count">"Warm-up {Int(lesson) + 1} of {Lesson.all.size}"</p>
+        <button
+          class="ghost small"
+          disabled={session.is_mid_trial}
+          on.click={session.end_warm_up()}
+        >
+          "Skip warm-up"
+        </button>
+      }
+      :one_row => {
+        <Lamps done={done} length={length}/>
+        <p class="count">"{done} of {length} read"</p>
+      }
+      :whole => {
+        <Lamps done={saving.run.wholes.trials.size} length={whole_count} is_few/>
+        <p class="count">{saving.run.wholes.progress()}</p>
+      }
     }
   </header>
 }
 
-view Lamps(done: Int, length: Int) {
-  <div class="lamps" class.few={length == whole_count} aria-hidden="true">
+// A few lamps stand in one line, and more are set out in a grid.
+view Lamps(done: Int, length: Int, is_few: Bool = false) {
+  <div class="lamps" class.few={is_few} aria-hidden="true">
     for lamp in max(length - max_lamps, 0)..length { <i class.lit={lamp < done}></i> }
   </div>
 }
 
-const whole_sign_tip = "All three rows will be asked for. Type straight on, "
-  + "or move with the arrow keys, or by tapping a place."
+fn tip(kind: Kind) -> Text {
+  match kind {
+    :warm_up(lesson) => lesson.tip
+    :one_row => "These signs count. The arrow may come at once, or keep you waiting."
+    :whole => "All three rows will be asked for. Type straight on, "
+      + "or move with the arrow keys, or by tapping a place."
+  }
+}
 
 view Message() {
   match session.phase {
     :ready => {
       <h2>"Rest your eyes on the cross"</h2>
-      <p>
-        if session.kind == :whole {
-          {whole_sign_tip}
-        } else {
-          {
-            session.lesson?.tip
-              else "These signs count. The arrow may come at once, or keep you waiting."
-          }
-        }
-      </p>
+      <p>{tip(session.kind)}</p>
     }
     :settling | :lit(_) | :dark | :pointing(_) => {}
     :asking(_, :row(row)) => <p class="late">"Type the {row.name} row. Guesses are welcome."</p>
@@ -146,7 +152,7 @@ view Apology(fault: Fault) {
   <p>"{explain(fault)} A fresh sign will take its place."</p>
 
   // Pressing the offer can lead straight here.
-  if session.kind == :whole and fault == :interrupted { <p>{whole_sign_tip}</p> }
+  if session.kind == :whole and fault == :interrupted { <p>{tip(:whole)}</p> }
   if session.spoiled_in_a_row >= 3 {
     <p class="advice">
       "This keeps happening. Try closing other tabs, or turning off battery saver."
@@ -165,7 +171,7 @@ view Controls() {
 }
 
 fn next_step() -> Text {
-  if session.lesson is not none { return "Go on" }
+  if session.kind is :warm_up(_) { return "Go on" }
   if session.is_sign_owed { "Next sign" } else { "See your results" }
 }
 

@@ -117,3 +117,24 @@ test "lighting a sign that's already in view doesn't scroll the page" {
   _ = see_in_full(tab, 400)
   expect tab.bounding_box(css(".face")) == before
 }
+
+fn is_scrolled_by_down(tab: BrowserTab) -> Bool {
+  shrink(tab, 360, 330)
+  before = tab.bounding_box(css(".face"))
+  tab.press("down")
+  wait(1s)
+  tab.bounding_box(css(".face")) != before
+}
+
+test "Down scrolls the page in the warm-up and when one row is asked for" {
+  set_time_limit(120s)
+  tab = open_tab("/")
+  tab.click("Check in")
+  if each(false, true) { tab.click("Skip warm-up") }
+  expect is_scrolled_by_down(tab)
+}
+
+test "Down doesn't scroll the page during whole signs, where it moves the cursor" {
+  set_time_limit(120s)
+  expect not is_scrolled_by_down(open_wholes(finished_run(right_answers)))
+}

@@ -1,20 +1,21 @@
 // What's lit on the sign in each phase of a trial.
+import ./answering
 import ./draft { Draft }
 import ./keypad { tap }
 import ./motel_sign { Arrow, Cross, LitLetter, MotelSign, RowsBox, Socket }
 import ./scoring { Answers, mark }
-import ./session
+import ./showing
 import ./sign { Cue, Row, Sign, column_count, place_of }
 
 pub view Board() {
-  <MotelSign label="The motel sign" is_dimmed={session.is_mid_trial}>
+  <MotelSign label="The motel sign" is_dimmed={showing.is_mid_trial}>
     <RowsBox/>
-    match session.phase {
+    match showing.phase {
       :ready | :settling | :dark | :spoiled(_) => <Cross/>
       :lit(sign) => { <Cross/><Flash sign={sign}/> }
       :pointing(cue) => <Arrows cue={cue}/>
       :asking(_, cue) => {
-        <Arrows cue={cue}/><Typed draft={session.draft}/>
+        <Arrows cue={cue}/><Typed draft={answering.draft}/>
       }
       :marked(sign, cue, answers) => {
         <Arrows cue={cue}/><Revealed sign={sign} cue={cue} answers={answers}/>

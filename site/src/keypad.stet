@@ -1,8 +1,8 @@
 // Keys for a finger or a mouse. A phone's own keyboard would slide over the sign.
 import icons { Icon }
+import ./answering
 import ./draft { Key }
 import ./letters { consonants, outline }
-import ./session
 
 pub view Keypad() {
   var has_arrived = false
@@ -25,8 +25,8 @@ pub view Keypad() {
     <div class="actions">
       <button on.click={tap(:gap)}>"Gap" <kbd aria-hidden="true">"Space"</kbd></button>
       <button aria-label="Erase" on.click={tap(:erase)}><Icon name={icons.delete}/></button>
-      <button class="primary" on.click={session.submit()}>
-        if session.draft.is_untouched() { "I saw nothing" } else { "Check" }
+      <button class="primary" on.click={answering.submit()}>
+        if answering.draft.is_untouched() { "I saw nothing" } else { "Check" }
       </button>
     </div>
   </div>
@@ -34,6 +34,6 @@ pub view Keypad() {
 
 // The focus goes back to the stage, so that Enter checks the row and doesn't press this key again.
 pub fn tap(key: Key) {
-  session.press(key)
+  answering.press(key)
   Window.focus("stage")
 }

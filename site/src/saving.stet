@@ -1,7 +1,7 @@
 // The run that's kept in the browser, which every tab shares.
 import storage
 import ./findings { findings_of }
-import ./session { follow_other_tab }
+import ./other_tabs { follow_other_tab }
 import ./run { Rounds, Run, max_rounds }
 
 // The slot calls this handler when it hears of another tab's change, but not when a save here

@@ -3,6 +3,9 @@ import json
 import random
 import test_tabs { BrowserTab, css, open_tab, wait }
 import ./examples { finished_run, right_answers, trial, with_wholes }
+import ./sign { Row }
+import ./timing { Delay }
+import ./viewport { Viewport }
 import ./player {
   LargeWindow, check_in, give, has_arrow, open_results, open_saved, open_wholes, read_wholes,
   saved_run, type_row, watch, watch_whole,

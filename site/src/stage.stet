@@ -1,10 +1,12 @@
 // The screen on which trials are played.
+import ./answering
 import ./board { Board }
 import ./draft { Key }
 import ./keypad { Keypad }
 import ./saving
 import ./scoring { Answers, Mark, mark, score }
 import ./session { Kind }
+import ./showing
 import ./sign { Cue, Sign, column_count }
 import ./timing { Fault, flash_ms }
 import ./warm_up { Lesson }
@@ -34,13 +36,13 @@ fn hear_key(event: KeyEvent) {
   event.prevent_default()
   if event.repeat { return }
 
-  if session.phase is not :asking(_, _) {
+  if showing.phase is not :asking(_, _) {
     if is_press { session.carry_on() }
   } else if Key.read(event.key) is some(key) {
-    session.press(key)
-  } else if not session.draft.is_untouched() {
+    answering.press(key)
+  } else if not answering.draft.is_untouched() {
     // An Enter that was meant for the sign before mustn't throw this one away.
-    session.submit()
+    answering.submit()
   }
 }
 
@@ -53,7 +55,7 @@ view Progress() {
   length = saving.run.length()
 
   <header>
-    <button class="ghost small" disabled={session.is_mid_trial} on.click={session.leave()}>
+    <button class="ghost small" disabled={showing.is_mid_trial} on.click={session.leave()}>
       "Take a break"
     </button>
     match session.kind {
@@ -61,7 +63,7 @@ view Progress() {
         <p class="count">"Warm-up {Int(lesson) + 1} of {Lesson.all.size}"</p>
         <button
           class="ghost small"
-          disabled={session.is_mid_trial}
+          disabled={showing.is_mid_trial}
           on.click={session.end_warm_up()}
         >
           "Skip warm-up"
@@ -96,7 +98,7 @@ fn tip(kind: Kind) -> Text {
 }
 
 view Message() {
-  match session.phase {
+  match showing.phase {
     :ready => {
       <h2>"Rest your eyes on the cross"</h2>
       <p>{tip(session.kind)}</p>
@@ -153,7 +155,7 @@ view Apology(fault: Fault) {
 
   // Pressing the offer can lead straight here.
   if session.kind == :whole and fault == :interrupted { <p>{tip(:whole)}</p> }
-  if session.spoiled_in_a_row >= 3 {
+  if showing.spoiled_in_a_row >= 3 {
     <p class="advice">
       "This keeps happening. Try closing other tabs, or turning off battery saver."
     </p>
@@ -161,7 +163,7 @@ view Apology(fault: Fault) {
 }
 
 view Controls() {
-  match session.phase {
+  match showing.phase {
     :ready => <CarryOn label="Light the sign"/>
     :settling | :lit(_) | :dark | :pointing(_) => {}
     :asking(_, _) => <Keypad/>

@@ -5,9 +5,7 @@ import assert from "node:assert/strict";
 import { runInPage } from "./lib/chromium.mjs";
 
 // These two run inside the page, so they can't use anything else in this file.
-async function scrollAbout({ sleep, has, saved, isSpoiled, until, click, isOnScreen, saveFinishedRun }) {
-  let seed = 1960;
-  const below = (limit) => (seed = seed * 48271 % 2147483647) % limit;
+async function scrollAbout({ sleep, has, saved, isSpoiled, until, below, click, isOnScreen, saveFinishedRun }) {
   const nextFrame = () => new Promise(requestAnimationFrame).then(() => sleep(0));
   const parts = () => [...document.querySelectorAll(".flash .letter, .unlit")];
   const isOver = () => has(".arrow") || isSpoiled();

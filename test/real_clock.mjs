@@ -5,10 +5,9 @@ import assert from "node:assert/strict";
 import { runInPage } from "./lib/chromium.mjs";
 
 // This runs inside the page, so it can't use anything else in this file.
-async function play({ delays, sleep, has, saved, isSpoiled, until, beforePaint, click }) {
+async function play({ delays, sleep, has, saved, isSpoiled, until, untilPainting, click }) {
   const isOver = () => has(".arrow") || isSpoiled();
   const isSettled = () => has(".keypad") || isSpoiled();
-  const untilPainting = (condition) => until(condition).then(beforePaint);
 
   // Blocks the page from one time to another, unless it has already moved on.
   async function holdUp(from, to, hasMovedOn) {

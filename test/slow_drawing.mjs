@@ -5,7 +5,7 @@ import assert from "node:assert/strict";
 import { runInPage } from "./lib/chromium.mjs";
 
 // This runs inside the page, so it can't use anything else in this file.
-async function play({ delays, has, saved, isSpoiled, until, beforePaint, click }) {
+async function play({ delays, has, saved, isSpoiled, until, beforePaint, below, click }) {
   function block(ms = 0) {
     const end = performance.now() + ms;
     while (performance.now() < end);
@@ -49,8 +49,6 @@ async function play({ delays, has, saved, isSpoiled, until, beforePaint, click }
   await playSign({ arrow: { drawing: 60 } });
 
   // Each step of each change gets a short holdup and a long one, and then all six get one at once.
-  let seed = 1960;
-  const below = (limit) => (seed = seed * 48271 % 2147483647) % limit;
   for (const change of ["lit", "dark", "arrow"]) {
     for (const step of ["making", "drawing"]) {
       for (const least of [5, 25]) await playSign({ [change]: { [step]: least + below(15) } });

@@ -5,9 +5,7 @@ import assert from "node:assert/strict";
 import { runInPage } from "./lib/chromium.mjs";
 
 // This runs inside the page, so it can't use anything else in this file.
-async function play({ has, saved, isSpoiled, until, beforePaint, click, saveFinishedRun }) {
-  const untilPainting = (condition) => until(condition).then(beforePaint);
-
+async function play({ has, saved, isSpoiled, until, untilPainting, click, saveFinishedRun }) {
   await until(() => has("button"));
   saveFinishedRun(20);
   await click("Check in");

@@ -1,9 +1,9 @@
 import json
-import test_tabs { BrowserTab, css, open_blank_tab, open_tab, wait }
-import ./examples { fading_answers, finished_run, trial }
-import ./sign { Row }
-import ./timing { Delay }
-import ./player { LargeWindow, check_in, give, has_arrow, open_saved, saved_run, watch }
+import test_tabs { css, open_tab, wait }
+import ./examples { fading_answers, finished_run, run_up_to, trial }
+import ./player {
+  LargeWindow, check_in, give, has_arrow, open_saved, open_text, play_elsewhere, saved_run, watch,
+}
 
 with test_tabs, Viewport = LargeWindow {}
 
@@ -64,7 +64,7 @@ test "a tab that missed another's arrow asks neither that question nor its own" 
   var run = saved_run(tab)
   expect run.ask(trial(:long, :bottom, "").question)
   tab.press("enter")
-  tab.store(:local, "run", json.encode(run), is_heard: false)
+  play_elsewhere(tab, run)
   wait(3s)
   expect not has_arrow(tab) and saved_run(tab) == run
   tab.click("Light the sign")
@@ -100,13 +100,6 @@ test "a saved run that asks one row too often isn't believed" {
 }
 
 const unreadable_notice = "Your saved run couldn't be read. Checking in will replace it."
-
-fn open_text(saved: Str) -> BrowserTab {
-  tab = open_blank_tab()
-  tab.store(:local, "run", saved)
-  tab.visit("/")
-  tab
-}
 
 test "a saved run that's cut short or refused is spoken of, and kept until checking in" {
   good = json.encode(finished_run(fading_answers))
@@ -217,11 +210,6 @@ test "nothing that someone does at random breaks the page" {
   open_tab("/").run_random_steps(40)
 }
 
-// A tab that's frozen, or in the back/forward cache, misses what another saves.
-fn play_elsewhere(tab: BrowserTab, run: Run) {
-  tab.store(:local, "run", json.encode(run), is_heard: false)
-}
-
 test "checking in keeps a run that was played in another tab meanwhile" {
   tab = open_tab("/")
   run = finished_run(fading_answers)
@@ -247,18 +235,6 @@ test "starting over asks again if more signs were read while it was asking" {
   expect first.is_visible("This forgets the 2 signs that you've read.")
   first.click("Forget them")
   expect first.is_visible("Check in") and second.is_visible("Check in")
-}
-
-// A run of twelve signs, of which this many have had their arrow, and this many their answer.
-fn run_up_to(asked: Int, answered: Int) -> Run {
-  var run = Run(1)
-  for index in 0..asked {
-    played = trial(Delay.all[index / 3], Row.all[index % 3], "")
-    expect run.ask(played.question)
-    if index < answered { expect run.record(played) }
-  }
-
-  run
 }
 
 test "an answer that comes too late isn't marked, and isn't taken for the waiting question's" {

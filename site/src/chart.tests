@@ -1,13 +1,8 @@
 import test_tabs { BrowserTab, css }
-import ./examples { finished_run, right_answers, run_scoring, with_wholes }
+import ./examples { run_scoring, with_wholes }
 import ./player { open_results }
 
 with test_tabs
-
-// Answers that get this many letters of each row at each delay in turn.
-fn answers_scoring(scores: [Int]) -> List<Text> {
-  List.filled_by(12, i => right_answers[i].first_bytes(scores[i / 3]))
-}
 
 fn expect_labels_apart(tab: BrowserTab) {
   for width in [1280, 320] {
@@ -26,21 +21,21 @@ fn expect_labels_apart(tab: BrowserTab) {
 test "no label on the chart overlaps another, or is cut off" {
   set_time_limit(120s)
   scores = each([4, 4, 4, 4], [0, 0, 0, 0], [1, 4, 1, 4])
-  expect_labels_apart(open_results(finished_run(answers_scoring(scores))))
+  expect_labels_apart(open_results(run_scoring(scores.map(score => [score]))))
 }
 
 test "nor does the span's, even when it's level with the dots" {
   set_time_limit(120s)
   (scores, span) =
     each(([4, 4, 4, 4], 12), ([0, 0, 0, 0], 0), ([4, 4, 4, 4], 11), ([1, 4, 1, 4], 6))
-  tab = open_results(with_wholes(finished_run(answers_scoring(scores)), List.filled(6, span)))
+  tab = open_results(with_wholes(run_scoring(scores.map(score => [score])), List.filled(6, span)))
   expect tab.texts(css(".span text")) == ["Span {span}.0"]
   expect_labels_apart(tab)
 }
 
 // A letter is 25 units high, up from 340.
 test "the span is a level line, once all six whole signs are read" {
-  five_read = with_wholes(run_scoring([3, 3, 3]), [4, 5, 4, 5, 4])
+  five_read = with_wholes(run_scoring([[3, 3, 3]]), [4, 5, 4, 5, 4])
   early = open_results(five_read)
   expect early.count(css(".span")) == 0
   early.close()

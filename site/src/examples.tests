@@ -32,11 +32,9 @@ pub const fading_answers: List<Text> = ["BCDF", "GHJX", "LMNR"]
   + ["-GD-", "CHJ-", "LNM-"]
   + ["B---", "GHJ-", "L--R"]
 
-// A run with twelve answers for each of its rounds, in that order.
-pub fn finished_run(answers: [Text]) -> Run {
-  var run = Run(answers.size / 12)
-  for index, typed in answers {
-    played = trial(Delay.all[index / 3 % 4], Row.all[index % 3], typed)
+// Asks each trial's question in turn, and records its answer.
+pub fn with_trials(take run: Run, trials: [Trial]) -> Run {
+  for played in trials {
     expect run.ask(played.question)
     expect run.record(played)
   }
@@ -44,19 +42,38 @@ pub fn finished_run(answers: [Text]) -> Run {
   run
 }
 
+// Trials with these answers. They ask for each row from the top, at each delay in turn.
+pub fn trials_in_order(answers: [Text]) -> List<Trial> {
+  List.filled_by(answers.size, i => trial(Delay.all[i / 3 % 4], Row.all[i % 3], answers[i]))
+}
+
+// A run with twelve answers for each of its rounds, in that order.
+pub fn finished_run(answers: [Text]) -> Run {
+  with_trials(Run(answers.size / 12), trials_in_order(answers))
+}
+
+// A run of twelve signs, of which this many have had their arrow, and this many their answer.
+pub fn run_up_to(asked: Int, answered: Int) -> Run {
+  trials = trials_in_order(List.filled(asked, ""))
+  var run = with_trials(Run(1), trials[..answered])
+  for unanswered in trials[answered..] { expect run.ask(unanswered.question) }
+  run
+}
+
 // The plain sign's rows, for a player who reads all twelve signs rightly.
 pub const right_answers: List<Text> = List.filled_by(12, i => ["BCDF", "GHJK", "LMNP"][i % 3])
 
-// A finished run with these scores at each delay, where the signs ask for the rows in turn from the
-// top. The first list sets the run's length, and any that's too short is repeated.
-pub fn run_scoring(
-  instant: [Int],
-  short: [Int] = [0],
-  medium: [Int] = [0],
-  long: [Int] = [0],
-) -> Run {
-  finished_run(List.filled_by(max(instant.size, 3) * 4, i => {
-    scores = [instant, short, medium, long][i / 3 % 4]
+// Reads a round rightly, apart from this row at this delay.
+pub fn owing_only(take run: Run, delay: Delay, row: Row) -> Run {
+  with_trials(run, trials_in_order(right_answers).filter(it => not it.question.is_for(delay, row)))
+}
+
+// A finished run with a list of scores for each delay in turn, whose signs ask for the rows from
+// the top. The first list sets the run's length. A short one is repeated, and a missing one
+// scores 0.
+pub fn run_scoring(by_delay: [List<Int>]) -> Run {
+  finished_run(List.filled_by(max(by_delay[0].size, 3) * 4, i => {
+    scores = by_delay.get(i / 3 % 4) else return ""
     right_answers[i % 3].first_bytes(scores[(i / 12 * 3 + i % 3) % scores.size])
   }))
 }
@@ -66,20 +83,11 @@ pub fn spread_evenly(total: Int, signs: Int) -> List<Int> {
   List.filled_by(signs, i => (total - i).ceil_div(signs))
 }
 
-// A finished run with these scores at 50 ms and at 1000 ms, and 2 on every sign in between.
-pub fn run_fading(first: [Int], last: [Int]) -> Run {
-  finished_run(List.filled_by(first.size * 4, i => {
-    nth = i / 12 * 3 + i % 3
-    right_answers[i % 3].first_bytes([first[nth], 2, 2, last[nth]][i / 3 % 4])
-  }))
-}
-
-// A finished run with this many letters in place in each row, from the top. They're spread evenly
-// over the row's signs, so 9 in one round are scores of 3, 2, 2 and 2.
+// A finished run with this many letters in place in each row, from the top, spread evenly.
 pub fn run_with_rows(rounds: Int, in_place: [Int]) -> Run {
-  signs_a_row = rounds * 4
+  scores = in_place.map(total => spread_evenly(total, rounds * 4))
   finished_run(List.filled_by(rounds * 12, i => {
-    right_answers[i % 3].first_bytes((in_place[i % 3] - i / 3).ceil_div(signs_a_row))
+    right_answers[i % 3].first_bytes(scores[i % 3][i / 3])
   }))
 }
 

@@ -35,12 +35,15 @@ pub fn check_in() -> BrowserTab {
   tab
 }
 
-pub fn open_saved(run: Run) -> BrowserTab {
+// Opens the page in a browser that has this text saved as its run.
+pub fn open_text(saved: Str) -> BrowserTab {
   tab = open_blank_tab()
-  tab.store(:local, "run", json.encode(run))
+  tab.store(:local, "run", saved)
   tab.visit("/")
   tab
 }
+
+pub fn open_saved(run: Run) -> BrowserTab { open_text(json.encode(run)) }
 
 pub fn open_results(run: Run) -> BrowserTab {
   tab = open_saved(run)
@@ -54,6 +57,11 @@ pub fn open_wholes(run: Run) -> BrowserTab {
   tab.set_frame_rate(20)
   tab.click(css(".offer button"))
   tab
+}
+
+// A tab that's frozen, or in the back/forward cache, misses what another saves.
+pub fn play_elsewhere(tab: BrowserTab, run: Run) {
+  tab.store(:local, "run", json.encode(run), is_heard: false)
 }
 
 pub fn saved_run(tab: BrowserTab) -> Run {

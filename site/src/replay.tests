@@ -62,7 +62,7 @@ test "a paused replay stays put, and then goes on from there" {
 }
 
 test "the replay waits to be pressed if the browser asks for reduced motion" {
-  tab = open_saved(run_scoring([3], short: [2], medium: [2], long: [1]))
+  tab = open_saved(run_scoring([[3], [2], [2], [1]]))
   tab.set_reduced_motion(true)
   tab.click("See your results")
   wait(3s)

@@ -1,11 +1,11 @@
 import json
-import test_tabs { becomes_true, css, open_tab, wait }
+import test_tabs { css, open_tab, wait }
 import ./examples {
-  answers, fading_answers, finished_run, glimpse, right_answers, run_fading, run_scoring,
-  spread_evenly, with_wholes,
+  answers, fading_answers, finished_run, glimpse, right_answers, run_scoring, spread_evenly,
+  with_wholes,
 }
 import ./player {
-  LargeWindow, give, is_lit, letters_in, open_results, open_saved, open_wholes, read_wholes,
+  LargeWindow, flash_too_long, give, letters_in, open_results, open_saved, open_wholes, read_wholes,
   saved_run, see_nothing, watch, watch_whole,
 }
 import ./run { Run }
@@ -67,12 +67,12 @@ test "more signs are added to those already read" {
 }
 
 test "a run of 228 can be sharpened, and one of 240 can't" {
-  shorter = open_results(run_scoring(List.filled(57, 2)))
+  shorter = open_results(run_scoring([List.filled(57, 2)]))
   shorter.click("Sharpen it with 12 more signs")
   expect shorter.is_visible("228 of 240 read")
   shorter.close()
 
-  longest = open_results(run_scoring(List.filled(60, 2)))
+  longest = open_results(run_scoring([List.filled(60, 2)]))
   expect longest.texts(css("header button")) == ["Try the whole sign", "Copy result", "Start over"]
 }
 
@@ -204,25 +204,26 @@ const luck_warning = "With this few signs, though, the drop could be luck."
 
 test "a drop of exactly twice the combined error could be luck, in whatever order it was scored" {
   last = each([2, 0, 0, 3, 3, 2], [3, 2, 0, 0, 2, 3], [0, 0, 2, 2, 3, 3])
-  expect summary_of(run_fading([3, 2, 4, 2, 4, 3], last))
+  expect summary_of(run_scoring([[3, 2, 4, 2, 4, 3], [2], [2], last]))
     == "You had 9.0 letters as the sign went dark, and 5.0 a second later. "
       + "Half of what faded was gone in about 150 ms. {luck_warning}"
 }
 
 test "a drop that's one letter in place past that has no warning" {
-  summary = summary_of(run_fading([3, 2, 4, 2, 4, 3], [2, 0, 0, 3, 2, 2]))
+  summary = summary_of(run_scoring([[3, 2, 4, 2, 4, 3], [2], [2], [2, 0, 0, 3, 2, 2]]))
   expect summary.starts_with("You had 9.0 letters as the sign went dark, and 4.5 a second later.")
   expect summary.ends_with(" ms.")
 }
 
 test "a tie gets the warning when the errors aren't round numbers" {
-  summary = summary_of(run_fading([3, 3, 4, 4, 4, 4], [2, 3, 3, 3, 3, 4]))
+  summary = summary_of(run_scoring([[3, 3, 4, 4, 4, 4], [2], [2], [2, 3, 3, 3, 3, 4]]))
   expect summary.starts_with("You had 11.0 letters as the sign went dark, and 9.0 a second later.")
   expect summary.ends_with(luck_warning)
 }
 
 test "and when the drop isn't a whole number of hundredths" {
-  summary = summary_of(run_fading([3, 3, 3, 4, 4, 4, 4, 4, 4], [3, 3, 3, 3, 3, 3, 3, 4, 4]))
+  summary =
+    summary_of(run_scoring([[3, 3, 3, 4, 4, 4, 4, 4, 4], [2], [2], [3, 3, 3, 3, 3, 3, 3, 4, 4]]))
   expect summary.starts_with("You had 11.0 letters as the sign went dark, and 9.7 a second later.")
   expect summary.ends_with(luck_warning)
 }
@@ -234,7 +235,7 @@ test "the verdict goes by the estimates before they're rounded to tenths" {
     (72, "Half of what faded was gone in about 190 ms."),
   )
   scores = [in_place, 66, 64, 61].map(total => spread_evenly(total, 33))
-  expect summary_of(run_scoring(scores[0], short: scores[1], medium: scores[2], long: scores[3]))
+  expect summary_of(run_scoring(scores))
     == "You had 6.5 letters as the sign went dark, and 5.5 a second later. {words}"
 }
 
@@ -320,13 +321,8 @@ test "whole signs that are mistimed or interrupted are replaced, and have their 
   set_time_limit(120s)
   tab = open_wholes(finished_run(fading_answers))
   read_wholes(tab, [4, 5])
-  tab.press("enter")
-  expect becomes_true(2s, () => is_lit(tab))
-  tab.set_frame_rate(5)
-  always(() => tab.count(css(".arrow, .keypad")) == 0, () => wait(3s))
-  expect tab.has_text(css(".message"), "The flash ran to")
-    and tab.is_visible("2 of 6 whole signs read")
-  tab.set_frame_rate(20)
+  flash_too_long(tab)
+  expect tab.is_visible("2 of 6 whole signs read")
   read_wholes(tab, [4])
   _ = watch_whole(tab)
   tab.reload()

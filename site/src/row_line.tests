@@ -1,10 +1,9 @@
-import test_tabs { BrowserTab, becomes_true, css, open_tab, wait }
-import ./examples { finished_run, right_answers, run_with_rows, trial }
+import test_tabs { BrowserTab, css, open_tab }
+import ./examples { finished_run, owing_only, right_answers, run_with_rows, trial }
 import ./player {
-  LargeWindow, give, is_lit, open_results, open_saved, read_wholes, saved_run, watch,
+  LargeWindow, flash_too_long, give, open_results, open_saved, read_wholes, saved_run, watch,
 }
 import ./run { Run }
-import ./timing { Delay }
 import ./viewport { Viewport }
 
 with test_tabs, Viewport = LargeWindow {}
@@ -56,13 +55,7 @@ test "warm-up signs, signs that were left out and whole signs aren't in the line
     tab.click("Go on")
   }
 
-  tab.press("enter")
-  expect becomes_true(2s, () => is_lit(tab))
-  tab.set_frame_rate(5)
-  wait(3s)
-  expect tab.has_text(css(".message"), "The flash ran to")
-  tab.set_frame_rate(20)
-
+  flash_too_long(tab)
   var scores: List<List<Int>> = [[3, 2, 2, 2], [4, 4, 3, 3], [2, 1, 1, 1]]
   for _ in 0..12 {
     seen = watch(tab)
@@ -123,30 +116,16 @@ test "a run that has begun with no sign read has no line" {
   expect tab.is_visible("Welcome back. You've read 0 of 12 signs.") and lines(tab) == []
 }
 
-// Reads a round rightly, apart from this row at the longest delay.
-fn owing_only(take run: Run, owed: Row) -> Run {
-  for delay in Delay.all {
-    for row in Row.all {
-      if delay == :long and row == owed { continue }
-      played = trial(delay, row, right_answers[Int(row)])
-      expect run.ask(played.question)
-      expect run.record(played)
-    }
-  }
-
-  run
-}
-
 test "the first screen doesn't give away the row that's still owed" {
   owed = each(Row.top, Row.middle, Row.bottom)
-  first_round = open_saved(owing_only(Run(1), owed))
+  first_round = open_saved(owing_only(Run(1), :long, owed))
   expect first_round.is_visible("Welcome back. You've read 11 of 12 signs.")
   expect lines(first_round) == []
   first_round.close()
 
   var run = run_with_rows(1, [9, 14, 5])
   run.extend()
-  sharpening = open_saved(owing_only(run, owed))
+  sharpening = open_saved(owing_only(run, :long, owed))
   expect sharpening.is_visible("Welcome back. You've read 23 of 24 signs.")
   expect lines(sharpening) == [staring_line]
 }
@@ -154,7 +133,7 @@ test "the first screen doesn't give away the row that's still owed" {
 test "the first screen's line follows a round that's finished in another tab" {
   var run = run_with_rows(1, [9, 14, 5])
   run.extend()
-  first = open_saved(owing_only(run, :top))
+  first = open_saved(owing_only(run, :long, :top))
   second = open_tab("/")
   second.set_frame_rate(20)
   second.click("Carry on")

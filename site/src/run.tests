@@ -1,12 +1,10 @@
-import ./examples { trial }
+import ./examples { trial, with_trials }
 
 // Plays one trial as the page does, and returns its delay and its row.
 fn play(edit run: Run, edit rng: Rng) -> (Delay, Row) {
   delay = run.pick_delay(edit rng) else panic("no delay is owed")
   row = run.pick_row(delay, edit rng) else panic("no row is owed")
-  played = trial(delay, row, "")
-  expect run.ask(played.question)
-  expect run.record(played)
+  run = with_trials(run, [trial(delay, row, "")])
   (delay, row)
 }
 

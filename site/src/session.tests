@@ -2,13 +2,12 @@
 import json
 import random
 import test_tabs { BrowserTab, css, open_tab, wait }
-import ./examples { finished_run, right_answers, trial, with_wholes }
+import ./examples { finished_run, owing_only, right_answers, trial, with_trials, with_wholes }
 import ./sign { Row }
-import ./timing { Delay }
 import ./viewport { Viewport }
 import ./player {
-  LargeWindow, check_in, give, has_arrow, open_results, open_saved, open_wholes, read_wholes,
-  saved_run, type_row, watch, watch_whole,
+  LargeWindow, check_in, give, has_arrow, open_results, open_saved, open_wholes, play_elsewhere,
+  read_wholes, saved_run, type_row, watch, watch_whole,
 }
 
 with test_tabs, Viewport = LargeWindow {}
@@ -21,14 +20,7 @@ fn says_interrupted(tab: BrowserTab) -> Bool { tab.screen().contains("was interr
 fn counts(tab: BrowserTab) -> (Int, Int) { (saved_run(tab).trials.size, saved_run(tab).left_out) }
 
 test "a question that a reload interrupts is left out once, and its delay and row are asked afresh" {
-  var nearly_done = Run(1)
-  for index in 1..12 {
-    played = trial(Delay.all[index / 3], Row.all[index % 3], right_answers[index])
-    expect nearly_done.ask(played.question)
-    expect nearly_done.record(played)
-  }
-
-  tab = open_saved(nearly_done)
+  tab = open_saved(owing_only(Run(1), :instant, :top))
   tab.set_frame_rate(20)
   tab.click("Carry on")
   lost = watch(tab)
@@ -144,15 +136,10 @@ test "a sign is answered on the page that flashed it, or else left out, and just
 
 // Another tab sharpens a run of 12 and reads 3 more signs, and this one doesn't hear of it.
 fn fall_behind(tab: BrowserTab) -> Run {
-  var elsewhere = finished_run(right_answers)
-  elsewhere.extend()
-  for row in Row.all {
-    played = trial(:long, row, "")
-    expect elsewhere.ask(played.question)
-    expect elsewhere.record(played)
-  }
-
-  tab.store(:local, "run", json.encode(elsewhere), is_heard: false)
+  var sharpened = finished_run(right_answers)
+  sharpened.extend()
+  elsewhere = with_trials(sharpened, Row.all.map(row => trial(:long, row, "")))
+  play_elsewhere(tab, elsewhere)
   elsewhere
 }
 
@@ -352,7 +339,7 @@ test "a tab that's fallen behind neither forgets a whole sign nor adds a seventh
   if save is :asking | :spoiling { tab.press("enter") }
   if save == :answering { _ = watch_whole(tab) }
   elsewhere = with_wholes(two_wholes_read(), [1, 2, 3, 4])
-  tab.store(:local, "run", json.encode(elsewhere), is_heard: false)
+  play_elsewhere(tab, elsewhere)
   match save {
     :checking_in | :starting_over => tab.click("Forget them")
     :pressing_on => tab.click("Light the sign")
@@ -371,7 +358,7 @@ test "a tab that missed a fresh start reads no whole sign into the new run" {
   tab = open_wholes(two_wholes_read())
   is_flashing = each(false, true)
   if is_flashing { tab.press("enter") }
-  tab.store(:local, "run", json.encode(Run(2)), is_heard: false)
+  play_elsewhere(tab, Run(2))
   if is_flashing { wait(3s) } else { tab.press("enter") }
   expect saved_run(tab) == Run(2) and tab.is_visible("Check in")
 }

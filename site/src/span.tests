@@ -1,7 +1,10 @@
 import json
 import random
 import test_tabs { BrowserTab, css }
-import ./examples { fading_answers, finished_run, right_answers, run_scoring, with_wholes }
+import ./examples {
+  fading_answers, finished_run, right_answers, run_scoring, run_with_rows, spread_evenly,
+  with_wholes,
+}
 import ./findings { findings_of }
 import ./player { LargeWindow, letters_in, open_results, open_saved, read_wholes, see_nothing }
 import ./run { Run }
@@ -10,7 +13,7 @@ import ./viewport { Viewport }
 fn sentence(tab: BrowserTab) -> Text { tab.texts(css(".comparison")).join("") }
 
 fn sentence_for(row_scores: [Int], whole_scores: [Int]) -> Text {
-  tab = open_results(with_wholes(run_scoring(row_scores), whole_scores))
+  tab = open_results(with_wholes(run_scoring([row_scores]), whole_scores))
   words = sentence(tab)
   tab.close()
   words
@@ -66,7 +69,7 @@ test "the lead is between the two figures as they're shown" with test_tabs {
 // The verdict and the lead, after a run of 48 in which this many signs at 50 ms score 1, and all
 // else is blank.
 fn words_after_scoring(signs: Int) -> List<Text> {
-  played = run_scoring(List.filled_by(12, i => if i < signs { 1 } else { 0 }))
+  played = run_scoring([spread_evenly(signs, 12)])
   open_results(with_wholes(played, List.filled(6, 0))).texts(css(".verdict, .comparison"))
 }
 
@@ -79,9 +82,7 @@ test "someone who's told that they were guessing has no lead" with test_tabs {
 
 test "someone who's told that they were guessing can still have a row that's well ahead"
     with test_tabs {
-  top_only = [1, 0, 0]
-  played = run_scoring(top_only, short: top_only, medium: top_only, long: top_only)
-  tab = open_results(with_wholes(played, List.filled(6, 0)))
+  tab = open_results(with_wholes(run_with_rows(1, [4, 0, 0]), List.filled(6, 0)))
   expect tab.texts(css(".verdict, .comparison, .by-row")) == [
     "That's close to blind guessing, so there's no fade to measure.",
     "You could name 0.0 letters, and had 1.0. No lead shows.",
@@ -97,7 +98,7 @@ test "someone who's just past guessing keeps theirs" with test_tabs {
 }
 
 fn lead_for(row_scores: [Int], whole_scores: [Int]) -> Lead? {
-  played = with_wholes(run_scoring(row_scores), whole_scores)
+  played = with_wholes(run_scoring([row_scores]), whole_scores)
   compare(try findings_of(played), played.wholes)?.lead
 }
 
@@ -115,7 +116,7 @@ test "luck agrees with the textbook's formula, and with the error that the chart
   var rng = random.new(seed)
   row_scores = List.filled_by(3 * (1 + rng.below(3)), _ => 1 + rng.below(4))
   whole_scores = List.filled_by(6, _ => 2 + rng.below(6))
-  drawn = (findings_of(run_scoring(row_scores)) else panic("it's finished")).at(:instant)
+  drawn = (findings_of(run_scoring([row_scores])) else panic("it's finished")).at(:instant)
   mean = F64(whole_scores.sum()) / 6.0
   variance = whole_scores.sum(score => (F64(score) - mean) * (F64(score) - mean)) / 5.0
   limit = 2.0 * (drawn.error() * drawn.error() + 10000.0 * variance / 6.0).sqrt()
@@ -135,7 +136,7 @@ test "the longest and most uneven run still gets its lead" {
 test "sharpening keeps the span, and the sentence follows the estimate that's shown"
     with test_tabs, Viewport = LargeWindow {} {
   set_time_limit(120s)
-  tab = open_results(with_wholes(run_scoring([3, 3, 3]), [4, 5, 4, 5, 4, 5]))
+  tab = open_results(with_wholes(run_scoring([[3, 3, 3]]), [4, 5, 4, 5, 4, 5]))
   tab.click("Sharpen it with 12 more signs")
   see_nothing(tab, 5)
   tab.click("Take a break")

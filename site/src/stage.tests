@@ -1,12 +1,11 @@
 import test_tabs { BrowserTab, becomes_true, css, role, wait }
-import ./examples { finished_run, trial }
+import ./examples { finished_run, owing_only }
 import ./player {
   LargeWindow, check_in, flash_too_long, give, has_arrow, is_lit, letters_in, open_saved, saved_run,
   type_row, watch,
 }
 import ./run { Run, max_rounds }
 import ./sign { Row }
-import ./timing { Delay }
 import ./viewport { Viewport }
 
 with test_tabs, Viewport = LargeWindow {}
@@ -71,15 +70,9 @@ test "four different marks can be read on a narrow phone" {
 
 test "a flash that runs long gets no arrow, and is replaced" {
   tab = check_in()
-  tab.press("enter")
-  expect becomes_true(2s, () => is_lit(tab))
-  tab.set_frame_rate(5)
-  always(() => not has_arrow(tab), () => wait(3s))
+  flash_too_long(tab)
   expect tab.is_visible("That one doesn't count")
-  expect tab.has_text(css(".message"), "The flash ran to")
   expect tab.is_visible("0 of 24 read") and saved_run(tab).left_out == 1
-
-  tab.set_frame_rate(20)
   give(tab, watch(tab).asked())
   expect tab.is_visible("1 of 24 read")
 }
@@ -293,17 +286,7 @@ test "from the cross until the arrow, nothing changes but the letters" {
 // Plays the last sign of a run that owes only this row, and returns all that shows before its
 // arrow.
 fn screens_before(last_row: Row) -> List<(Text, Int)> {
-  var run = Run(1)
-  for delay in Delay.all {
-    for row in Row.all {
-      if (delay, row) == (:short, last_row) { continue }
-      played = trial(delay, row, "")
-      expect run.ask(played.question)
-      expect run.record(played)
-    }
-  }
-
-  tab = open_saved(run)
+  tab = open_saved(owing_only(Run(1), :short, last_row))
   tab.set_frame_rate(20)
   var screens = List<(Text, Int)>()
   for button in ["Carry on", "Light the sign"] {

@@ -1,8 +1,7 @@
 // Windows that are too small for the sign and the keypad at once. These tests run in Chromium.
 import test_tabs { BrowserTab, css, open_tab, role, wait }
-import ./examples { finished_run, right_answers }
+import ./examples { finished_run, right_answers, run_up_to }
 import ./player { check_in, is_lit, letters_in, open_saved, open_wholes, saved_run }
-import ./run { Run }
 
 with test_tabs
 
@@ -71,13 +70,7 @@ fn scroll_away_while_lit(tab: BrowserTab) {
 
 test "a sign whose top row is scrolled away while it's lit is left out, and replaced in full view" {
   set_time_limit(120s)
-  var run = Run(1)
-  for played in finished_run(right_answers).trials[..5] {
-    expect run.ask(played.question)
-    expect run.record(played)
-  }
-
-  tab = open_saved(run)
+  tab = open_saved(run_up_to(5, 5))
   tab.click("Carry on")
   scroll_away_while_lit(tab)
   expect tab.is_visible("5 of 12 read")

@@ -30,6 +30,12 @@ export function helpers() {
     observer.observe(document.documentElement);
   });
 
+  const untilPainting = (condition) => until(condition).then(beforePaint);
+
+  // Gives a number that seems random, and is the same each time that the script is run.
+  let seed = 1960;
+  const below = (limit) => (seed = seed * 48271 % 2147483647) % limit;
+
   async function click(label) {
     await until(() => button(label));
     button(label).click();
@@ -52,5 +58,7 @@ export function helpers() {
     localStorage.setItem("run", JSON.stringify({ rounds, trials: Array(rounds).fill(round).flat(), left_out: 0 }));
   }
 
-  return { delays, sleep, has, saved, isSpoiled, until, beforePaint, click, isOnScreen, saveFinishedRun };
+  return {
+    delays, sleep, has, saved, isSpoiled, until, beforePaint, untilPainting, below, click, isOnScreen, saveFinishedRun,
+  };
 }

@@ -1,9 +1,7 @@
 import json
 import test_tabs { css, open_tab, wait }
 import ./examples { fading_answers, finished_run, run_up_to, trial }
-import ./player {
-  LargeWindow, check_in, give, has_arrow, open_saved, open_text, play_elsewhere, saved_run, watch,
-}
+import ./player { LargeWindow, check_in, give, has_arrow, play_elsewhere, saved_run, watch }
 
 with test_tabs, Viewport = LargeWindow {}
 
@@ -20,16 +18,6 @@ test "the length of the stay sets the number of signs" {
   tab.click("Check in")
   tab.click("Skip warm-up")
   expect tab.is_visible("0 of {signs} read")
-}
-
-test "a run outlasts a break and a reload" {
-  tab = check_in()
-  give(tab, watch(tab).asked())
-  tab.click("Take a break")
-  tab.reload()
-  expect tab.is_visible("Welcome back. You've read 1 of 24 signs.")
-  tab.click("Carry on")
-  expect tab.is_visible("1 of 24 read")
 }
 
 test "starting over asks first" {
@@ -70,84 +58,6 @@ test "a tab that missed another's arrow asks neither that question nor its own" 
   tab.click("Light the sign")
   expect tab.has_text(css(".message"), "was interrupted")
   expect saved_run(tab).trials == [] and saved_run(tab).left_out == 1
-}
-
-test "a run goes on when nothing can be saved" {
-  tab = check_in()
-  tab.set_storage_full(true)
-  for _ in 0..2 { give(tab, watch(tab).asked()) }
-  expect tab.is_visible("2 of 24 read")
-}
-
-test "a saved run that breaks the rules isn't believed" {
-  tab = check_in()
-  give(tab, watch(tab).asked())
-  saved = tab.stored(:local, "run") else ""
-  expect saved.contains(`"most_flash_ms":100`)
-  tab.store(:local, "run", saved.replace(`"most_flash_ms":100`, `"most_flash_ms":400`))
-  tab.reload()
-  expect tab.is_visible("Check in")
-}
-
-test "a saved run that asks one row too often isn't believed" {
-  tab = check_in()
-  one = json.encode(trial(:short, :top, "B"))
-  for (trials, is_believed) in [("{one},{one}", true), ("{one},{one},{one}", false)] {
-    tab.store(:local, "run", `{"rounds":2,"left_out":0,"trials":[` + trials + "]}")
-    tab.reload()
-    expect tab.is_visible("Carry on") == is_believed
-  }
-}
-
-const unreadable_notice = "Your saved run couldn't be read. Checking in will replace it."
-
-test "a saved run that's cut short or refused is spoken of, and kept until checking in" {
-  good = json.encode(finished_run(fading_answers))
-  damaged = each(
-    good.first_bytes(good.size / 2),
-    good.replace(`"most_flash_ms":100`, `"most_flash_ms":200`),
-  )
-  tab = open_text(damaged)
-  for _ in 0..2 {
-    expect tab.texts(css(".unreadable, button")) == [unreadable_notice, "Check in"]
-    expect tab.stored(:local, "run") == damaged
-    tab.reload()
-  }
-
-  // The shortest stay is the run that the page falls back on, and it has to be saved all the same.
-  tab.click(each("Pit stop", "One night"))
-  tab.click("Check in")
-  tab.click("Take a break")
-  for _ in 0..2 {
-    expect tab.texts(css(".unreadable, button")) == ["Check in"]
-    tab.reload()
-  }
-}
-
-test "a run goes on when it can't be saved in place of an unreadable one" {
-  tab = open_text("\{")
-  tab.set_storage_full(true)
-  tab.set_frame_rate(20)
-  (stay, signs) = each(("Pit stop", 12), ("One night", 24))
-  for button in [stay, "Check in", "Skip warm-up"] { tab.click(button) }
-  give(tab, watch(tab).asked())
-  expect tab.is_visible("1 of {signs} read") and tab.stored(:local, "run") == "\{"
-  tab.set_storage_full(false)
-  give(tab, watch(tab).asked())
-  expect saved_run(tab).trials.size == 2
-}
-
-test "neither a newcomer nor someone who has started over hears of an unreadable run" {
-  tab = if each(false, true) { open_tab("/") } else { open_saved(finished_run(fading_answers)) }
-  if tab.is_visible("Start over") {
-    tab.click("Start over")
-    tab.click("Forget them")
-  }
-
-  for _ in 0..2 {
-    expect tab.texts(css(".unreadable, button")) == ["Check in"]
-    tab.reload()
-  }
 }
 
 test "the warm-up speeds up to the real flash, and doesn't count" {

@@ -114,3 +114,5 @@ pub fn with_wholes(take run: Run, scores: [Int]) -> Run {
 
   run
 }
+
+pub fn two_wholes_read() -> Run { with_wholes(finished_run(right_answers), [4, 5]) }

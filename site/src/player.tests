@@ -68,6 +68,15 @@ pub fn saved_run(tab: BrowserTab) -> Run {
   json.try_decode<Run>(tab.stored(:local, "run") else "") else panic("no run is saved")
 }
 
+// How many one-row signs the saved run has as read, and how many as left out.
+pub fn counts(tab: BrowserTab) -> (Int, Int) {
+  (saved_run(tab).trials.size, saved_run(tab).left_out)
+}
+
+pub fn whole_counts(tab: BrowserTab) -> (Int, Int) {
+  (saved_run(tab).wholes.trials.size, saved_run(tab).wholes.left_out)
+}
+
 pub fn is_lit(tab: BrowserTab) -> Bool { tab.count(css(".flash")) == 1 }
 pub fn has_arrow(tab: BrowserTab) -> Bool { tab.count(css(".arrow")) == 1 }
 

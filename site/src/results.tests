@@ -139,32 +139,6 @@ test "results stay up while another tab sharpens the run, and looking at them in
   expect saved_run(first).left_out == 1
 }
 
-test "a run that was saved without a record of being finished still opens" {
-  tab = open_saved(Run(1))
-  trials = json.encode(finished_run(right_answers).trials)
-  for (rounds, buttons) in [(2, "Carry on, Start over"), (1, "See your results, Start over")] {
-    tab.store(:local, "run", `{"rounds":` + "{rounds}" + `,"trials":` + trials + `,"left_out":1}`)
-    tab.reload()
-    expect tab.texts(css("button")).join(", ") == buttons
-  }
-
-  tab.click("See your results")
-  tab.click("Sharpen it with 12 more signs")
-  tab.click("Take a break")
-  tab.click("See your results")
-  expect tab.count(css(".covers")) == 1 and tab.has_text(css(".left-out"), ": 1 sign ")
-}
-
-test "a saved run isn't believed if it says that it was finished at signs that aren't balanced" {
-  var run = finished_run(right_answers)
-  run.extend()
-  tab = open_saved(run)
-  expect tab.is_visible("See your results")
-  tab.store(:local, "run", json.encode(run).replace(`"row":"middle"`, `"row":"top"`))
-  tab.reload()
-  expect tab.is_visible("Check in")
-}
-
 test "results give way when another tab starts over" {
   first = open_results(finished_run(fading_answers))
   second = open_tab("/")

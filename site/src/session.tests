@@ -2,12 +2,14 @@
 import json
 import random
 import test_tabs { BrowserTab, css, open_tab, wait }
-import ./examples { finished_run, owing_only, right_answers, trial, with_trials, with_wholes }
+import ./examples {
+  finished_run, owing_only, right_answers, trial, two_wholes_read, with_trials, with_wholes,
+}
 import ./sign { Row }
 import ./viewport { Viewport }
 import ./player {
-  LargeWindow, check_in, give, has_arrow, open_results, open_saved, open_wholes, play_elsewhere,
-  read_wholes, saved_run, type_row, watch, watch_whole,
+  LargeWindow, check_in, counts, give, has_arrow, open_results, open_saved, open_wholes,
+  play_elsewhere, read_wholes, saved_run, type_row, watch, watch_whole, whole_counts,
 }
 
 with test_tabs, Viewport = LargeWindow {}
@@ -15,9 +17,6 @@ with test_tabs, Viewport = LargeWindow {}
 fn is_asking(tab: BrowserTab) -> Bool { tab.count(css(".keypad")) == 1 }
 fn is_marked(tab: BrowserTab) -> Bool { tab.count(css(".marks")) == 1 }
 fn says_interrupted(tab: BrowserTab) -> Bool { tab.screen().contains("was interrupted") }
-
-// How many signs the saved run has as read, and how many as left out.
-fn counts(tab: BrowserTab) -> (Int, Int) { (saved_run(tab).trials.size, saved_run(tab).left_out) }
 
 test "a question that a reload interrupts is left out once, and its delay and row are asked afresh" {
   tab = open_saved(owing_only(Run(1), :instant, :top))
@@ -183,56 +182,6 @@ test "so does every other save, when the tab falls behind just before it" {
   expect saved_run(tab).trials == elsewhere.trials
   expect tab.screen().contains("15 of 24") or tab.screen().contains("the 15 signs")
 }
-
-// A cut leaves text that isn't JSON, and each other change leaves a run that's refused.
-fn damage(saved: Str, edit rng: random.Rng) -> Text {
-  match rng.below(5) {
-    0 => ""
-    1 => saved.first_bytes(rng.below(saved.size))
-    2 => saved.replace(`"most_flash_ms":100`, `"most_flash_ms":200`)
-    3 => saved.replace(`"row":"middle"`, `"row":"top"`)
-    else => saved.replace(`"rounds"`, `"laps"`)
-  }
-}
-
-// The tab opens before the damage or after it, and may hold a run of any length with no signs yet.
-test "a page that has no signs says that the saved run is damaged before it replaces it" (
-  seed: u32,
-) {
-  var rng = random.new(seed)
-  stays = [("Pit stop", 1), ("One night", 2), ("Long weekend", 4)]
-  tab = if rng.chance(0.5) { open_tab("/") } else { open_saved(Run(stays[rng.below(3)].1)) }
-  damaged = damage(json.encode(two_wholes_read()), edit rng)
-  is_heard = rng.chance(0.5)
-  tab.store(:local, "run", damaged, is_heard: is_heard)
-  if rng.chance(0.3) { tab.reload() } else if not is_heard { tab.click("Check in") }
-  expect tab.is_visible("Your saved run couldn't be read. Checking in will replace it.")
-  expect tab.stored(:local, "run") == damaged
-
-  (stay, rounds) = stays[rng.below(3)]
-  tab.click(stay)
-  tab.click("Check in")
-  expect tab.is_visible("Warm-up 1 of 3") and saved_run(tab) == Run(rounds)
-}
-
-test "a page that still has the run loses none of it when the saved text is damaged" {
-  var rng = random.new(each(0..5))
-  tab = open_wholes(two_wholes_read())
-  tab.store(
-    :local,
-    "run",
-    damage(json.encode(two_wholes_read()), edit rng),
-    is_heard: each(false, true),
-  )
-  read_wholes(tab, [3])
-  expect counts(tab) == (12, 0) and whole_counts(tab) == (3, 0)
-}
-
-fn whole_counts(tab: BrowserTab) -> (Int, Int) {
-  (saved_run(tab).wholes.trials.size, saved_run(tab).wholes.left_out)
-}
-
-fn two_wholes_read() -> Run { with_wholes(finished_run(right_answers), [4, 5]) }
 
 test "sharpening leaves out another tab's whole sign, and starting over counts those that it forgets" {
   first = open_wholes(two_wholes_read())

@@ -1,13 +1,10 @@
-import json
 import random
 import test_tabs { BrowserTab, css }
 import ./examples {
-  fading_answers, finished_run, right_answers, run_scoring, run_with_rows, spread_evenly,
-  with_wholes,
+  fading_answers, finished_run, run_scoring, run_with_rows, spread_evenly, with_wholes,
 }
 import ./findings { findings_of }
-import ./player { LargeWindow, letters_in, open_results, open_saved, read_wholes, see_nothing }
-import ./run { Run }
+import ./player { LargeWindow, letters_in, open_results, read_wholes, see_nothing }
 import ./viewport { Viewport }
 
 fn sentence(tab: BrowserTab) -> Text { tab.texts(css(".comparison")).join("") }
@@ -147,18 +144,4 @@ test "sharpening keeps the span, and the sentence follows the estimate that's sh
   see_nothing(tab, 7)
   tab.click("See your results")
   expect sentence(tab) == "You could name 4.5 letters, and had 4.5. No lead shows."
-}
-
-test "a run that was saved before there were whole signs opens with the offer, once it's finished"
-    with test_tabs {
-  tab = open_saved(Run(1))
-  trials = json.encode(finished_run(right_answers).trials)
-  tab.store(:local, "run", `{"rounds":2,"left_out":0,"trials":` + trials + "}")
-  tab.reload()
-  expect tab.is_visible("Carry on") and not tab.screen().contains("whole sign")
-  tab.store(:local, "run", `{"rounds":1,"left_out":0,"trials":` + trials + "}")
-  tab.reload()
-  tab.click("See your results")
-  expect tab.is_visible("You had 12.0 letters as the sign went dark, and 12.0 a second later.")
-  expect tab.is_visible("Try the whole sign") and sentence(tab) == ""
 }

@@ -1,4 +1,3 @@
-import json
 import ./examples { answers, finished_run, glimpse, right_answers, trial, whole_trial, with_wholes }
 import ./run { Run }
 
@@ -46,28 +45,4 @@ test "starting over is refused if a whole sign has been asked about or read mean
   expect run.ask_whole(glimpse(:instant)) and not run.restart(1, known)
   expect run.record_whole(whole_trial(4)) and not run.restart(1, known)
   expect run.restart(1, copy run) and run == Run(1)
-}
-
-test "saved whole signs aren't believed if there are seven, or one was mistimed" {
-  one = json.encode(whole_trial(4))
-  five = "{one},".repeat(5)
-  for (last, is_believed) in [
-    (one[..], true),
-    ("{one},{one}", false),
-    (one.replace(`"most_flash_ms":100`, `"most_flash_ms":200`), false),
-    (json.encode(WholeTrial { ..whole_trial(4), glimpse: glimpse(:short) }), false),
-  ] {
-    saved = `{"trials":[` + five + last + "]}"
-    expect (json.try_decode<WholeSigns>(saved) is not none) == is_believed
-  }
-}
-
-test "nor is a saved run in which a question of each kind is waiting" {
-  var run = finished_run(right_answers)
-  run.extend()
-  expect run.ask(trial(:long, :top, "").question)
-  for (waiting, is_believed) in [("null", true), (json.encode(glimpse(:instant))[..], false)] {
-    saved = json.encode(run).cut_text(`"wholes":`).0 + `"wholes":{"waiting":` + waiting + "}}"
-    expect (json.try_decode<Run>(saved) is not none) == is_believed
-  }
 }

@@ -2,8 +2,8 @@
 import test_tabs { BrowserTab, css, role, wait }
 import ./examples { answers, finished_run, right_answers }
 import ./player {
-  LargeWindow, give, letters_in, open_results, open_wholes, read_wholes, saved_run, type_row,
-  watch_whole,
+  LargeWindow, counts, give, letters_in, open_results, open_wholes, read_wholes, saved_run,
+  type_row, watch_whole, whole_counts,
 }
 import ./viewport { Viewport }
 
@@ -121,4 +121,13 @@ test "nothing that someone does at random during a whole sign breaks the page" {
   _ = watch_whole(tab)
   wait(1s)
   tab.run_random_steps(30)
+}
+
+test "a whole sign that's hidden before its arrows is left out with its own kind" {
+  tab = open_wholes(finished_run(right_answers))
+  tab.press("enter")
+  tab.hide()
+  tab.show()
+  expect tab.has_text(css(".message"), "The page went out of sight.")
+  expect counts(tab) == (12, 0) and whole_counts(tab) == (0, 1)
 }

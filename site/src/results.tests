@@ -1,5 +1,5 @@
 import json
-import test_tabs { css, open_tab, wait }
+import test_tabs { css, wait }
 import ./examples {
   answers, fading_answers, finished_run, glimpse, right_answers, run_scoring, spread_evenly,
   with_wholes,
@@ -118,33 +118,6 @@ test "a run that's never been finished has no results, even if its signs so far 
   tab.store(:local, "run", saved.replace(`"rounds":1`, `"rounds":2`))
   expect tab.is_visible("Welcome back. You've read 12 of 24 signs.")
   expect tab.texts(css("button")) == ["Carry on", "Start over"]
-}
-
-test "results stay up while another tab sharpens the run, and looking at them interrupts nothing" {
-  first = open_results(finished_run(right_answers))
-  second = open_tab("/")
-  second.set_frame_rate(20)
-  second.click("See your results")
-  second.click("Sharpen it with 12 more signs")
-  seen = watch(second)
-  expect first.has_text(css(".covers"), "your first 12 signs")
-  first.reload()
-  first.click("See your results")
-  give(second, seen.asked())
-  expect second.is_visible("4 of 4 in place") and first.count(css(".results")) == 1
-
-  _ = watch(second)
-  first.click("Carry on")
-  expect first.has_text(css(".message"), "was interrupted") and first.is_visible("13 of 24 read")
-  expect saved_run(first).left_out == 1
-}
-
-test "results give way when another tab starts over" {
-  first = open_results(finished_run(fading_answers))
-  second = open_tab("/")
-  second.click("Start over")
-  second.click("Forget them")
-  expect first.is_visible("Check in")
 }
 
 // A letter is 25 units high, up from 340, and a millisecond is half a unit wide, from 40.

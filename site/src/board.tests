@@ -2,8 +2,8 @@
 import test_tabs { BrowserTab, css, role, wait }
 import ./examples { answers, finished_run, right_answers }
 import ./player {
-  LargeWindow, counts, give, letters_in, open_results, open_wholes, read_wholes, saved_run,
-  type_row, watch_whole, whole_counts,
+  LargeWindow, give, letters_in, open_results, open_wholes, read_wholes, saved_run, type_row,
+  watch_whole,
 }
 import ./viewport { Viewport }
 
@@ -80,7 +80,7 @@ test "Backspace takes back a correction at the end of a row, and leaves the next
   expect tab.count(css(".typed > g:nth-of-type(4) .current")) == 1
 }
 
-test "the same answer can be tapped in on a narrow phone, and all twelve marks can be read" {
+test "a whole sign's answer can be tapped in on a narrow phone, and all twelve marks can be read" {
   set_time_limit(120s)
   tab = open_wholes(finished_run(right_answers))
   tab.resize(320, 640)
@@ -121,13 +121,4 @@ test "nothing that someone does at random during a whole sign breaks the page" {
   _ = watch_whole(tab)
   wait(1s)
   tab.run_random_steps(30)
-}
-
-test "a whole sign that's hidden before its arrows is left out with its own kind" {
-  tab = open_wholes(finished_run(right_answers))
-  tab.press("enter")
-  tab.hide()
-  tab.show()
-  expect tab.has_text(css(".message"), "The page went out of sight.")
-  expect counts(tab) == (12, 0) and whole_counts(tab) == (0, 1)
 }

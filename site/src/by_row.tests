@@ -19,7 +19,7 @@ test "a row is well ahead from exactly 25 points, however long the run is" {
   expect ahead(20, [240, 240, 320]) == :bottom and ahead(20, [241, 240, 320]) is none
 }
 
-test "a row has to beat each of the others" {
+test "a row is well ahead only if it beats each of the others" {
   expect ahead(1, each([12, 9, 0], [12, 0, 9], [16, 16, 0], [16, 16, 16], [0, 0, 0])) is none
 }
 

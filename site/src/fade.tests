@@ -8,7 +8,7 @@ test "pooling neither adds letters nor loses them, apart from rounding" (measure
   expect 0 <= measured.sum() - Fade(measured).levels.sum() < 4
 }
 
-test "the line is straight between delays" {
+test "the fade's line is straight between delays" {
   fade = Fade([1000, 700, 400, 300])
   expect [0, 125, 300, 750].map(ms => fade.at(ms)) == [1000, 850, 600, 350]
   expect fade.halfway_ms() == 250

@@ -70,7 +70,7 @@ test "a player who confused nothing is told so" {
   expect tab.is_visible("You never took one shape for another.")
 }
 
-test "a long list starts short" {
+test "a long list of confusions starts short" {
   tab = open_results(finished_run(List.filled(12, "ZZZZ")))
   expect tab.count(css(".mixups li")) == 8
   tab.click("Show all 12 pairs")

@@ -348,7 +348,7 @@ test "sharpening leaves out another tab's whole sign, and starting over counts t
   expect first.is_visible("0 of 24 read")
 }
 
-test "the offer leaves out another tab's row, and still says how whole signs are answered" {
+test "the offer of whole signs leaves out another tab's row, and still says how they're answered" {
   first = open_results(finished_run(right_answers))
   first.set_frame_rate(20)
   first.click("Sharpen it with 12 more signs")

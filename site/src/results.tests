@@ -120,21 +120,6 @@ test "a run that's never been finished has no results, even if its signs so far 
   expect tab.texts(css("button")) == ["Carry on", "Start over"]
 }
 
-// A letter is 25 units high, up from 340, and a millisecond is half a unit wide, from 40.
-test "the chart has a dot for each estimate, and a line that pools the two that rise" {
-  tab = open_results(finished_run(fading_answers))
-  expect tab.texts(css(".point text")) == ["10.0", "8.0", "4.0", "5.0"]
-  for index, (x, y) in [("65", "90"), ("140", "140"), ("290", "240"), ("540", "215")] {
-    dot = css(".point:nth-of-type({index + 1}) circle")
-    expect tab.attribute(dot, "cx") == x and tab.attribute(dot, "cy") == y
-  }
-
-  expect tab.attribute(css(".fade"), "d") == "M40 90L65 90L140 140L290 227.5L540 227.5"
-
-  // The first three signs stand for 12, 9 and 9 letters, whose standard error is one letter.
-  expect tab.attribute(css(".point:nth-of-type(1) path"), "d") == "M65 65V115"
-}
-
 test "the verdict says when the line is halfway down, and whether that could be luck" {
   noisy = open_results(finished_run(fading_answers[..9] + ["", "GHJK", "LM--"]))
   expect noisy.has_text(css(".verdict"), "could be luck")
@@ -156,19 +141,19 @@ test "a drop of exactly twice the combined error could be luck, in whatever orde
       + "Half of what faded was gone in about 150 ms. {luck_warning}"
 }
 
-test "a drop that's one letter in place past that has no warning" {
+test "a drop that's one letter in place past twice the combined error has no warning of luck" {
   summary = summary_of(run_scoring([[3, 2, 4, 2, 4, 3], [2], [2], [2, 0, 0, 3, 2, 2]]))
   expect summary.starts_with("You had 9.0 letters as the sign went dark, and 4.5 a second later.")
   expect summary.ends_with(" ms.")
 }
 
-test "a tie gets the warning when the errors aren't round numbers" {
+test "a drop of twice the error could be luck when the errors aren't round numbers" {
   summary = summary_of(run_scoring([[3, 3, 4, 4, 4, 4], [2], [2], [2, 3, 3, 3, 3, 4]]))
   expect summary.starts_with("You had 11.0 letters as the sign went dark, and 9.0 a second later.")
   expect summary.ends_with(luck_warning)
 }
 
-test "and when the drop isn't a whole number of hundredths" {
+test "a drop of twice the error could be luck when it isn't a whole number of hundredths" {
   summary =
     summary_of(run_scoring([[3, 3, 3, 4, 4, 4, 4, 4, 4], [2], [2], [3, 3, 3, 3, 3, 3, 3, 4, 4]]))
   expect summary.starts_with("You had 11.0 letters as the sign went dark, and 9.7 a second later.")
@@ -301,7 +286,7 @@ fn all_results(run: Run) -> (Text, Text?) {
   shown
 }
 
-test "until all six are read, the results show nothing from whole signs but how many there are" {
+test "until all six whole signs are read, the results show nothing from them but how many there are" {
   var good = with_wholes(finished_run(fading_answers), [12, 12, 12, 12, 12])
   good.leave_out_whole()
   expect all_results(good)

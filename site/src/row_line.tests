@@ -28,7 +28,7 @@ test "the rows' letters in place add up to the tally's, and aren't copied" {
     """
 }
 
-test "the line names a row only if it's well ahead of both the others" {
+test "the line by row names a row only if it's well ahead of both the others" {
   (rounds, in_place, words) = each(
     (1, [12, 8, 8], "top 12 of 16, middle 8 of 16, bottom 8 of 16. The top {advice}"),
     (1, [12, 9, 0], "top 12 of 16, middle 9 of 16, bottom 0 of 16."),
@@ -44,7 +44,7 @@ test "letters from the wrong row count for neither row" {
   expect lines(tab) == ["By row: top 12 of 16, middle 16 of 16, bottom 16 of 16."]
 }
 
-test "warm-up signs, signs that were left out and whole signs aren't in the line" {
+test "warm-up signs, signs that were left out and whole signs aren't in the line by row" {
   set_time_limit(120s)
   tab = open_tab("/")
   tab.set_frame_rate(20)
@@ -70,7 +70,7 @@ test "warm-up signs, signs that were left out and whole signs aren't in the line
   expect lines(tab) == [staring_line]
 }
 
-test "a new round joins the line once it's finished, as it joins the table of delays" {
+test "a new round joins the line by row once it's finished, as it joins the table of delays" {
   set_time_limit(120s)
   tab = open_results(run_with_rows(1, [9, 14, 5]))
   tab.set_frame_rate(20)
@@ -88,7 +88,7 @@ test "a new round joins the line once it's finished, as it joins the table of de
   expect tab.has_text(css(".tally"), "You got 76 letters in place")
 }
 
-test "the line is under the table of delays, on a desk and on a narrow phone" {
+test "the line by row is under the table of delays, on a desk and on a narrow phone" {
   tab = open_results(run_with_rows(1, [9, 14, 5]))
   tab.resize(each(1280, 320), 640)
   (delays, line) = (tab.bounding_box(css(".delays")), tab.bounding_box(css(".by-row")))
@@ -96,7 +96,7 @@ test "the line is under the table of delays, on a desk and on a narrow phone" {
   expect not tab.overflows_horizontally(css("html, .by-row"))
 }
 
-test "the first screen has the line under its welcome, until the run is forgotten" {
+test "the first screen has the line by row under its welcome, until the run is forgotten" {
   run = run_with_rows(1, [9, 14, 5])
   tab = open_results(run)
   tab.resize(320, 640)
@@ -109,7 +109,7 @@ test "the first screen has the line under its welcome, until the run is forgotte
   expect tab.is_visible("Check in") and lines(tab) == []
 }
 
-test "a run that has begun with no sign read has no line" {
+test "a run that has begun with no sign read has no line by row" {
   var run = Run(1)
   expect run.ask(trial(:short, :top, "").question)
   tab = open_saved(run)
@@ -130,7 +130,7 @@ test "the first screen doesn't give away the row that's still owed" {
   expect lines(sharpening) == [staring_line]
 }
 
-test "the first screen's line follows a round that's finished in another tab" {
+test "the first screen's line by row follows a round that's finished in another tab" {
   var run = run_with_rows(1, [9, 14, 5])
   run.extend()
   first = open_saved(owing_only(run, :long, :top))

@@ -88,7 +88,7 @@ test "someone who's told that they were guessing can still have a row that's wel
   ]
 }
 
-test "someone who's just past guessing keeps theirs" with test_tabs {
+test "someone who's just past guessing keeps their lead" with test_tabs {
   words = words_after_scoring(6)
   expect not words[0].contains("guessing")
   expect words[1] == "You could name 0.0 letters, but had 1.5. That's 1.5 more than you could say."
@@ -107,7 +107,7 @@ test "a lead of exactly twice the combined error could be luck" {
   expect lead_for([4, 3, 3], [8, 8, 8, 8, 8, 7]) == some(:clear_lead(220))
 }
 
-test "luck agrees with the textbook's formula, and with the error that the chart draws" (
+test "a lead's luck agrees with the textbook's formula, and with the error that the chart draws" (
   seed: u32,
 ) {
   var rng = random.new(seed)

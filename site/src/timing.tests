@@ -61,7 +61,7 @@ test "letters that are drawn out late lengthen the flash, though the next frame 
     == some(:flash_too_long(128))
 }
 
-test "any other frame that runs late counts against the sign too" {
+test "a late frame counts against the sign, at whichever change it comes" {
   expect fault_in(Frames { ..steady, lit: Change { made: 1000, drawn: 1026 } })
     == some(:flash_too_short)
   expect fault_in(Frames { ..steady, after_lit: Frame { began: 1017, ran: 1043 } })

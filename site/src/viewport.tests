@@ -90,7 +90,7 @@ test "a whole sign that's scrolled away adds to the whole signs' count alone" {
   expect (saved_run(tab).left_out, saved_run(tab).wholes.left_out) == (0, 1)
 }
 
-test "a warm-up sign that's scrolled away is replaced too" {
+test "a warm-up sign that's scrolled away is replaced, and isn't counted" {
   set_time_limit(120s)
   tab = open_tab("/")
   tab.click("Check in")

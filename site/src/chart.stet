@@ -80,7 +80,7 @@ view SpanLine(span: Amount, fade: Fade) {
 }
 
 view Point(found: Estimate, fade: Fade) {
-  (x, amount) = (x_of(found.delay.ms), F64(found.available))
+  (x, amount, error) = (x_of(found.delay.ms), F64(found.available), found.sample().error())
   is_last = found.delay == :long
 
   // The label goes on the side that's away from the line.
@@ -92,7 +92,7 @@ view Point(found: Estimate, fade: Fade) {
     })
 
   <g class="point">
-    <path d="M{x} {y_of(amount + found.error())}V{y_of(amount - found.error())}"/>
+    <path d="M{x} {y_of(amount + error)}V{y_of(amount - error)}"/>
     <circle cx={x} cy={y_of(amount)} r="6"/>
     <text
       x={if is_last { x - 10.0 } else { x + 10.0 }}

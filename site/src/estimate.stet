@@ -1,7 +1,8 @@
 // Works out how many letters were available at a delay. The player couldn't know which row would be
 // asked for, so the share that they got of that row is the share that they had of the whole sign.
+import ./luck { Fraction, Sample, could_be_luck }
 import ./run { Trial }
-import ./sign { column_count, place_count }
+import ./sign { column_count, place_count, row_count }
 import ./timing { Delay }
 
 // Amounts of letters are counted in hundredths.
@@ -34,22 +35,20 @@ pub fn estimate(trials: [Trial], delay: Delay) -> Estimate? {
   Estimate { delay, right, squares, asked, available: whole_sign * right / asked }
 }
 
-pub fn scores_at(trials: [Trial], delay: Delay) -> List<Int> {
+fn scores_at(trials: [Trial], delay: Delay) -> List<Int> {
   claim every score in result { 0 <= score <= 4 and score * score <= 16 }
 
   trials.filter(trial => trial.question.glimpse.delay == delay).map(trial => trial.points())
 }
 
-fn Estimate.signs(self) -> Int { @asked / column_count }
-
-// With n signs, the square of the mean score's standard error is this over n * n * (n - 1).
-fn Estimate.spread(self) -> Int { @signs() * @squares - @right * @right }
-
-// One standard error, in hundredths of a letter. It's for drawing, and too rough to settle a tie.
-pub fn Estimate.error(self) -> F64 {
-  signs = @signs()
-  if signs < 2 { return 0.0 }
-  F64(whole_sign / column_count) * (F64(@spread()) / F64(signs * signs * (signs - 1))).sqrt()
+// A letter of one row stands for a letter in each of the three.
+pub fn Estimate.sample(self) -> Sample {
+  Sample {
+    signs: @asked / column_count,
+    total: @right,
+    squares: @squares,
+    point: row_count * one_letter,
+  }
 }
 
 pub fn to_tenth(amount: Amount) -> Amount { (amount + 5) / 10 * 10 }
@@ -78,14 +77,13 @@ pub fn trend(estimates: [Estimate]) -> Trend {
   if estimates.all(found => found.available < least_reading) { return :nothing_read }
   (first, last) = (estimates[0], estimates[estimates.size - 1])
   if first.available - last.available < one_letter { return :no_fade }
-  if could_be_luck(first, last) { :possible_fade } else { :clear_fade }
+  is_in_doubt = could_be_luck(exact_drop(first, last), first.sample(), last.sample())
+  if is_in_doubt { :possible_fade } else { :clear_fade }
 }
 
-// Whether the drop is no more than twice the combined standard error. It's often exactly twice, so
-// both sides are squared and multiplied out, which leaves nothing to round.
-fn could_be_luck(first: Estimate, last: Estimate) -> Bool {
+// Unlike the difference of the two amounts that were available, this isn't rounded at all.
+fn exact_drop(first: Estimate, last: Estimate) -> Fraction {
   require first.asked == last.asked
 
-  drop = first.right - last.right
-  drop * drop * (first.signs() - 1) <= 4 * (first.spread() + last.spread())
+  Fraction { over: whole_sign * (first.right - last.right), under: first.asked }
 }

@@ -1,4 +1,5 @@
 // Short ways to write the values that tests need.
+import ./estimate { Estimate, estimate }
 import ./letters { Letter, spell }
 import ./run { Question, Run, Trial }
 import ./scoring { Answer, Answers }
@@ -116,3 +117,8 @@ pub fn with_wholes(take run: Run, scores: [Int]) -> Run {
 }
 
 pub fn two_wholes_read() -> Run { with_wholes(finished_run(right_answers), [4, 5]) }
+
+pub fn estimate_from(scores: [Int]) -> Estimate {
+  trials = scores.map(score => trial(:short, :top, "BCDF".first_bytes(score)))
+  estimate(trials, :short) else panic("there are scores")
+}

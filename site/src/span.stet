@@ -1,7 +1,7 @@
 // Compares what the player could name of a whole sign with what they had as it went dark.
-import ./estimate { Amount, one_letter, scores_at, to_tenth }
+import ./estimate { Amount, one_letter, to_tenth }
 import ./findings { Findings }
-import ./sign { row_count }
+import ./luck { Fraction, Sample, could_be_luck }
 import ./whole { WholeSigns, whole_count }
 
 // The mean score of the whole signs, to the nearest tenth. It's none until all have been read.
@@ -45,22 +45,17 @@ pub fn compare(findings: Findings, wholes: WholeSigns) -> Comparison? {
     return Comparison { span, had, lead: :no_lead }
   }
 
-  whole_scores = wholes.trials.map(trial => trial.points())
-  is_in_doubt = could_be_luck(lead, scores_at(findings.trials, :instant), whole_scores)
+  shown_gap = Fraction { over: lead, under: 1 }
+  is_in_doubt = could_be_luck(shown_gap, findings.at(:instant).sample(), sample_of(wholes))
   Comparison { span, had, lead: if is_in_doubt { :possible_lead(lead) } else { :clear_lead(lead) } }
 }
 
-// Whether the lead is no more than twice the two figures' combined standard error. It's often
-// exactly twice, and a square root could round either way, so this compares squares as fractions.
-fn could_be_luck(lead: Amount, row_scores: [Int], whole_scores: [Int]) -> Bool {
-  (rows_over, rows_under) = squared_error(row_scores.map(score => score * row_count * one_letter))
-  (wholes_over, wholes_under) = squared_error(whole_scores.map(score => score * one_letter))
-  lead * lead * rows_under * wholes_under
-    <= 4 * (rows_over * wholes_under + wholes_over * rows_under)
-}
-
-// The square of the mean's standard error, as a numerator and a denominator.
-fn squared_error(amounts: [Int]) -> (Int, Int) {
-  (count, total) = (amounts.size, amounts.sum())
-  (count * amounts.sum(amount => amount * amount) - total * total, count * count * (count - 1))
+fn sample_of(wholes: WholeSigns) -> Sample {
+  scores = wholes.trials.map(trial => trial.points())
+  Sample {
+    signs: scores.size,
+    total: scores.sum(),
+    squares: scores.sum(score => score * score),
+    point: one_letter,
+  }
 }

@@ -1,9 +1,7 @@
-import random
 import test_tabs { BrowserTab, css }
 import ./examples {
   fading_answers, finished_run, run_scoring, run_with_rows, spread_evenly, with_wholes,
 }
-import ./findings { findings_of }
 import ./player { LargeWindow, letters_in, open_results, read_wholes, see_nothing }
 import ./viewport { Viewport }
 
@@ -92,42 +90,6 @@ test "someone who's just past guessing keeps their lead" with test_tabs {
   words = words_after_scoring(6)
   expect not words[0].contains("guessing")
   expect words[1] == "You could name 0.0 letters, but had 1.5. That's 1.5 more than you could say."
-}
-
-fn lead_for(row_scores: [Int], whole_scores: [Int]) -> Lead? {
-  played = with_wholes(run_scoring([row_scores]), whole_scores)
-  compare(try findings_of(played), played.wholes)?.lead
-}
-
-test "a lead of exactly twice the combined error could be luck" {
-  // In each of these, one figure has an error of one letter, and the other has none.
-  expect lead_for([4, 3, 3], [8, 8, 8, 8, 8, 8]) == some(:possible_lead(200))
-  expect lead_for([1, 2, 2], [3, 3, 3, 3, 3, 3]) == some(:possible_lead(200))
-  expect lead_for([3, 3, 3], [6, 6, 6, 6, 6, 12]) == some(:possible_lead(200))
-  expect lead_for([4, 3, 3], [8, 8, 8, 8, 8, 7]) == some(:clear_lead(220))
-}
-
-test "a lead's luck agrees with the textbook's formula, and with the error that the chart draws" (
-  seed: u32,
-) {
-  var rng = random.new(seed)
-  row_scores = List.filled_by(3 * (1 + rng.below(3)), _ => 1 + rng.below(4))
-  whole_scores = List.filled_by(6, _ => 2 + rng.below(6))
-  drawn = (findings_of(run_scoring([row_scores])) else panic("it's finished")).at(:instant)
-  mean = F64(whole_scores.sum()) / 6.0
-  variance = whole_scores.sum(score => (F64(score) - mean) * (F64(score) - mean)) / 5.0
-  limit = 2.0 * (drawn.error() * drawn.error() + 10000.0 * variance / 6.0).sqrt()
-  match lead_for(row_scores, whole_scores) else panic("six are read") {
-    :no_lead => expect F64(drawn.available) - 100.0 * mean < 110.0
-    :possible_lead(lead) => expect F64(lead) < limit + 0.001
-    :clear_lead(lead) => expect F64(lead) > limit - 0.001
-  }
-}
-
-test "the longest and most uneven run still gets its lead" {
-  expect lead_for(List.filled_by(60, i => i % 2 * 4), [0, 0, 0, 0, 12, 12])
-    == some(:possible_lead(200))
-  expect lead_for(List.filled(60, 4), [0, 0, 0, 0, 0, 0]) == some(:clear_lead(1200))
 }
 
 test "sharpening keeps the span, and the sentence follows the estimate that's shown"

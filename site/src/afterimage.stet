@@ -1,8 +1,8 @@
 // Which letters the replay keeps lit. The ones in the places that the player read best last
 // longest.
 import ./estimate { Amount, one_letter }
-import ./run { Trial }
 import ./sign { Column, Place, Row, column_count, place_count, place_of }
+import ./trial { Trial }
 
 spec fn is_hit(trial: Trial, row: Row, column: Column) -> Bool {
   trial.question.row == row and trial.answer.slots[column] == trial.shown(column)

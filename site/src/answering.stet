@@ -1,13 +1,13 @@
 // Takes the player's answer to the sign that this page is asking about.
 import ./draft { Draft, Key }
 import ./other_tabs { follow_other_tab }
-import ./run { Question, Run, Trial }
+import ./run { Run }
 import ./saving { change_run }
 import ./session
 import ./showing
 import ./sign { Cue }
 import ./timing { Glimpse }
-import ./whole { WholeTrial }
+import ./trial { Question, Trial, WholeTrial }
 
 pub var draft = Draft(:whole)
 

@@ -1,4 +1,5 @@
 import widgets/dialog
+import ./deck
 import ./results { Results }
 import ./run { Run }
 import ./saving
@@ -15,7 +16,7 @@ with Viewport = BrowserViewport {}
 // Nothing before the arrow hints at the row, because there's no row until the flash and the dark
 // are both over. These claims cover every handler, action and task, including any that's added
 // later.
-claim never uses Run.pick_row except [showing.draw_row]
+claim never uses deck.pick_row except [showing.draw_row]
 claim never uses showing.draw_row except [showing.show_arrow]
 claim never uses Run.ask except [showing.save_and_ask]
 

@@ -1,8 +1,8 @@
 // Which letters were taken for which, and what their tubes have in common.
 import ./letters { Letter, Tube }
-import ./run { Trial }
 import ./scoring { Mark, mark }
 import ./sign { Column }
+import ./trial { Trial }
 
 // Two letters that were confused. The first was read as the second `forward` times, and the second
 // as the first `backward` times.

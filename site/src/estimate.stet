@@ -1,9 +1,9 @@
 // Works out how many letters were available at a delay. The player couldn't know which row would be
 // asked for, so the share that they got of that row is the share that they had of the whole sign.
 import ./luck { Fraction, Sample, could_be_luck }
-import ./run { Trial }
 import ./sign { column_count, place_count, row_count }
 import ./timing { Delay }
+import ./trial { Trial }
 
 // Amounts of letters are counted in hundredths.
 pub const one_letter = 100

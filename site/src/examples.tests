@@ -1,11 +1,11 @@
 // Short ways to write the values that tests need.
 import ./estimate { Estimate, estimate }
 import ./letters { Letter, spell }
-import ./run { Question, Run, Trial }
+import ./run { Run }
 import ./scoring { Answer, Answers }
 import ./sign { Row, Sign, sign_of }
 import ./timing { Delay, Glimpse, Timing, judge }
-import ./whole { WholeTrial }
+import ./trial { Question, Trial, WholeTrial }
 
 pub fn plain_sign() -> Sign { sign_of(spell("BCDF GHJK LMNP")) }
 

@@ -1,10 +1,12 @@
 // All that the results screen says about a run.
 import ./afterimage { hits_by_place }
+import ./balance { rows_add_up }
 import ./estimate { Amount, Estimate, Trend, estimate, trend }
 import ./fade { Fade }
-import ./run { Run, Trial, rows_add_up }
+import ./run { Run }
 import ./sign { Row, place_count }
 import ./timing { Delay }
+import ./trial { Trial }
 
 // The estimates are in the order of their delays.
 pub data Findings {

@@ -1,13 +1,14 @@
 import json
 import random
+import ./deck { pick_delay, pick_row }
 import ./examples { answer, glimpse, right_answers, trial, whole_trial }
 
 type Step = read_one | finish | ask | interrupt | leave_out | extend | reload
 type Steps = List<Step> where it.size <= 24
 
 fn ask_next(edit run: Run, edit rng: random.Rng) {
-  delay = run.pick_delay(edit rng) else return
-  row = run.pick_row(delay, edit rng) else panic("no row is owed")
+  delay = pick_delay(run, edit rng) else return
+  row = pick_row(run, delay, edit rng) else panic("no row is owed")
   _ = run.ask(trial(delay, row, "").question)
 }
 

@@ -1,6 +1,6 @@
 // The standard error, and the one test of whether the gap between two figures could be luck. The
 // fade and the lead both take that test. All amounts here are in hundredths of a letter.
-import ./run { max_rounds }
+import ./balance { max_rounds }
 import ./sign { row_count }
 
 // The longest run has this many signs at a delay.

@@ -2,7 +2,7 @@
 import ./confusions { Confusion, confusions, count_marks }
 import ./letters { Letter, outline }
 import ./neon { Neon }
-import ./run { Trial }
+import ./trial { Trial }
 
 const shown_at_first = 8
 

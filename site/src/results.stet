@@ -1,10 +1,10 @@
 // The screen that ends a run, and that can still be seen while the run is sharpened.
+import ./balance { round_size }
 import ./estimate { Amount, in_letters, one_letter }
 import ./findings { Findings }
 import ./mixups { Mixups }
 import ./replay { Replay }
 import ./row_line { RowLine }
-import ./run { round_size }
 import ./saving
 import ./session
 import ./sign { place_count }

@@ -9,8 +9,8 @@ import ./player {
   saved_run, see_nothing, watch, watch_whole,
 }
 import ./run { Run }
+import ./trial { WholeTrial }
 import ./viewport { Viewport }
-import ./whole { WholeTrial }
 
 with test_tabs, Viewport = LargeWindow {}
 

@@ -1,8 +1,8 @@
 // The line that says how the player does on each row.
 import ./by_row { row_score, row_well_ahead }
 import ./findings { Findings }
-import ./run { Trial }
 import ./sign { Row }
+import ./trial { Trial }
 
 // This takes findings and not a run, since counting unfinished signs would tell which rows are
 // still owed.

@@ -3,48 +3,13 @@
 // There's no list of trials to come. What's left is worked out from what's been asked, so a showing
 // that's left out uses nothing up, and a row needn't be chosen until its arrow is due.
 import json { Json }
-import random { Rng }
-import ./letters { Letter }
-import ./scoring { Answer, Mark, mark, score }
-import ./sign { Column, Row, column_count }
+import ./balance {
+  Rounds, begins_balanced, delays_add_up, max_rounds, round_size, rows_add_up, times_asked,
+}
+import ./sign { Row }
 import ./timing { Delay, Glimpse }
-import ./whole { WholeSigns, WholeTrial }
-
-// A round tests each of the three rows once at each of the four delays.
-pub const round_size = 12
-pub const max_rounds = 20
-pub type Rounds = Int where 1 <= it <= max_rounds
-
-// A question is a glimpse whose arrow has been shown.
-pub data Question is Json { glimpse: Glimpse, row: Row }
-pub data Trial is Json { question: Question, answer: Answer }
-
-pub fn Question.is_for(self, delay: Delay, row: Row) -> Bool {
-  @glimpse.delay == delay and @row == row
-}
-
-pub spec fn Trial.shown(self, column: Column) -> Letter {
-  @question.glimpse.sign.letters[4 * Int(@question.row) + column]
-}
-
-// A trial is scored against its own sign, in the row that its arrow pointed to.
-pub fn Trial.points(self) -> Int {
-  claim result == range_list(0, 4).count(column => @answer.slots[column] == @shown(column))
-
-  score(@question.glimpse.sign, @question.row, @answer)
-}
-
-pub fn Trial.marks(self) -> List<Mark> {
-  claim result.size == 4
-  claim every column in 0..4 {
-    result[column] == mark(@question.glimpse.sign, @question.row, @answer, column)
-  }
-
-  List.filled_by(
-    column_count,
-    column => mark(@question.glimpse.sign, @question.row, @answer, column),
-  )
-}
+import ./trial { Question, Trial, WholeTrial }
+import ./whole { WholeSigns }
 
 // Where a run stood when it was finished.
 pub data Finish is Json { rounds: Rounds, left_out: Size }
@@ -86,19 +51,6 @@ pub fn Run.new(rounds: Rounds) -> Run {
   Run { rounds }
 }
 
-fn times_asked(trials: [Trial], waiting: Question?, delay: Delay, row: Row) -> Int {
-  answered = trials.count(trial => trial.question.is_for(delay, row))
-  if waiting is some(question) and question.is_for(delay, row) { answered + 1 } else { answered }
-}
-
-fn begins_balanced(trials: [Trial], rounds: Rounds) -> Bool {
-  size = rounds * round_size
-  size <= trials.size
-    and Delay.all.all(
-      delay => Row.all.all(row => times_asked(trials[..size], none, delay, row) == rounds)
-    )
-}
-
 // How many more times this delay has to test this row.
 pub fn Run.owed(self, delay: Delay, row: Row) -> Int {
   // This goes by past delays and rows alone, and not by any letter or answer.
@@ -124,29 +76,6 @@ pub fn Run.length(self) -> Int {
   }
 
   @rounds * round_size
-}
-
-spec fn count_at(trials: [Trial], delay: Delay) -> Int {
-  trials.count(trial => trial.question.glimpse.delay == delay)
-}
-
-proof fn delays_add_up(trials: [Trial]) {
-  claim trials.size
-    == count_at(trials, :instant)
-      + count_at(trials, :short)
-      + count_at(trials, :medium)
-      + count_at(trials, :long)
-
-  if trials.size > 0 { delays_add_up(trials[1..]) }
-}
-
-pub proof fn rows_add_up(trials: [Trial], delay: Delay) {
-  claim count_at(trials, delay)
-    == times_asked(trials, none, delay, :top)
-      + times_asked(trials, none, delay, :middle)
-      + times_asked(trials, none, delay, :bottom)
-
-  if trials.size > 0 { rows_add_up(trials[1..], delay) }
 }
 
 pub fn Run.has_begun(self) -> Bool {
@@ -188,53 +117,6 @@ pub fn Run.is_complete(self) -> Bool {
   }
 
   @waiting is none and Delay.all.all(delay => Row.all.all(row => @owed(delay, row) == 0))
-}
-
-// Picking a delay and then a row, each by how many trials it's owed, is the same as drawing a card
-// from one shuffled deck of all the trials that are left.
-pub fn Run.pick_delay(self, edit rng: Rng) -> Delay? {
-  claim if result is some(delay) {
-    any row: Row { @owed(delay, row) > 0 }
-  }
-
-  claim if result is none {
-    every delay: Delay {
-      every row: Row { @owed(delay, row) == 0 }
-    }
-  }
-
-  claim Rng.choice<Delay>.calls.size == 1
-    and last Rng.choice<Delay> returned drawn
-    and drawn == result
-  claim before Rng.choice<Delay>(_, deck) {
-    every delay: Delay {
-      deck.count(card => card == delay) == Row.all.sum(row => @owed(delay, row))
-    }
-  }
-
-  rng.choice(Delay.all.flat_map(delay => List.filled(@rows_owed(delay).size, delay)))
-}
-
-// This is given the delay and nothing else, so the row can't depend on the letters.
-pub fn Run.pick_row(self, delay: Delay, edit rng: Rng) -> Row? {
-  claim if result is some(row) { @owed(delay, row) > 0 }
-  claim if result is none {
-    every row: Row { @owed(delay, row) == 0 }
-  }
-
-  // The row is one draw from a deck that has a card for each trial that's owed at this delay.
-  claim Rng.choice<Row>.calls.size == 1 and last Rng.choice<Row> returned drawn and drawn == result
-  claim before Rng.choice<Row>(_, deck) {
-    every row: Row { deck.count(card => card == row) == @owed(delay, row) }
-  }
-
-  rng.choice(@rows_owed(delay))
-}
-
-fn Run.rows_owed(self, delay: Delay) -> List<Row> {
-  claim result.size == Row.all.sum(row => @owed(delay, row))
-
-  Row.all.flat_map(row => List.filled(@owed(delay, row), row))
 }
 
 fn Run.is_waiting(self) -> Bool { @waiting is not none or @wholes.waiting is not none }

@@ -1,9 +1,11 @@
+import random { Rng }
+import ./deck { pick_delay, pick_row }
 import ./examples { trial, with_trials }
 
 // Plays one trial as the page does, and returns its delay and its row.
 fn play(edit run: Run, edit rng: Rng) -> (Delay, Row) {
-  delay = run.pick_delay(edit rng) else panic("no delay is owed")
-  row = run.pick_row(delay, edit rng) else panic("no row is owed")
+  delay = pick_delay(run, edit rng) else panic("no delay is owed")
+  row = pick_row(run, delay, edit rng) else panic("no row is owed")
   run = with_trials(run, [trial(delay, row, "")])
   (delay, row)
 }
@@ -18,7 +20,7 @@ test "a run ends after just its length, however many showings are left out" (see
   }
 
   expect run.is_complete() and run.length() == run.trials.size
-  expect run.pick_delay(edit rng) is none
+  expect pick_delay(run, edit rng) is none
 }
 
 test "at every point in a run, each delay is as likely to bring one row as another" {

@@ -12,7 +12,7 @@ import ./player {
 }
 import ./run { Run }
 import ./viewport { Viewport }
-import ./whole { WholeSigns, WholeTrial }
+import ./whole { WholeSigns }
 
 with test_tabs, Viewport = LargeWindow {}
 
@@ -123,11 +123,13 @@ test "a saved run isn't believed if it says that it was finished at signs that a
 test "saved whole signs aren't believed if there are seven, or one was mistimed" {
   one = json.encode(whole_trial(4))
   five = "{one},".repeat(5)
+  var late = whole_trial(4)
+  late.glimpse = glimpse(:short)
   for (last, is_believed) in [
     (one[..], true),
     ("{one},{one}", false),
     (one.replace(`"most_flash_ms":100`, `"most_flash_ms":200`), false),
-    (json.encode(WholeTrial { ..whole_trial(4), glimpse: glimpse(:short) }), false),
+    (json.encode(late), false),
   ] {
     saved = `{"trials":[` + five + last + "]}"
     expect (json.try_decode<WholeSigns>(saved) is not none) == is_believed

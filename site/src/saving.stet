@@ -1,8 +1,9 @@
 // The run that's kept in the browser, which every tab shares.
 import storage
+import ./balance { Rounds, max_rounds }
 import ./findings { findings_of }
 import ./other_tabs { follow_other_tab }
-import ./run { Rounds, Run, max_rounds }
+import ./run { Run }
 
 // The slot calls this handler when it hears of another tab's change, but not when a save here
 // brings one in.

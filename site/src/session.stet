@@ -1,7 +1,8 @@
 // Which screen is up and which kind of sign is being read, and the buttons that change those.
 import widgets/dialog
+import ./balance { Rounds }
 import ./other_tabs { follow_other_tab }
-import ./run { Rounds, Run }
+import ./run { Run }
 import ./saving { change_run, restart_run }
 import ./showing
 import ./warm_up { Lesson }

@@ -1,13 +1,15 @@
 // Takes one sign through its phases. It's flashed and timed, and then asked about or left out.
 import random { Rng }
 import ./answering
+import ./deck { pick_delay, pick_row }
 import ./frames { frame_nearest, next_frame, settle, time_drawing, watch_drawing, watch_frame }
-import ./run { Question, Run }
+import ./run { Run }
 import ./saving { change_run }
 import ./scoring { Answers }
 import ./session
 import ./sign { Cue, Row, Sign, deal, row_count }
 import ./timing { Change, Delay, Fault, Frames, Glimpse, flash_ms, judge, measure }
+import ./trial { Question }
 import ./viewport { Viewport }
 import ./warm_up { Lesson }
 import ./whole { whole_delay }
@@ -50,7 +52,7 @@ pub action show_sign() {
     match session.kind {
       :warm_up(lesson) => await show_warm_up(sign, lesson)
       :one_row => {
-        delay = saving.run.pick_delay(edit rng) else panic("carry_on saw that a trial is owed")
+        delay = pick_delay(saving.run, edit rng) else panic("carry_on saw that a trial is owed")
         await show_one_row(sign, delay)
       }
       :whole => await show_whole(sign)
@@ -142,13 +144,13 @@ fn save_and_ask(glimpse: Glimpse, cue: Cue) {
 
 // A row gets new random numbers, so the ones that dealt the letters can't foretell it.
 fn draw_row(run: Run, delay: Delay) -> Row? {
-  claim Run.pick_row.calls.size == 1 and Run.pick_row(run, delay) returned result
-  claim before Run.pick_row(_, _, rng) {
+  claim pick_row.calls.size == 1 and pick_row(run, delay) returned result
+  claim before pick_row(_, _, rng) {
     any fresh_rng returned fresh { identical(fresh, rng) }
   }
 
   var rng = fresh_rng()
-  run.pick_row(delay, edit rng)
+  pick_row(run, delay, edit rng)
 }
 
 fn fresh_rng() -> Rng {

@@ -1,7 +1,7 @@
 import test_tabs { becomes_true, css, role, wait }
+import ./balance { max_rounds }
 import ./examples { finished_run }
 import ./player { LargeWindow, check_in, give, is_lit, letters_in, open_saved, type_row, watch }
-import ./run { max_rounds }
 import ./viewport { Viewport }
 
 with test_tabs, Viewport = LargeWindow {}

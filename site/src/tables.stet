@@ -3,10 +3,9 @@ import fields
 import extra/data_table
 import ./estimate { Estimate, in_letters }
 import ./letters { Letter }
-import ./run { Trial }
 import ./scoring { Answer }
 import ./sign { Row }
-import ./whole { WholeTrial }
+import ./trial { Trial, WholeTrial }
 
 data DelayLine { delay: Text, in_place: Text, available: Text }
 DelayLine is fields.Fields

@@ -1,8 +1,8 @@
 // The first screen, which says what's about to happen.
+import ./balance { Rounds, round_size }
 import ./letters { spell }
 import ./motel_sign { Arrow, LitLetter, MotelSign, Socket }
 import ./row_line { RowLine }
-import ./run { Rounds, round_size }
 import ./saving
 import ./session
 import ./sign { Row, column_count, place_of, sign_of }

@@ -1,26 +1,10 @@
 // The signs in which all three rows are asked for. A run has six, apart from its trials.
 import json { Json }
-import ./scoring { Answers, score }
-import ./sign { Row }
 import ./timing { Delay, Glimpse }
+import ./trial { WholeTrial }
 
 pub const whole_count = 6
 pub const whole_delay = Delay.instant
-
-pub data WholeTrial is Json { glimpse: Glimpse, answers: Answers }
-
-spec fn WholeTrial.right_in(self, row: Int) -> Int {
-  range_list(0, 4)
-    .count(column => @answers[row].slots[column] == @glimpse.sign.letters[4 * row + column])
-}
-
-// A letter scores only in its own row and column.
-pub fn WholeTrial.points(self) -> Int {
-  claim 0 <= result <= 12
-  claim result == @right_in(0) + @right_in(1) + @right_in(2)
-
-  Row.all.sum(row => score(@glimpse.sign, row, @answers[Int(row)]))
-}
 
 pub type WholeSigns {
   pub readonly trials: List<WholeTrial> = [],

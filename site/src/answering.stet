@@ -1,29 +1,21 @@
 // Takes the player's answer to the sign that this page is asking about.
 import ./draft { Draft, Key }
 import ./other_tabs { follow_other_tab }
-import ./run { Run }
 import ./saving { change_run }
 import ./session
 import ./showing
 import ./sign { Cue }
-import ./timing { Glimpse }
 import ./trial { Question, Trial, WholeTrial }
 
 pub var draft = Draft(:whole)
 
 // The run's waiting question, if it's about the sign that this page flashed and is asking about.
 pub live own_glimpse = if showing.phase is :asking(sign, cue)
-    and waiting_for(saving.run, cue) is some(glimpse)
+    and saving.run.waiting_for(cue) is some(glimpse)
     and glimpse.sign == sign {
   some(glimpse)
 } else {
   none
-}
-
-fn waiting_for(run: Run, cue: Cue) -> Glimpse? {
-  :row(row) = cue else return run.wholes.waiting
-  question = try run.waiting
-  if question.row == row { question.glimpse } else { none }
 }
 
 pub fn begin(cue: Cue) { @draft = Draft(cue) }

@@ -5,12 +5,12 @@ import ./findings { Findings }
 import ./mixups { Mixups }
 import ./replay { Replay }
 import ./row_line { RowLine }
+import ./run { WholeSigns }
 import ./saving
 import ./session
 import ./sign { place_count }
 import ./span { Comparison, compare }
 import ./tables { DelayTable, SignTable, WholeTable }
-import ./whole { WholeSigns }
 
 pub view Results(findings: Findings) {
   live comparison = compare(findings, saving.run.wholes)

@@ -38,17 +38,6 @@ test "at every point in a run, each delay is as likely to bring one row as anoth
   expect tally.all((_, count) => 145 <= count <= 255)
 }
 
-test "a row that's had its turn at a delay isn't asked again, and no answer counts twice" {
-  var run = Run(1)
-  first = trial(:short, :top, "BCDF")
-  expect run.ask(first.question)
-  expect not run.ask(trial(:long, :top, "").question)
-  expect run.record(first)
-  expect not run.record(first)
-  expect run.trials == [first]
-  expect not run.ask(first.question)
-}
-
 test "only a finished run can be extended, and it then needs a whole round more" {
   var run = Run(1), rng = random.new(7)
   run.extend()

@@ -10,9 +10,8 @@ import ./player {
   LargeWindow, check_in, counts, give, open_saved, open_text, open_wholes, read_wholes, saved_run,
   watch, whole_counts,
 }
-import ./run { Run }
+import ./run { Run, WholeSigns }
 import ./viewport { Viewport }
-import ./whole { WholeSigns }
 
 with test_tabs, Viewport = LargeWindow {}
 

@@ -3,7 +3,7 @@ import random { Rng }
 import ./answering
 import ./deck { pick_delay, pick_row }
 import ./frames { frame_nearest, next_frame, settle, time_drawing, watch_drawing, watch_frame }
-import ./run { Run }
+import ./run { Run, whole_delay }
 import ./saving { change_run }
 import ./scoring { Answers }
 import ./session
@@ -12,7 +12,6 @@ import ./timing { Change, Delay, Fault, Frames, Glimpse, flash_ms, judge, measur
 import ./trial { Question }
 import ./viewport { Viewport }
 import ./warm_up { Lesson }
-import ./whole { whole_delay }
 
 // No phase before `pointing` has a row in it, so there's nothing for a view to give away.
 pub type Phase =

@@ -2,7 +2,7 @@
 import ./estimate { Amount, one_letter, to_tenth }
 import ./findings { Findings }
 import ./luck { Fraction, Sample, could_be_luck }
-import ./whole { WholeSigns, whole_count }
+import ./run { WholeSigns, whole_count }
 
 // The mean score of the whole signs, to the nearest tenth. It's none until all have been read.
 pub fn span_of(wholes: WholeSigns) -> Amount? {

@@ -3,6 +3,7 @@ import ./answering
 import ./board { Board }
 import ./draft { Key }
 import ./keypad { Keypad }
+import ./run { whole_count }
 import ./saving
 import ./scoring { Answers, Mark, mark, score }
 import ./session { Kind }
@@ -10,7 +11,6 @@ import ./showing
 import ./sign { Cue, Sign, column_count }
 import ./timing { Fault, flash_ms }
 import ./warm_up { Lesson }
-import ./whole { whole_count }
 
 pub view Stage() {
   <main class="stage" id="stage" tabindex="-1" autofocus on.keydown={hear_key(event)}>

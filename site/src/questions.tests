@@ -1,15 +1,14 @@
-import ./examples { answers, finished_run, glimpse, right_answers, trial, whole_trial, with_wholes }
-import ./run { Run }
+import ./examples { finished_run, glimpse, right_answers, trial, whole_trial, with_wholes }
 
-fn points(typed: Str) -> Int {
-  WholeTrial { glimpse: glimpse(:instant), answers: answers(typed) }.points()
-}
-
-test "a letter of a whole sign scores only in its own row and column" {
-  expect points("BCDF GHJK LMNP") == 12
-  expect points("BC-F LJ-- --NZ") == 4
-  expect points("GHJK LMNP BCDF") == 0
-  expect points("CDFB HJKG MNPL") == 0
+test "a row that's had its turn at a delay isn't asked again, and no answer counts twice" {
+  var run = Run(1)
+  first = trial(:short, :top, "BCDF")
+  expect run.ask(first.question)
+  expect not run.ask(trial(:long, :top, "").question)
+  expect run.record(first)
+  expect not run.record(first)
+  expect run.trials == [first]
+  expect not run.ask(first.question)
 }
 
 test "a run takes six whole signs once it's been finished, and each is answered once" {
@@ -39,10 +38,13 @@ test "only one question waits at a time, and it's left out with its own kind" {
   expect (run.left_out, run.wholes.left_out) == (1, 1)
 }
 
-test "starting over is refused if a whole sign has been asked about or read meanwhile" {
-  known = with_wholes(finished_run(right_answers), [4, 5])
-  var run = copy known
-  expect run.ask_whole(glimpse(:instant)) and not run.restart(1, known)
-  expect run.record_whole(whole_trial(4)) and not run.restart(1, known)
-  expect run.restart(1, copy run) and run == Run(1)
+test "a sign that's spoiled before its question begins the whole signs, but doesn't begin a run" {
+  var fresh = Run(1), finished = finished_run(right_answers)
+  fresh.leave_out()
+  expect not fresh.has_begun()
+  expect fresh.ask(trial(:short, :top, "").question) and fresh.interrupt() and fresh.has_begun()
+
+  expect not finished.wholes.has_begun()
+  finished.leave_out_whole()
+  expect finished.wholes.has_begun()
 }

@@ -1,10 +1,10 @@
 // How the player did on each row, at all four delays together.
-import ./confusions { count_marks }
 import ./findings { findings_of }
 import ./run { Run }
 import ./sign { Row, column_count }
 import ./timing { Delay }
 import ./trial { Trial }
+import ./tally { count_marks }
 
 pub data RowScore { right: Int, asked: Int }
 

@@ -1,5 +1,5 @@
 // Letters available against the arrow's delay.
-import ./estimate { Amount, Estimate, in_letters, one_letter, whole_sign }
+import ./estimate { Amount, Estimate, in_letters, one_letter, all_letters }
 import ./fade { Elapsed, Fade, last_ms }
 import ./findings { Findings }
 import ./timing { Delay }
@@ -12,7 +12,7 @@ const bottom = 340.0
 fn x_of(ms: Elapsed) -> F64 { left + (right - left) * F64(ms) / F64(last_ms) }
 
 fn y_of(amount: F64) -> F64 {
-  bottom - (bottom - top) * amount.clamp(0.0, F64(whole_sign)) / F64(whole_sign)
+  bottom - (bottom - top) * amount.clamp(0.0, F64(all_letters)) / F64(all_letters)
 }
 
 fn line_of(fade: Fade) -> Text {

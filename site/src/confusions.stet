@@ -1,6 +1,6 @@
 // Which letters were taken for which, and what their tubes have in common.
 import ./letters { Letter, Tube }
-import ./scoring { Mark, mark }
+import ./scoring { mark }
 import ./sign { Column }
 import ./trial { Trial }
 
@@ -27,7 +27,9 @@ pub fn Confusion.differing(self) -> List<Tube> {
 }
 
 // The percentage of their tubes that the two letters share.
-fn Confusion.likeness(self) -> Int { 100 * @shared().size / (@shared().size + @differing().size) }
+fn Confusion.likeness_percent(self) -> Int {
+  100 * @shared().size / (@shared().size + @differing().size)
+}
 
 // The sign had one letter in this slot, and the player typed another that was in neither its row
 // nor its column.
@@ -76,7 +78,7 @@ spec fn is_in_order(pairs: [Confusion]) -> Bool {
   every index in 1..pairs.size {
     (earlier, later) = (pairs[index - 1], pairs[index])
     lead = earlier.forward + earlier.backward - later.forward - later.backward
-    lead > 0 or (lead == 0 and earlier.likeness() >= later.likeness())
+    lead > 0 or (lead == 0 and earlier.likeness_percent() >= later.likeness_percent())
   }
 }
 
@@ -115,7 +117,7 @@ pub fn confusions(trials: [Trial]) -> List<Confusion> {
 
       proof one_more_column(trial, column)
       typed = trial.answer.slots[column] else continue
-      if given == :wrong { tally(edit found, sign.at(row, column), typed) }
+      if given == :wrong { count_confusion(edit found, sign.at(row, column), typed) }
     }
   }
 
@@ -126,7 +128,7 @@ pub fn confusions(trials: [Trial]) -> List<Confusion> {
 fn put_in_order(edit pairs: List<Confusion>) {
   claim is_permutation(pairs, old pairs) and is_in_order(pairs)
 
-  pairs.sort_by(pair => (-pair.times(), -pair.likeness()))
+  pairs.sort_by(pair => (-pair.times(), -pair.likeness_percent()))
 }
 
 proof fn one_more_column(trial: Trial, column: Column) {
@@ -141,7 +143,7 @@ proof fn one_more_column(trial: Trial, column: Column) {
   }
 }
 
-fn tally(edit found: List<Confusion>, shown: Letter, typed: Letter) {
+fn count_confusion(edit found: List<Confusion>, shown: Letter, typed: Letter) {
   proved require shown != typed and is_tidy(found)
   claim is_tidy(found)
   claim every one: Letter {
@@ -164,23 +166,4 @@ fn tally(edit found: List<Confusion>, shown: Letter, typed: Letter) {
   }
 
   found.push(Confusion { first: shown, second: typed, forward: 1 })
-}
-
-// Returns how many of the letters that were asked for got this mark.
-pub fn count_marks(trials: [Trial], wanted: Mark) -> Int {
-  claim result == trials.sum(trial => trial.marks().count(given => given == wanted))
-
-  trials.flat_map(trial => trial.marks()).count(given => given == wanted)
-}
-
-// Each letter that was asked for is in just one of the five counts.
-pub proof fn counts_add_up(trials: [Trial]) {
-  claim count_marks(trials, :right)
-      + count_marks(trials, :misplaced)
-      + count_marks(trials, :wrong_row)
-      + count_marks(trials, :blank)
-      + count_marks(trials, :wrong)
-    == 4 * trials.size
-
-  if trials.size > 0 { counts_add_up(trials[1..]) }
 }

@@ -1,6 +1,7 @@
 import ./examples { trial }
 import ./scoring { Answer }
 import ./sign { Row }
+import ./tally { count_marks }
 
 test "a pair is counted both ways, and blanks and misplaced letters aren't confusions" {
   trials = [trial(:short, :top, "-GFD"), trial(:short, :middle, "CHJK"), trial(:long, :top, "BG--")]
@@ -13,9 +14,9 @@ test "of pairs that are equally common, the more alike come first" {
 }
 
 test "likeness is the share of all their tubes that both letters have" {
-  expect Confusion { first: :e, second: :f }.likeness() == 75
-  expect Confusion { first: :b, second: :r }.likeness() == 50
-  expect Confusion { first: :k, second: :x }.likeness() == 0
+  expect Confusion { first: :e, second: :f }.likeness_percent() == 75
+  expect Confusion { first: :b, second: :r }.likeness_percent() == 50
+  expect Confusion { first: :k, second: :x }.likeness_percent() == 0
 }
 
 test "every wrong letter is in just one pair" (played: List<(Row, Answer)>) {

@@ -7,8 +7,8 @@ import ./trial { Trial }
 
 // Amounts of letters are counted in hundredths.
 pub const one_letter = 100
-pub const whole_sign = place_count * one_letter
-pub type Amount = Int where 0 <= it <= whole_sign
+pub const all_letters = place_count * one_letter
+pub type Amount = Int where 0 <= it <= all_letters
 
 // `right` is the sum of the scores, and `squares` the sum of their squares. They're whole numbers,
 // so they're the same in whatever order the signs were read.
@@ -32,7 +32,7 @@ pub fn estimate(trials: [Trial], delay: Delay) -> Estimate? {
   right = scores.sum()
   asked = scores.size * column_count
   squares = scores.sum(score => score * score)
-  Estimate { delay, right, squares, asked, available: whole_sign * right / asked }
+  Estimate { delay, right, squares, asked, available: all_letters * right / asked }
 }
 
 fn scores_at(trials: [Trial], delay: Delay) -> List<Int> {
@@ -60,12 +60,12 @@ pub fn in_letters(amount: Amount) -> Text {
 }
 
 // What can fairly be said about the change from the shortest delay to the longest.
-pub type Trend = nothing_read | no_fade | possible_fade | clear_fade
+pub type Verdict = nothing_read | no_fade | possible_fade | clear_fade
 
 // Blind guessing gets 0.6 of a letter, so less than this at every delay shows nothing.
 const least_reading = 150
 
-pub fn trend(estimates: [Estimate]) -> Trend {
+pub fn verdict_of(estimates: [Estimate]) -> Verdict {
   require estimates.size > 0
 
   // Nobody is told of a fade unless they read something, and lost at least a letter.
@@ -85,5 +85,5 @@ pub fn trend(estimates: [Estimate]) -> Trend {
 fn exact_drop(first: Estimate, last: Estimate) -> Fraction {
   require first.asked == last.asked
 
-  Fraction { over: whole_sign * (first.right - last.right), under: first.asked }
+  Fraction { over: all_letters * (first.right - last.right), under: first.asked }
 }

@@ -22,15 +22,17 @@ expect in_letters(875) == "8.8"
 expect in_letters(995) == "10.0"
 
 // Each word has a digit for each sign's score at one delay.
-fn trend_of(scores: Str) -> Trend {
-  trend(scores.words().list().map(word => estimate_from(word.bytes.map(digit => Int(digit - '0')))))
+fn verdict_for(scores: Str) -> Verdict {
+  verdict_of(
+    scores.words().list().map(word => estimate_from(word.bytes.map(digit => Int(digit - '0'))))
+  )
 }
 
 test "a fade is only called clear when it's more than luck would explain" {
   // Both go from 9 letters to 4, with combined errors of 2.0 and 2.6.
-  expect trend_of("432 322 221 211") == :clear_fade
-  expect trend_of("432 322 221 220") == :possible_fade
-  expect trend_of("222211 333333 222211 222111") == :no_fade
-  expect trend_of("111 211 221 222") == :no_fade
-  expect trend_of("100 000 100 000") == :nothing_read
+  expect verdict_for("432 322 221 211") == :clear_fade
+  expect verdict_for("432 322 221 220") == :possible_fade
+  expect verdict_for("222211 333333 222211 222111") == :no_fade
+  expect verdict_for("111 211 221 222") == :no_fade
+  expect verdict_for("100 000 100 000") == :nothing_read
 }

@@ -1,7 +1,7 @@
 // All that the results screen says about a run.
 import ./afterimage { hits_by_place }
 import ./balance { rows_add_up }
-import ./estimate { Amount, Estimate, Trend, estimate, trend }
+import ./estimate { Amount, Estimate, Verdict, estimate, verdict_of }
 import ./fade { Fade }
 import ./run { Run }
 import ./sign { Row, place_count }
@@ -12,7 +12,7 @@ import ./trial { Trial }
 pub data Findings {
   trials: List<Trial>,
   estimates: List<Estimate>,
-  trend: Trend,
+  verdict: Verdict,
   fade: Fade,
   hits: [Int; place_count],
   left_out: Int,
@@ -61,7 +61,7 @@ pub fn findings_of(run: Run) -> Findings? {
     ]
     found.fade == Fade(measured)
       and found.hits == hits_by_place(found.trials)
-      and found.trend == trend(found.estimates)
+      and found.verdict == verdict_of(found.estimates)
   }
 
   finished = try run.last_finished()
@@ -72,7 +72,7 @@ pub fn findings_of(run: Run) -> Findings? {
   Findings {
     trials: finished.trials,
     estimates,
-    trend: trend(estimates),
+    verdict: verdict_of(estimates),
     fade: Fade(measured),
     hits: hits_by_place(finished.trials),
     left_out: finished.left_out,
@@ -98,7 +98,7 @@ pub proof fn ignores_order(one: Run, other: Run) {
       and findings_of(other) is some(second)
       and is_permutation(first.trials, second.trials) {
     first.estimates == second.estimates
-      and first.trend == second.trend
+      and first.verdict == second.verdict
       and first.fade == second.fade
   }
 }

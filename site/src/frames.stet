@@ -1,6 +1,6 @@
 // Waiting by the screen's own frames, since a timer knows nothing of when things are painted.
 import browser
-import ./timing { Change, Fault, Frame, is_due, usual_length }
+import ./timing { Change, Fault, Frame, is_due, median }
 import ./viewport { Viewport }
 
 // How long the player has to settle their eyes on the cross.
@@ -19,16 +19,16 @@ pub fn settle() -> Int {
     last = now
   }
 
-  usual_length(lengths)
+  median(lengths)
 }
 
 // Waits for the frame that's nearest to the target time, which may be the current one. It fails if
 // the sign is out of view on the way.
-pub fn frame_nearest(target: Int, current: Frame, frame_length: Int) -> Frame {
+pub fn frame_nearest(target: Int, current: Frame, usual_frame_ms: Int) -> Frame {
   claim succeeds == every Viewport.shows_rows returned is_in_view { is_in_view }
 
   var frame = current
-  while not is_due(frame.began, target, frame_length) { frame = await watch_frame() }
+  while not is_due(frame.began, target, usual_frame_ms) { frame = await watch_frame() }
 
   frame
 }

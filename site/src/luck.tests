@@ -1,7 +1,7 @@
 // These check the fade's luck and the lead's against arithmetic of their own, so they must call
 // nothing in luck.stet to find the right answer.
 import random
-import ./estimate { Trend, trend }
+import ./estimate { Verdict, verdict_of }
 import ./examples { estimate_from, run_scoring, with_wholes }
 import ./findings { findings_of }
 import ./span { Lead, compare }
@@ -29,7 +29,7 @@ test "in any run of up to 36, a fade could be luck just when it's within twice t
   var ties = 0
   for (first, first_total, first_disagreement) in ways {
     for (last, last_total, last_disagreement) in ways {
-      verdict = trend([first, last])
+      verdict = verdict_of([first, last])
       if verdict is :nothing_read | :no_fade { continue }
       drop = first_total - last_total
       past_limit = drop * drop * (signs - 1) - 2 * (first_disagreement + last_disagreement)
@@ -104,13 +104,13 @@ test "the longest and most uneven run still gets its lead" {
 }
 
 test "the longest run gets its verdict, from the steepest fade to the most uneven" {
-  expect trend([estimate_from(List.filled(60, 4)), estimate_from(List.filled(60, 0))])
+  expect verdict_of([estimate_from(List.filled(60, 4)), estimate_from(List.filled(60, 0))])
     == :clear_fade
 
   // The drop is 2.0 letters or 2.2, and twice the combined error is about 2.18.
   first = estimate_from(List.filled_by(60, i => if i < 35 { 4 } else { 0 }))
-  for (rows_read, verdict) in [(25, Trend.possible_fade), (24, Trend.clear_fade)] {
+  for (rows_read, verdict) in [(25, Verdict.possible_fade), (24, Verdict.clear_fade)] {
     last = estimate_from(List.filled_by(60, i => if i < rows_read { 4 } else { 0 }))
-    expect trend([first, last]) == verdict
+    expect verdict_of([first, last]) == verdict
   }
 }

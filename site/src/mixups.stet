@@ -1,8 +1,9 @@
 // The list of tube shapes that the player confused.
-import ./confusions { Confusion, confusions, count_marks }
+import ./confusions { Confusion, confusions }
 import ./letters { Letter, outline }
 import ./neon { Neon }
 import ./trial { Trial }
+import ./tally { count_marks }
 
 const shown_at_first = 8
 
@@ -14,7 +15,7 @@ pub view Mixups(trials: List<Trial>) {
 
   <section class="mixups">
     <h2>"Tubes that got crossed"</h2>
-    <p class="tally">{tally(trials)}</p>
+    <p class="tally">{tally_words(trials)}</p>
     if @pairs.is_empty() {
       <p class="none">"You never took one shape for another."</p>
     } else {
@@ -35,7 +36,7 @@ pub view Mixups(trials: List<Trial>) {
   </section>
 }
 
-fn tally(trials: [Trial]) -> Text {
+fn tally_words(trials: [Trial]) -> Text {
   "You got {count_marks(trials, :right).with_noun("letter", "letters")} in place, "
     + "put {count_marks(trials, :misplaced)} in the wrong spot, "
     + "read {count_marks(trials, :wrong_row)} from the wrong row, "
@@ -57,7 +58,7 @@ view Pair(pair: Confusion) {
     if pair.backward > 0 {
       <strong>{misreading(pair.second, pair.first, pair.backward)}</strong>
     }
-    <small>{likeness(pair)}</small>
+    <small>{shared_tube_words(pair)}</small>
   </li>
 }
 
@@ -76,7 +77,7 @@ fn misreading(shown: Letter, typed: Letter, times: Int) -> Text {
   "{shown.capital()} read as {typed.capital()}{how_often}"
 }
 
-fn likeness(pair: Confusion) -> Text {
+fn shared_tube_words(pair: Confusion) -> Text {
   if pair.shared().is_empty() { return "They have no tube in common." }
   if pair.differing() is [only] { return "Only the {only.label} tells them apart." }
   "Both have the {pair.shared().map(tube => tube.label).join(" and the ")}."

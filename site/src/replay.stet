@@ -2,7 +2,7 @@
 import icons { Icon }
 import ./afterimage { brightness, strongest_first }
 import ./chart { Chart }
-import ./estimate { Amount, in_letters, whole_sign }
+import ./estimate { Amount, in_letters, all_letters }
 import ./fade { last_ms }
 import ./findings { Findings }
 import ./letters { outline }
@@ -22,7 +22,7 @@ pub view Replay(findings: Findings, span: Amount?) {
   var speed = Speed.slow
 
   live is_lit = @ms < 0
-  live available = if @is_lit { whole_sign } else { findings.fade.at(@ms) }
+  live available = if @is_lit { all_letters } else { findings.fade.at(@ms) }
   live caption = if @is_lit {
     "The sign is lit"
   } else {

@@ -20,7 +20,7 @@ pub view Results(findings: Findings) {
       <div class="summary">
         <p class="eyebrow">"Before the Neon Fades"</p>
         <h1>{headline("You", findings)}</h1>
-        <p class="verdict">{verdict(findings)}</p>
+        <p class="verdict">{verdict_words(findings)}</p>
         if @comparison is some(comparison) { <p class="comparison">{lead_words(comparison)}</p> }
         if not saving.run.is_complete() {
           <p class="covers">
@@ -97,9 +97,9 @@ fn headline(who: Str, findings: Findings) -> Text {
   "{who} had {first} letters as the sign went dark, and {last} a second later."
 }
 
-fn verdict(findings: Findings) -> Text {
+fn verdict_words(findings: Findings) -> Text {
   halfway = "Half of what faded was gone in about {(findings.fade.halfway_ms() + 5) / 10 * 10} ms."
-  match findings.trend {
+  match findings.verdict {
     :clear_fade => halfway
     :possible_fade => "{halfway} With this few signs, though, the drop could be luck."
     :no_fade => "No fade shows between those two. More signs may bring one out."

@@ -24,18 +24,18 @@ test "a run ends after just its length, however many showings are left out" (see
 }
 
 test "at every point in a run, each delay is as likely to bring one row as another" {
-  var tally = Map<(Int, Delay, Row), Int>(), rng = random.new(1)
+  var times_seen = Map<(Int, Delay, Row), Int>(), rng = random.new(1)
   for _ in 0..2400 {
     var run = Run(1)
     for position in 0..12 {
       (delay, row) = play(edit run, edit rng)
-      tally.get_or_insert((position, delay, row), 0) += 1
+      times_seen.get_or_insert((position, delay, row), 0) += 1
     }
   }
 
   // Each count should be near 200, with a standard deviation of 14.
-  expect tally.size == 144
-  expect tally.all((_, count) => 145 <= count <= 255)
+  expect times_seen.size == 144
+  expect times_seen.all((_, count) => 145 <= count <= 255)
 }
 
 test "only a finished run can be extended, and it then needs a whole round more" {

@@ -173,21 +173,21 @@ fn flash(sign: Sign, length_ms: Int, delay: Delay) -> Frames {
   claim succeeds == every Viewport.shows_rows returned is_in_view { is_in_view }
 
   @phase = :settling
-  frame_length = await settle()
+  usual_frame_ms = await settle()
 
   first = await watch_frame()
   @phase = :lit(sign)
   lit = await watch_drawing()
   after_lit = await watch_frame()
 
-  last = await frame_nearest(first.began + length_ms, after_lit, frame_length)
+  last = await frame_nearest(first.began + length_ms, after_lit, usual_frame_ms)
   @phase = :dark
   dark = await watch_drawing()
   after_dark = await watch_frame()
 
-  due = await frame_nearest(last.began + delay.ms, after_dark, frame_length)
+  due = await frame_nearest(last.began + delay.ms, after_dark, usual_frame_ms)
   arrow = Change { made: due.ran, drawn: due.ran }
-  Frames { usual_length: frame_length, lit, after_lit, dark, after_dark, arrow, after_arrow: due }
+  Frames { usual_frame_ms, lit, after_lit, dark, after_dark, arrow, after_arrow: due }
 }
 
 fn ask(sign: Sign, cue: Cue) {

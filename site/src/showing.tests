@@ -15,19 +15,19 @@ test "a run flashes for 100 ms, and points to every row twice at every delay" {
   set_time_limit(120s)
   tab = check_in()
   expect tab.count(css(".lamps:not(.few) i")) == 24
-  var tally = Map<(Int, Row), Int>(), signs = Set<Text>()
+  var times_seen = Map<(Int, Row), Int>(), signs = Set<Text>()
   for done in 0..24 {
     expect tab.is_visible("{done} of 24 read") and tab.count(css(".lamps .lit")) == done
     seen = watch(tab)
     expect seen.flash_ms == 100
     signs.add(seen.letters)
-    tally.get_or_insert((seen.delay_ms, seen.row), 0) += 1
+    times_seen.get_or_insert((seen.delay_ms, seen.row), 0) += 1
     give(tab, seen.asked())
     expect tab.is_visible("4 of 4 in place")
   }
 
   for ms in [50, 200, 500, 1000] {
-    for row in Row.all { expect tally.get((ms, row)) == 2 }
+    for row in Row.all { expect times_seen.get((ms, row)) == 2 }
   }
 
   expect signs.size == 24

@@ -80,12 +80,14 @@ test "a sign has twelve different consonants" (seed: u32) {
 }
 
 test "each consonant is as likely as another in every place" {
-  var tally = Map<(Int, Letter), Int>(), rng = random.new(1)
+  var times_seen = Map<(Int, Letter), Int>(), rng = random.new(1)
   for _ in 0..4000 {
-    for place, letter in deal(edit rng).letters { tally.get_or_insert((place, letter), 0) += 1 }
+    for place, letter in deal(edit rng).letters {
+      times_seen.get_or_insert((place, letter), 0) += 1
+    }
   }
 
   // Each count should be near 200, with a standard deviation of 14.
-  expect tally.size == 240
-  expect tally.all((_, count) => 145 <= count <= 255)
+  expect times_seen.size == 240
+  expect times_seen.all((_, count) => 145 <= count <= 255)
 }

@@ -30,18 +30,18 @@ pub fn compare(findings: Findings, wholes: WholeSigns) -> Comparison? {
   // Nobody is told of a lead unless they had at least a letter more than they could name.
   claim if result is some(found) {
     match found.lead {
-      :no_lead => found.had - found.span < 100 or findings.trend == :nothing_read
+      :no_lead => found.had - found.span < 100 or findings.verdict == :nothing_read
       :possible_lead(lead) | :clear_lead(lead) => lead == found.had - found.span and lead >= 100
     }
   }
 
   // Nor is anybody told both that they were guessing and that they have a lead.
-  claim if result is some(found) and findings.trend == :nothing_read { found.lead == :no_lead }
+  claim if result is some(found) and findings.verdict == :nothing_read { found.lead == :no_lead }
 
   span = try span_of(wholes)
   had = to_tenth(findings.at(:instant).available)
   lead = had - span
-  if lead < one_letter or findings.trend == :nothing_read {
+  if lead < one_letter or findings.verdict == :nothing_read {
     return Comparison { span, had, lead: :no_lead }
   }
 

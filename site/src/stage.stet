@@ -49,7 +49,7 @@ fn hear_key(event: KeyEvent) {
 // The header has room for no more, so a longer run shows only its last lamps.
 const max_lamps = 48
 
-// This shows how far along the run is, but no tally of rows or delays that could be counted down.
+// This shows how far along the run is, but no count of rows or delays that could be counted down.
 view Progress() {
   done = saving.run.trials.size
   length = saving.run.length()

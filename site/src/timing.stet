@@ -34,7 +34,7 @@ pub data Change { made: Int, drawn: Int } where made <= drawn
 
 // The three changes in one showing, and the frame that followed each.
 pub data Frames {
-  usual_length: Int,
+  usual_frame_ms: Int,
   lit: Change,
   after_lit: Frame,
   dark: Change,
@@ -48,14 +48,14 @@ spec data Painting { on: Int, off: Int, arrow: Int }
 
 // What's assumed of a screen. A change is painted no sooner than it's made, and no later than it's
 // been drawn, unless the next frame is held up, when it may be late by as much.
-spec fn may_be_painted(at: Int, change: Change, next: Frame, usual: Int) -> Bool {
-  change.made <= at and (at <= change.drawn or at + usual <= next.ran)
+spec fn may_be_painted(at: Int, change: Change, next: Frame, usual_frame_ms: Int) -> Bool {
+  change.made <= at and (at <= change.drawn or at + usual_frame_ms <= next.ran)
 }
 
 spec fn Frames.allow(self, painting: Painting) -> Bool {
-  may_be_painted(painting.on, @lit, @after_lit, @usual_length)
-    and may_be_painted(painting.off, @dark, @after_dark, @usual_length)
-    and may_be_painted(painting.arrow, @arrow, @after_arrow, @usual_length)
+  may_be_painted(painting.on, @lit, @after_lit, @usual_frame_ms)
+    and may_be_painted(painting.off, @dark, @after_dark, @usual_frame_ms)
+    and may_be_painted(painting.arrow, @arrow, @after_arrow, @usual_frame_ms)
 }
 
 pub fn measure(frames: Frames, delay: Delay) -> Timing {
@@ -75,9 +75,9 @@ pub fn measure(frames: Frames, delay: Delay) -> Timing {
     }
   }
 
-  latest_start = max(frames.lit.drawn, frames.after_lit.ran - frames.usual_length)
-  latest_end = max(frames.dark.drawn, frames.after_dark.ran - frames.usual_length)
-  latest_arrow = max(frames.arrow.drawn, frames.after_arrow.ran - frames.usual_length)
+  latest_start = max(frames.lit.drawn, frames.after_lit.ran - frames.usual_frame_ms)
+  latest_end = max(frames.dark.drawn, frames.after_dark.ran - frames.usual_frame_ms)
+  latest_arrow = max(frames.arrow.drawn, frames.after_arrow.ran - frames.usual_frame_ms)
   least_gap = frames.arrow.made - latest_end
   most_gap = latest_arrow - frames.dark.made
   Timing {
@@ -88,19 +88,19 @@ pub fn measure(frames: Frames, delay: Delay) -> Timing {
 }
 
 // Whether this frame is nearer to the target than the next one would be.
-pub fn is_due(now: Int, target: Int, frame_length: Int) -> Bool {
-  claim if frame_length > 0 {
-    result == (distance(now, target) <= distance(now + frame_length, target))
+pub fn is_due(now: Int, target: Int, usual_frame_ms: Int) -> Bool {
+  claim if usual_frame_ms > 0 {
+    result == (distance(now, target) <= distance(now + usual_frame_ms, target))
   }
 
-  2 * now + frame_length >= 2 * target
+  2 * now + usual_frame_ms >= 2 * target
 }
 
-// Returns the median, which one slow frame doesn't move.
-pub fn usual_length(frame_lengths: [Int]) -> Int {
-  require frame_lengths.size > 0
+// A frame's usual length is the median of many, since one slow frame doesn't move that.
+pub fn median(lengths: [Int]) -> Int {
+  require lengths.size > 0
 
-  frame_lengths.sorted()[frame_lengths.size / 2]
+  lengths.sorted()[lengths.size / 2]
 }
 
 // A showing that can be trusted. Only one of these can be asked about, or be scored.
@@ -119,9 +119,9 @@ pub type Fault =
   | off_screen
   | interrupted
 
-pub type Verdict = clean(Glimpse) | spoiled(Fault)
+pub type Judgment = clean(Glimpse) | spoiled(Fault)
 
-pub fn judge(sign: Sign, delay: Delay, timing: Timing) -> Verdict {
+pub fn judge(sign: Sign, delay: Delay, timing: Timing) -> Judgment {
   spec is_on_time = timing.least_flash_ms >= 75
     and timing.most_flash_ms <= 125
     and delay.ms - 25 <= timing.gap_ms <= delay.ms + 25
@@ -166,9 +166,9 @@ pub proof fn counted_only_if_fair(sign: Sign, delay: Delay, frames: Frames, pain
 // Nor is a sign left out for nothing. It's counted unless one of the extremes would be unfair.
 pub proof fn left_out_only_if_in_doubt(sign: Sign, delay: Delay, frames: Frames) {
   claim if judge(sign, delay, measure(frames, delay)) is :spoiled(_) {
-    any on in extremes(frames.lit, frames.after_lit, frames.usual_length) {
-      any off in extremes(frames.dark, frames.after_dark, frames.usual_length) {
-        any arrow in extremes(frames.arrow, frames.after_arrow, frames.usual_length) {
+    any on in extremes(frames.lit, frames.after_lit, frames.usual_frame_ms) {
+      any off in extremes(frames.dark, frames.after_dark, frames.usual_frame_ms) {
+        any arrow in extremes(frames.arrow, frames.after_arrow, frames.usual_frame_ms) {
           frames.allow(Painting { on, off, arrow })
             and not is_fair(Painting { on, off, arrow }, delay)
         }
@@ -177,6 +177,6 @@ pub proof fn left_out_only_if_in_doubt(sign: Sign, delay: Delay, frames: Frames)
   }
 }
 
-spec fn extremes(change: Change, next: Frame, usual: Int) -> [Int] {
-  [change.made, change.drawn, next.ran - usual]
+spec fn extremes(change: Change, next: Frame, usual_frame_ms: Int) -> [Int] {
+  [change.made, change.drawn, next.ran - usual_frame_ms]
 }

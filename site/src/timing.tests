@@ -4,7 +4,7 @@ fn prompt(ms: Int) -> Frame { Frame { began: ms, ran: ms } }
 fn quick(ms: Int) -> Change { Change { made: ms, drawn: ms } }
 
 const steady = Frames {
-  usual_length: 17,
+  usual_frame_ms: 17,
   lit: quick(1000),
   after_lit: prompt(1017),
   dark: quick(1100),
@@ -76,7 +76,7 @@ test "a late frame counts against the sign, at whichever change it comes" {
 
 test "a machine that's as slow over every change still keeps time" {
   frames = Frames {
-    usual_length: 17,
+    usual_frame_ms: 17,
     lit: Change { made: 1020, drawn: 1030 },
     after_lit: prompt(1033),
     dark: Change { made: 1120, drawn: 1130 },
@@ -99,4 +99,4 @@ test "a wait ends on the frame that's nearest to its target" {
   expect is_due(99, 100, 17)
 }
 
-expect usual_length([17, 250, 16, 17, 17]) == 17
+expect median([17, 250, 16, 17, 17]) == 17

@@ -2,146 +2,173 @@
 
 For a moment after a sign goes out, you can still read it in your head. This page measures how much is there, and how fast it drains away. It's George Sperling's partial report experiment of 1960, on a motel sign.
 
-Twelve letters flash for 100 ms. After 50, 200, 500 or 1000 ms of dark, an arrow points to one of the three rows, and you type that row, on your keyboard or on the page's keypad. Space leaves a gap, and Enter checks the row and lights the next sign. A run is 12, 24 or 48 signs, after a warm-up of three. At the end, the page estimates the letters that you had at each delay, replays your last sign fading at your rate, lists the tube shapes that you confused, and says how you did on each row. You can then try six whole signs, to see how much more you had than you could say. The run is kept in your browser, so you can take a break, or add more signs later.
+Three rows of four letters flash and go dark. Then an arrow points to one row, and you type it. You couldn't know which row it would be, so the share that you get of that row is the share that you had of the whole sign.
 
-    stet run --watch    # serves it at http://127.0.0.1:8080
-    stet test --scripts # runs the tests, some of them in Chromium
-    stet prove          # proves the claims
-    stet release        # writes the site to site/dist
+## Start it and play a run
 
-It's written in Stet, whose pages are experimental. It has only been tried in Chromium, and needs Node 22.15 or later to build.
+You need Stet, and Node 22.15 or later. Run this from the project's top:
 
-## Known limits
+    stet run --watch
 
-- **Counting the arrows narrows down the row.** Each delay tests every row exactly equally often, and a run has a fixed length, so someone who tallies the arrows can narrow down the next, and always knows the last. In simulated runs of 12, 24 and 48 signs, a tally calls the row 51%, 47% and 43% of the time, where chance is 33%. So someone who reads only the row that they expect is credited with 6.1, 5.6 or 5.2 letters, and not 4. They only fool themselves, and the page shows no tally of rows or delays for unfinished signs.
-- **The verdict can be wrong.** In simulation, a player whose letters don't fade at all is told of a clear fade in 3 to 5% of runs. Two in five blind guessers aren't told that they were guessing, in runs of 12 or 24. Stricter limits would miss more real fades.
-- **About one real confusion in eight is dropped.** Of the 16 consonants that aren't in the row that was asked for, 2 are in the same column of another row, and typing one of those counts as reading the wrong row.
-- **A reload can dodge an arrow.** Its sign is left out, and its delay and row are asked again. It can dodge a badly seen whole sign too.
-- **When two tabs flash at once, one of the signs may be dropped** without being counted as left out.
+1. Open http://127.0.0.1:8080, choose "Pit stop" and press "Check in".
+2. Try the three warm-up signs, or press "Skip warm-up". The page then says "0 of 12 read".
+3. Press Enter to light a sign, and rest your eyes on the cross.
+4. When the arrow comes, type that row, on your keyboard or the page's keypad. Space leaves a gap. Enter checks the row, and another Enter lights the next sign.
+5. After twelve signs, press "See your results".
+
+The letters are random, but here's a run that anyone can repeat. Type nothing, and press "I saw nothing" for all twelve signs. The results say:
+
+> You had 0.0 letters as the sign went dark, and 0.0 a second later.
+> That's close to blind guessing, so there's no fade to measure.
+
+You'll do better if you try. Someone who gets three letters of each row after the shortest delay, two after the middle ones and one after the longest is told:
+
+> You had 9.0 letters as the sign went dark, and 3.0 a second later.
+> Half of what faded was gone in about 200 ms.
+
+Below that, your last sign fades again at your own rate, and the tube shapes that you confused are listed. You can then sharpen the run with more signs, or try whole signs to see how much more you had than you could say.
+
+## What's proved, and what's only tested
+
+The proofs cover what the page works out and saves. **That the screen shows it rightly is only tested.** Take any rule that the middle column doesn't cover to be only tested too.
+
+| Subject | Proved | Only tested |
+|-|-|-|
+| No hint of the row | A row that counts is drawn afresh from those still owed, once the delay is over. It's the row that's saved. | The draw is even, the screen gives nothing away, and the arrow points to that row. |
+| Balance | No row is asked more than its share, a run ends at its length, and results come only from balanced signs. | The arrows and delays that you see keep that balance. |
+| Scoring | A sign has twelve different consonants. A score counts just the letters in place, and each gets the mark that fits it. | Signs are dealt evenly, and you're scored on what flashed and what you typed. |
+| Typing | A letter lands under the cursor, and no key moves it. Erasing straight afterwards empties that place alone. | Keys type what they say, and erasing at other times is right. |
+| Timing | A sign is judged on time just when its frames show that it was, and counts only then. Leaving it out uses up no trial. | The frames are timed rightly, a good sign does count, and a hidden one doesn't. |
+| Staying in view | You're asked only if every look at the rows found them in view. | The page scrolls, looks and measures rightly. |
+| Interruptions | A page asks only about its own flash. One question waits at most, and it's answered, or left out with its own kind, just once. | No other code asks, each answer goes to its own page's question, and pressing on interrupts. |
+| The saved run | The page saves in only two places. A new run forgets no sign that's missing from the page's copy of the old one. | That copy is the run that you were shown, and stale tabs and damaged saves are handled rightly. |
+| Sharpening | The results stay as they were until the new round is finished. | Every part of the screen shows just those signs. |
+| Estimates and verdict | The estimates are right, so is whether there's a fade, and the signs' order changes neither. | The rounding to tenths, the error bars and the test of luck are right. |
+| Replay | The line, its halfway time, the places' ranks and their brightness are right. | Ties are broken rightly, and the sign follows the line. |
+| Tally and confusions | Every count is right, and so are the pairs' order and shared tubes. | Likeness is measured rightly. |
+| By row | The pairs add up to the tally's and hint at no row, and "well ahead" is exact. | The line is given the same signs as the tally. |
+| Whole signs | The span is the mean of exactly six, a lead follows its rule, and they change nothing else. Up and Down keep the column. | The three arrows light together, other moves of the cursor are right, and so is the lead's test of luck. |
+
+Two things are checked as the page runs. A saved run that breaks the rules is refused, and a save that would forget a sign, other than by starting a new run, is stopped.
+
+The proof of timing assumes that a change is painted after it's made, and by the time the browser has drawn it, or later by as much as the next frame is held up. Proofs about the order of steps rest on Stet's experimental model of a browser. The page as a whole isn't proved never to crash or hang.
 
 ## The rules
 
-The proofs are about what the page works out and saves. That the screen shows it rightly, in letters, figures, words or pictures, is only tested. The page as a whole isn't proved never to crash or hang, and proofs about the order of its steps rest on Stet's experimental model of a browser.
+### A run
 
-**Nothing before the arrow hints at the row,** apart from the earlier arrows (see the known limits).
+A run is 12, 24 or 48 signs, after a warm-up of three that don't count. Each sign has twelve different consonants, dealt evenly and afresh. It flashes for 100 ms, and its arrow comes after 50, 200, 500 or 1000 ms of dark.
 
-- *Proved:* No row is picked for a sign until its flash and its delay are over, and the code that picks it lights the arrow without waiting for a frame. Outside the warm-up, the row is picked with new random numbers, from a deck that has a card for each trial that's still owed at that delay. That deck depends only on earlier delays and rows, and not on any letter or answer. The row that's picked is the one that's saved.
-- *Only tested:* Each card is as likely as another. Nothing on the screen but the letters changes between the cross and the arrow, and the screen is the same whichever row is still owed. The arrow points to the row that was picked.
+**Each delay tests every row equally often.** The next delay and row are always ones that are still owed, and a run is finished just when each has had its share, which is at its stated length.
 
-**Each delay tests every row equally often.**
+**Nothing before the arrow hints at the row,** apart from earlier arrows. The row is picked with new random numbers in the frame that shows its arrow. Outside the warm-up, it comes from a deck with a card for each trial that's owed at that delay, so no letter or answer affects it. Only the letters change between the cross and the arrow, and the screen is the same whichever row is owed.
 
-- *Proved:* Among the signs that count, no row is asked more than its share at any delay. A run is finished just when each has had exactly its share, which is just when it has reached its stated length. Results come only from signs in which each delay tested every row equally often. The next delay and row are always ones that are still owed.
-- *Checked at run time:* A saved run is refused if it asks a row too often, holds a mistimed trial, or says that it was once finished at signs that aren't balanced.
+### Typing and scoring
 
-**A letter scores only in its own position.**
+**A letter scores only in its own position,** which is its own row and column. So repeating one letter scores at most once in a row. Any other letter is in the wrong spot if the sign had it elsewhere in that row, from the wrong row if the sign had it elsewhere in that column, or else just wrong.
 
-- *Proved:* A trial's score is the number of slots that hold the very letter that its own sign had there, in the row that was asked for. A typed letter lands under the cursor, and no key moves one to another slot. A sign has twelve different consonants, so repeating one letter scores at most once.
-- *Only tested:* The letters that flash are the ones that you're scored against. The keys and the keypad type what they say, and the answer that's typed is the one that's saved. Signs are dealt evenly, and afresh each time.
+A letter or a gap lands under the cursor, and no key moves a letter to another place. Straight after you've typed one, Backspace and Erase empty that place and put the cursor there, without bringing back what you typed over. Pressed again, or once you've moved the cursor, they clear the letter under the cursor, or if there's none, the place before it. An arrow key that's stopped by an edge hasn't moved the cursor, but tapping any place has.
 
-**Straight after you've typed a letter or a gap, Backspace and Erase empty that place,** and put the cursor there. They don't bring back what you typed over. Pressed again, or once you've moved the cursor, they clear the letter under the cursor, or if there's none, the place before it. An arrow key that's stopped by an edge hasn't moved the cursor, but tapping any place has.
+### Signs that are left out
 
-- *Proved:* Erasing straight after typing empties that place and no other, and leaves the cursor on it.
-- *Only tested:* What erasing does at other times.
+A sign is left out and replaced in four cases, and uses up no trial.
 
-**A flash that ran too long is left out and replaced.**
+- **It was mistimed.** The flash must last from 75 to 125 ms, and the arrow come within 25 ms of its delay, wherever in their frames the painting fell. A sign gets its arrow only if it's on time so far, and is judged again once the arrow is drawn. Warm-up signs aren't timed.
+- **It was off the screen.** As the cross appears, the page scrolls the three rows and their arrows' places into view. If any is outside the visible part of the page between the flash and the arrow, the sign goes at once, whichever row would have been asked for, and the page says "Part of the sign was off the screen." Scrolling costs nothing if it's undone before the flash, or comes after the arrow.
+- **Its tab was hidden** before its arrow was drawn.
+- **It was interrupted.** A question is answered only on the page that flashed its sign, and only one waits at a time. Pressing on after a reload, or in another tab, leaves that sign out, whichever kind it is, and both pages say so. Pressing on is "Carry on", "Sharpen it", the offer of whole signs, or asking for the next sign. Opening another tab or looking at results costs nothing, and nor does switching away and back while you're being asked.
 
-- *Proved:* A sign is judged clean just when its frames show that the flash lasted from 75 to 125 ms, and that the arrow came within 25 ms of its delay, wherever in those frames the painting fell. Outside the warm-up, a sign gets its arrow, or all three, only if it's clean so far, and counts only if it's still clean once the arrow has been drawn. Leaving one out uses up no trial.
-- *Assumed by that proof:* Each change to the sign is painted between the real time at which it was made and the time by which the browser had drawn it, or later by as much as the next frame is held up.
-- *Only tested:* A clean sign that stays on the screen does get its arrow, and is counted. The changes that are timed are the ones in which the letters come and go and the arrow appears, and their times and the usual length of a frame are read rightly. A sign is also replaced if the tab is hidden before its arrow has been drawn.
-- *Not seen at all:* What happens once the browser has drawn a frame. A monitor holds it until its next refresh, which can add or take away up to one frame, and a slow monitor or compositor can't be seen. No test looks at when pixels really change.
+The results have one count of the one-row signs that were left out for any reason, and another of the whole signs. Warm-up signs are in neither.
 
-A frame can run well after the time that the browser gives it, and take a while to draw, so each change is timed by the real clock. Page tests can't stage that, or count frames exactly. So three of the scripts play the built site in Chromium, and compare what was in the page with what was saved. test/real_clock.mjs holds it up between frames, test/slow_drawing.mjs inside them, and test/whole_signs.mjs as the three arrows light.
+### The saved run
 
-**A sign counts only if all three rows were on the screen when it flashed.** Lighting any sign first scrolls its three rows and their arrows' places into view, as the cross appears. If any of those is outside the visible part of the page between the flash and the arrow, the sign is left out and replaced at once, whichever row would have been asked for. The page says "Part of the sign was off the screen.", and counts it with its own kind, or not at all in the warm-up. Scrolling costs nothing once the arrow has been drawn, or if it's undone before the flash.
+The run is kept in your browser, so you can take a break, even if its first question was interrupted.
 
-- *Proved:* You're asked about a sign, even in the warm-up, only after a flash in which every look at the rows found them in view.
-- *Only tested:* The rows are scrolled into view. The page looks in each frame from the flash to the arrow, and measures the right box against the right edges, allowing for scroll bars and a pinch zoom. A sign gets those words and that count just when it was off the screen. test/off_screen.mjs scrolls each kind of sign past each edge in Chromium, and slow/small_windows.mjs, which is run by hand after `stet build`, plays whole runs in four small windows. Most page tests fake a window that the sign fits in.
-- *Not seen at all:* The page knows only what the browser says is its visible part. It can't tell that something covers the sign, such as another window, a floating keyboard or a notice, or that the window hangs off the monitor, or that a screen magnifier or a page that frames this one shows only part of it. A browser may also move the page before telling it. So it can miss a scroll in the last frame before the arrow, or one that's undone between two of its looks.
+**No run is forgotten behind your back.** Every save starts from the newest saved run, so a tab that's fallen behind wipes nothing. "Check in" leaves another tab's run alone. "Start over" says how many signs and whole signs it will forget, and asks again if the run has changed meanwhile.
 
-If the window is too small for the rows, or zoomed in too far, every sign is left out until that changes.
+A saved run is refused if it asks a row too often, holds a mistimed sign, has more than six whole signs or two waiting questions, or says that it was finished at signs that aren't balanced. One from before there were whole signs opens with none.
 
-**A question is answered only on the page that flashed its sign.** If you press on after a reload, or in another tab, that sign is left out, and both pages say that it was interrupted. Pressing on is "Carry on", "Sharpen it", the offer of whole signs, or asking for the next sign. Opening another tab costs nothing, and nor does switching away and back while you're being asked. The results have one count of the one-row signs that were left out, whether mistimed, off the screen or interrupted.
+If a run is refused or can't be read, the first screen says, above "Check in": "Your saved run couldn't be read. Checking in will replace it." Opening the page replaces nothing, and a tab that hasn't heard of the damage says so at the first press of "Check in". A tab that was already open goes on with its own copy, and its next save replaces the damaged text.
 
-- *Proved:* The code that asks you about a sign runs only after that page has flashed it. A run takes an answer only to the question that's waiting, and a question is answered or left out just once. Leaving it out adds one to the count of one-row signs left out, or of whole signs, and a one-row sign's delay and row are owed again.
-- *Only tested:* No other code asks you about a sign. An answer is given to the question that its own page asked, and is marked only if it was kept. Pressing on leaves a waiting question out, and opening or hiding a tab doesn't. A run is kept even if its first question is interrupted.
+### The results
 
-**Sharpening a run doesn't hide its results.** Until the new round is finished, they're those from when the run was last finished, with the signs that had been left out by then, and they say how many signs they cover. They stay on the screen while another tab sharpens the run, and looking at them interrupts nothing. A run that an earlier version saved part way through sharpening has no record of being finished, and so waits for its results.
+A run has no results until it's been finished. Sharpening adds twelve signs at a time, up to 240. Until the new round is finished, the results are those from when the run was last finished, with the signs that had been left out by then, and they say how many signs they cover. They stay on the screen while another tab sharpens the run.
 
-- *Proved:* A new run has no results until it's finished. Its results are then of all its signs, and nothing changes which signs they cover, or their count of signs left out, while the run is unfinished, apart from starting over.
-- *Only tested:* The first screen offers them, and every part of the results screen shows just those signs, apart from what it says of whole signs.
+- **Letters available** are twelve times the share that you got in place at that delay, to a hundredth of a letter, and are shown in tenths. Nothing is taken off for lucky guesses, which are worth up to about 0.6 of a letter.
+- **The verdict** is blind guessing if no estimate reaches 1.5 letters. Otherwise it's a fade just when the last is at least a letter below the first, before they're rounded to tenths. The order in which you read your signs changes no estimate, verdict or fade.
+- **A fade or a lead could be luck** just when it's no more than twice its two figures' combined standard error. The errors aren't rounded, and nor is the fade's drop.
+- **The replay** follows a line that runs straight between your four estimates, and averages any that rise, so that it never rises. The time given for half the fade is when the line is halfway down. The places that you read least often go out first, and the twelve brightnesses add up to the line.
+- **The tally** puts each letter that was asked for in just one of five counts: in place, in the wrong spot, from the wrong row, blank or wrong.
+- **A confusion** is a letter that's marked just wrong. Each pair is listed once, with its count each way and the tubes that it shares, commonest first and then most alike.
 
-**No run is forgotten behind your back.** The brief doesn't ask for this, but the page keeps your run. If a saved run can't be read or is refused, the first screen says, above "Check in": "Your saved run couldn't be read. Checking in will replace it." Opening the page replaces nothing, and a tab that hasn't yet heard of the damage says so at the first press of "Check in". A tab that was already open goes on with its own copy of the run, and its next save replaces the damaged text.
+**One line gives your results by row,** as in "By row: top 9 of 16, middle 14 of 16, bottom 5 of 16." Each pair is the letters that you got in place and those that you were asked for, at all four delays, so the three add up to the tally's letters in place. If a row's share beats each of the others' by 25 percentage points or more, with no rounding, the line goes on, whatever the verdict: "The middle row is well ahead. Try to take in all three."
 
-- *Proved:* Starting a new run compares the saved run with a copy, and refuses if the saved one has begun and its signs are different. The page saves in only two places, one for a new run and one for every other change.
-- *Checked on every call:* Any other change keeps each sign that's been read, or else it's stopped before it's saved.
-- *Only tested:* Both start from the newest saved run, so a tab that's fallen behind wipes nothing. The copy is the run that you were shown. So "Check in" leaves another tab's run alone, and "Start over" asks again if that has changed. All that's said here of an unreadable run is only tested too.
+The line is under the table of delays, and under "Welcome back" on the first screen, but is in neither the copied text nor any score, estimate or verdict. It covers just the signs in that table, so it never tells which rows are still owed.
 
-## The results
+### Whole signs
 
-- **Letters available** are twelve times the share that you got in place at that delay. That's proved, to a hundredth of a letter. Nothing is taken off for lucky guesses, which are worth up to about 0.6 of a letter. It's proved that the verdict is a fade just when some estimate reaches 1.5 letters and the last is at least a letter below the first, before they're rounded to the tenths that you see. That rounding and the error bars are only tested.
-- **A fade could be luck** just when its drop is no more than twice the two estimates' combined standard error, with neither rounded. That's only tested, for every pair of scorings in runs of 12, 24 and 36. With so few signs, standard errors are rough.
-- **The order in which you read your signs never changes the verdict.** It's proved that two runs whose results cover the same signs, in any order, get the same estimates, verdict and fade.
-- **The replay** follows a line through your four estimates. It's proved that the line averages any that rise, runs straight between them to a hundredth of a letter, and never rises, and that the time given for half the fade is when it's halfway down. It's proved too that places are ranked by how often you read them, that the last in rank goes out first, and that the twelve brightnesses add up to the line. Breaking ties, and that the sign on the screen follows the line as the replay's clock runs, are only tested.
-- **The tally** counts the letters that were in place, in the wrong spot of their row, from the wrong row, blank or wrong. A letter is from the wrong row if the sign had it in the same column of another row, and it scores nothing. It's proved that each letter that was asked for gets the mark that fits it, and is in just one of those five counts.
-- **A confusion** is a typed letter that was neither in the row that was asked for, nor in the same column of another. It's proved that the list has every such pair once and no others, with the right count each way, commonest first and then most alike. So is which tubes a pair has in common, by the table of letters. The measure of likeness is only tested.
+The results offer six whole signs, once in a run. Each is dealt, flashed and timed like any other, and all three arrows light after 50 ms. You type into twelve places, running on from row to row, and each row is marked as if it had been asked for. Left and Right cross the ends of rows, Up and Down keep the column and stop at the edges, and tapping a place moves the cursor there. Once the last place is filled, Up counts from that place.
 
-Page tests play whole runs, and compare the tables, the chart, the replay and the list of confusions with answers that were worked out by hand. test/buttons.mjs checks that each button on the way through a sign can be seen whenever it can be pressed.
+The offer reads "Finish the whole signs" once one has been read, asked about or left out. Until all six are read, the results show only your progress, and never deny that one was left out. Then they list the six, and give your span in a sentence, on the chart and in the copied text. No label on the chart overlaps another.
 
-## By row
+- **Your span** is the six signs' mean score, to the nearest tenth.
+- **Your lead** is the estimate at 50 ms less your span, taking both as they're shown. No lead shows if it's under 1.0, or if the verdict is blind guessing.
 
-One line says how you do on each row: "By row: top 9 of 16, middle 14 of 16, bottom 5 of 16." Each pair is the letters that you got in place in that row, and the letters that you were asked for there, at all four delays together. Warm-up signs, signs that were left out and whole signs don't count. If one row's share beats each of the others' by 25 percentage points or more, the line goes on: "The middle row is well ahead. Try to take in all three."
+A whole sign never changes the estimates, the verdict, the replay, the tally, the confusions, or the rows and delays that are owed. Sharpening keeps the whole signs, and only starting over forgets them.
 
-The results show it under the table of delays, for the same signs as that table. The first screen shows the very same line under "Welcome back", whenever the run has results. It isn't in the copied text.
+## Known limits
 
-**The three rows' letters in place add up to the tally's.**
+**The results can mislead.**
 
-- *Proved:* For any signs, a row's pair is the sum of the scores of those that asked for it, and four letters for each of them. The three rows' letters in place add up to the tally's count for the same signs. In any results, a row is found to be well ahead just when it beats each of the others by 25 points or more, with no rounding.
-- *Only tested:* The line's words and order, and that it's given the same signs as the tally and the table.
+- **Counting the arrows narrows down the row,** and always gives the last one away. In simulated runs of 12, 24 and 48 signs, counting calls the row 51%, 47% and 43% of the time, where chance is 33%. Someone who reads only that row is credited with 6.1, 5.6 or 5.2 letters on average, and not 4. A round of sharpening is as easy to count as a run of 12. They only fool themselves, and the page shows no count of rows or delays for unfinished signs.
+- **The verdict can be wrong,** since standard errors are rough with so few signs. In simulation, a player whose letters don't fade at all is told of a clear fade in 3 to 5% of runs, and the owner measured about 5.4% in runs of 12. Two in five blind guessers aren't told that they were guessing, in runs of 12 or 24. Stricter limits would miss more real fades.
+- **"No fade shows" can stand beside what looks like one.** The headline can give 6.5 and 5.5 for a drop of just under a letter. And with estimates of 6, 12, 9 and 6, the replay averages out the rise, and so falls from 9.0 to 6.0.
+- **About one real confusion in eight is dropped.** Of the 16 consonants that aren't in the row that was asked for, 2 are in the same column of another row, and typing one of those counts as reading the wrong row.
+- **A reload can dodge a badly seen sign** of either kind. The results say only that a sign was left out.
 
-**The line changes no score, estimate or verdict.** It's worked out in a view, which Stet lets change nothing, and none of those is worked out from it. That has no claim of its own.
+**Other tabs and older versions can lose something.**
 
-**The line never tells which rows are still owed.** So it covers only finished signs: a run has no line until it's been finished, and while it's sharpened, the line stays as it was.
+- **When two tabs flash at once, one sign may be dropped** without being counted as left out, even if its tab says "That one doesn't count".
+- **A tab that's on a version from before whole signs drops them when it saves,** with no warning. The page can't get them back, though the text stays in storage under `run.replaced`. An unreadable run's stays under `run.unread`.
+- **A run that an earlier version saved part way through sharpening has no results** until that round is finished.
 
-- *Proved:* In any results, each row has exactly a third of the letters that were asked for.
-- *Only tested:* The first screen has no line until the run has been finished, and neither screen's line changes while it's sharpened.
+**The page can't see the screen itself.**
 
-## Whole signs
-
-Whenever results are shown, they offer six whole signs, once in a run. Each is dealt, flashed and timed like any other, and all three arrows light after 50 ms. You type into twelve places, running on from row to row. Left and Right cross the ends of rows, Up and Down keep the column and stop at the edges, and tapping a place moves the cursor there. Once the last place is filled, Up counts from that place.
-
-The offer reads "Finish the whole signs" once one has been read, asked about or left out. Until all six are read, the results show only your progress. Then they show your span, which is the six signs' mean score to the nearest tenth, in a sentence, on the chart and in the copied text, and they list the six.
-
-**Your span comes from exactly six whole signs, each flashed on time on the page where you answered it.** One that's mistimed, off the screen or interrupted is left out and replaced, and whole signs have their own count of those. Pressing either offer, or asking for the next whole sign, is pressing on. Only one question waits at a time, so pressing on leaves out a waiting question of either kind, which is counted with its own kind.
-
-- *Proved:* There's a span just when six whole signs have been read, and it's their mean score to the nearest tenth. A run never holds a seventh, and takes none until it's been finished. One is saved as a question only after that page's own flash of it was judged clean, with its arrows at 50 ms, and only the waiting one can be answered. No two questions ever wait at once, and an interrupted one adds to its own kind's count alone.
-- *Checked at run time:* A saved run is refused if it has more than six whole signs, a mistimed one, or two waiting questions.
-- *Only tested:* An answer goes to the question that its own page asked. A mistimed sign is counted with its own kind. All three arrows light together.
-
-**A whole sign never changes the estimates, the fade's verdict, the replay, the tally, the confusions, or the rows and delays that are owed.** Whole signs belong to the run, so sharpening keeps them, and "Start over" says how many it will forget. Older saved runs open with none, and an older version of the page drops them when it saves.
-
-- *Proved:* Asking, answering or leaving out a whole sign changes nothing else in the run. Two runs that differ only in their whole signs give the results screen the same trials, estimates, verdict and fade, and owe the same rows and delays. Only starting over forgets a whole sign.
-- *Only tested:* What the screen makes of those is the same too, and it shows nothing but your progress until the sixth. None of its words deny that a whole sign was left out.
-
-**A letter scores only in its own row and column.** It's marked as if its row had been asked for.
-
-- *Proved:* A whole sign's score is the number of places that hold the very letter that the sign had there. A typed letter lands under the cursor, no key moves one, and Up and Down keep the column and stop at the edges.
-- *Only tested:* Left, Right and a tap go where they should, and so do Up and Down once the last place is filled. The marks and the score on the screen are those of the answer that's saved.
-
-**Your lead** is the estimate at 50 ms less your span, taking both as they're shown. Under 1.0, no lead shows, and nor does one whenever the verdict is that you were close to blind guessing. One that's no more than twice the two figures' combined standard error could be luck.
-
-- *Proved:* A lead is found just when those two rounded figures put the estimate at least a letter above the span and the verdict isn't guessing, and it's their difference.
-- *Only tested:* Whether it could be luck, the sentence, the table, the copied text, and the chart's line. So is that no label on the chart overlaps another.
+- **It can't tell what happens once a frame is drawn.** A monitor's refresh can add or take away up to one frame, and a slow monitor or compositor goes unnoticed. No test looks at when pixels really change.
+- **It knows only what the browser says is visible.** It can't tell that a window, a floating keyboard or a notice covers the sign, that the window hangs off the monitor, or that a magnifier or a framing page shows only part of it. It can miss a scroll in the last frame before the arrow, or one that's undone between two of its looks.
+- **If the rows can't fit,** because the window is too small or zoomed in too far, every sign is left out until that changes.
+- **It has only been tried in Chromium,** and not with a screen reader, or on a real phone or monitor. Stet's pages are experimental.
 
 ## The code
 
-It's all in site/src, apart from the scripts in test/ and slow/. The claims about the whole page are in app.stet.
+    stet prove          # proves the claims
+    stet test --scripts # runs the tests, some of them in Chromium
+    stet release        # writes the site to site/dist
+
+The page is in site/src. The claims about the whole page are in app.stet, and the rest are beside their code.
 
 | Part | Files |
 |-|-|
-| The rules, which have no vars or views | letters, sign, scoring, draft, timing, run, whole, warm_up |
-| The analysis, likewise | estimate, fade, afterimage, confusions, findings, span, by_row |
-| The state, the clock and the window | session, frames, viewport |
+| One sign's rules, which have no vars or views | letters, sign, scoring, draft, timing, trial, warm_up |
+| A run's rules, likewise | balance, deck, and run, whose parts are questions, restarting, sharpening and whole |
+| The analysis, likewise | estimate, luck, fade, afterimage, tally, confusions, findings, span, by_row |
+| The state | session chooses the screen and the kind of sign, showing flashes it, answering takes the answer, saving keeps the run, and other_tabs follows changes to it |
+| The clock and the window | frames, viewport |
 | The screens | app, welcome, stage, board, keypad, results, replay, chart, mixups, tables, row_line |
 | The drawings | neon, motel_sign, scenery |
+
+A file's tests are in the .tests file of the same name. Reloads and stale tabs are all in other_tabs.tests, and old or damaged saves in saved_runs.tests. The tests' helpers are examples.tests, which builds runs, and player.tests, which plays the page, mostly in a faked window that the sign fits in. A claim or a test's own arithmetic may look like a copy of the code that it checks. Keep them separate, so that one slip can't change both.
+
+Scripts play the built site in Chromium, for what a page test can't stage. They share test/lib.
+
+| Script | What it does |
+|-|-|
+| test/real_clock.mjs | It holds the page up between frames. |
+| test/slow_drawing.mjs | It holds the page up inside frames. |
+| test/whole_signs.mjs | It holds the page up as the three arrows light. |
+| test/off_screen.mjs | It scrolls each kind of sign past each edge. |
+| test/buttons.mjs | It checks that each button on the way through a sign can be seen whenever it can be pressed. |
+| test/refused_copy.mjs | It has the browser refuse to copy the result. |
+| slow/small_windows.mjs | It plays whole runs in four small windows. Run it by hand, after `stet build`. |
 
 The page uses Stet's look, dialog, icons and data table. It leaves out widgets/shortcuts, because its keys are letters being typed and not a list of commands. It leaves out widgets/toasts, because its one notice, "Copied", fits on the button that was pressed. It leaves out widgets/list_keys, because that moves along one axis, and the cursor moves in a grid.
